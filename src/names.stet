@@ -1,0 +1,72 @@
+// The two kinds of path that a result can have, inside an experiment's folder:
+//
+//     results/assay1/B03.csv
+//     renamed/variants/A12V/A12V@assay1@B03.csv
+//
+// Each spells out the plate and the reader's own name for the file, so there's no log of renames
+// that could be lost or fall behind.
+import ./plate { Well }
+
+pub const results_folder = "results"
+pub const renamed_folder = "renamed"
+
+// Text that fits between the separators of a path.
+pub type Part = Text where not it.has('@') and not it.has('/')
+
+// The plate that the reader read, and the name that it gave the file.
+pub data Origin { plate: Part, file: Part }
+
+pub type Label = variant(Part) | blank | bright | mixture
+
+pub fn Origin.original_path(self) -> Text {
+  claim origin_of(result) == self
+
+  "{results_folder}/{@plate}/{@file}"
+}
+
+pub fn Origin.labeled_path(self, label: Label) -> Text {
+  claim origin_of(result) == self
+
+  prefix = match label {
+    :variant(name) => "variants/{name}/{name}"
+    :blank => "controls/blank"
+    :bright => "controls/bright"
+    :mixture => "mixtures/mixture"
+  }
+
+  "{renamed_folder}/{prefix}@{@plate}@{@file}"
+}
+
+// Reads either kind of path.
+pub fn origin_of(path: Str) -> Origin? {
+  (top, some(rest)) = path.cut('/') else return none
+  (plate, file) = if top == results_folder {
+    rest.cut('/')
+  } else if top == renamed_folder {
+    (try rest.cut('@').1).cut('@')
+  } else {
+    return none
+  }
+
+  Origin { plate: try Part.of(plate), file: try Part.of(try file) }
+}
+
+// The position that the reader named the file for, which is all that comes before the first dot.
+pub fn Origin.position(self) -> Well? { Well.parse(@file.cut('.').0) }
+
+pub fn Origin.extension(self) -> Text { (@file.cut('.').1 else "").lower_ascii() }
+
+// Spells a name so that every common file system takes it, and none hides it.
+pub fn file_safe(name: Str) -> Part {
+  var safe = ""
+  letters = name.char_list()
+  for at, letter in letters {
+    is_outer_dot = letter == '.' and (at == 0 or at == letters.size - 1)
+    is_reserved = letter is '/' | '\\' | ':' | '*' | '?' | '"' | '<' | '>' | '|' | '@'
+    safe.push_char(
+      if is_outer_dot or is_reserved or letter.is_unsafe_to_print() { '_' } else { letter }
+    )
+  }
+
+  safe
+}
