@@ -1,0 +1,79 @@
+import ./plate { Well }
+import ./sheet { Mistake }
+
+const plates = "plate,wells\nlib,96\nassay,384\n"
+const layout = "plate,wells,role,name\nlib,A1,variant,WT\nlib,B1:B2,blank,\nlib,H12,reagent,ONPG\n"
+const transfers = "from_plate,from_wells,to_plate,to_wells\n"
+
+fn spot(plate_name: Str, well: Str) -> Spot {
+  Spot { plate: plate_name, well: Well.parse(well) else panic("the test names a real well") }
+}
+
+// Returns the message for records that have these rows added.
+fn mistake(plate_row: Str = "", layout_row: Str = "", transfer_row: Str = "") -> Text {
+  _ = Records.parse(plates + plate_row, layout + layout_row, transfers + transfer_row) catch e {
+    return "{e}"
+  }
+
+  "accepted"
+}
+
+test "a partly filled plate is stamped into a quadrant, and gets a reagent" {
+  rows = "lib,all,assay,quadrant B2\nlib,H12,assay,A1:D2\n"
+  records = Records.parse(plates, layout, transfers + rows)
+  expect records.bench.content(spot("assay", "B2")) == :single(spot("lib", "A1"))
+  expect records.bench.content(spot("assay", "D4")) == :single(spot("lib", "B2"))
+  expect records.bench.content(spot("assay", "A1")) == :reagent
+  expect records.bench.content(spot("assay", "B4")) == :empty
+  expect records.sample(spot("lib", "A1")) == :variant("WT")
+  expect records.sample(spot("lib", "B2")) == :blank
+}
+
+test "a spreadsheet's export is read as it comes" {
+  exported = "\u{feff}Note; Wells ;Plate\r\n;;\r\nx;96; lib\u{a0}\r\n"
+  expect Records.parse(exported, layout, transfers).plates.keys() == ["lib"]
+}
+
+test "a damaged sheet is refused" {
+  expect Records.parse("", layout, transfers) fails Mistake { file: "plates.csv", line: 1, .. }
+  expect Records.parse(plates, "plate,wells,name\n", transfers) fails Mistake {
+    message: "there's no column named role",
+    ..,
+  }
+
+  expect mistake(layout_row: "lib,C1,variant,A12V,L45P").starts_with("layout.csv, line 5: ")
+}
+
+test "mistakes in the plates" {
+  expect mistake("LIB,96") == "plates.csv, line 4: plate LIB is listed twice"
+  expect mistake("x,{each("100", "", "many")}").ends_with("96, 384 or 1536 wells")
+  expect mistake("{each("", "..", "a/b", "a@b")},96").contains("can't be a plate's name")
+}
+
+test "mistakes in the layout" {
+  for (row, message) in [
+    ("lob,A2,blank,", "plate \"lob\" isn't in plates.csv"),
+    ("lib,I1,blank,", "the 96-well plate lib has no wells \"I1\""),
+    ("lib,A01,variant,WT", "lib A01 is listed twice"),
+    ("lib,H11:H12,blank,", "lib H12 is listed twice"),
+    ("lib,A2,variant,", "a variant needs a name"),
+    ("lib,A2,enzyme,x", "the role must be variant, blank, bright or reagent"),
+    ("lib,A2,variant,wt", "variants WT and wt would share a folder"),
+  ] {
+    expect mistake(layout_row: row) == "layout.csv, line 5: {message}"
+  }
+
+  expect mistake(layout_row: "lib,A2,variant,A/B\nlib,A3,variant,A_B").contains("share a folder")
+  expect mistake(layout_row: "lib,A2,Variant,WT") == "accepted"
+}
+
+test "mistakes in the transfers" {
+  for (row, message) in [
+    ("lib,all,assay,all", "8 x 12 wells don't fit 16 x 24 wells"),
+    ("lib,A1:A3,lib,A2:A4", "lib A02 is both drawn from and filled"),
+    ("lib,C5,assay,A1", "nothing is recorded in lib C5 yet. Are the transfers in order?"),
+    ("lib,A1,assay,Q1", "the 384-well plate assay has no wells \"Q1\""),
+  ] {
+    expect mistake(transfer_row: row) == "transfers.csv, line 2: {message}"
+  }
+}
