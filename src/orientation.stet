@@ -1,0 +1,115 @@
+// Decides whether a plate's controls confirm the way that it's recorded as having been loaded.
+import ./plate { Well }
+import ./reading { Reading }
+
+// How many times as bright as every blank each bright control has to be.
+pub type Ratio = Decimal(2) where it > 1, "must be above 1"
+
+pub data Control {
+  position: Well,      // where the reader should have seen it
+  expected: Reading?,  // what it read there
+  turned: Reading?,    // what it read in the opposite position
+}
+
+pub type Doubt =
+  | too_few_controls
+  | reversed   // the controls fit only the other way around
+  | ambiguous  // they fit, but the other way around isn't ruled out
+  | unread(Well)
+  | too_close(blank: Control, bright: Control)
+
+pub type Verdict = confirmed | doubted(Doubt)
+
+// Whether both were read, and the bright one is at least times/per as bright. A blank counts by its
+// distance from zero, or else any noise would outshine a negative one.
+pub spec fn is_brighter(bright: Reading?, blank: Reading?, times: Int, per: Int) -> Bool {
+  bright is some(high)
+    and blank is some(low)
+    and high.units > 0
+    and high.units * per >= times * max(low.units, -low.units)
+}
+
+// Whether the plate could have been the other way around, with controls that worked. They only need
+// half the usual margin for that, so that a little noise can't settle a close call.
+pub spec fn could_be_reversed(blanks: [Control], brights: [Control], ratio: Ratio) -> Bool {
+  every blank in blanks {
+    every bright in brights {
+      blank.turned is none
+        or bright.turned is none
+        or is_brighter(bright.turned, blank.turned, ratio.units + 100, 200)
+    }
+  }
+}
+
+pub spec fn controls_pass(blanks: [Control], brights: [Control], ratio: Ratio) -> Bool {
+  blanks.size > 0 and brights.size > 0 and every blank in blanks {
+    every bright in brights {
+      is_brighter(bright.expected, blank.expected, ratio.units, 100)
+    }
+  }
+}
+
+pub fn judge(blanks: [Control], brights: [Control], ratio: Ratio) -> Verdict {
+  claim (result is :confirmed)
+    == (controls_pass(blanks, brights, ratio) and not could_be_reversed(blanks, brights, ratio))
+
+  // The harm: a plate is confirmed although its controls show up in the opposite wells.
+  claim if result is :confirmed {
+    not every blank in blanks {
+      every bright in brights { is_brighter(bright.turned, blank.turned, ratio.units, 100) }
+    }
+  }
+
+  if blanks.is_empty() or brights.is_empty() { return :doubted(:too_few_controls) }
+  if blanks.all(blank => brights.all(bright => passes(bright.expected, blank.expected, ratio))) {
+    is_settled =
+      blanks.any(blank => brights.any(bright => refutes(bright.turned, blank.turned, ratio)))
+    return if is_settled { :confirmed } else { :doubted(:ambiguous) }
+  }
+
+  :doubted(explain_failure(blanks, brights, ratio))
+}
+
+fn passes(bright: Reading?, blank: Reading?, ratio: Ratio) -> Bool {
+  claim result == is_brighter(bright, blank, ratio.units, 100)
+
+  bright is some(high) and blank is some(low) and outshines(high, low, ratio.units, 100)
+}
+
+// Whether these two readings can't be a working bright control and a blank. One that's missing
+// shows nothing.
+fn refutes(bright: Reading?, blank: Reading?, ratio: Ratio) -> Bool {
+  claim result
+    == (bright is not none
+      and blank is not none
+      and not is_brighter(bright, blank, ratio.units + 100, 200))
+
+  bright is some(high)
+    and blank is some(low)
+    and not outshines(high, low, i128(ratio.units) + 100, 200)
+}
+
+fn outshines(bright: Reading, blank: Reading, times: i128, per: u8) -> Bool {
+  bright > 0 and i128(bright.units) * i128(per) >= times * magnitude(blank)
+}
+
+fn magnitude(value: Reading) -> i128 { max(i128(value.units), -i128(value.units)) }
+
+fn explain_failure(blanks: [Control], brights: [Control], ratio: Ratio) -> Doubt {
+  if blanks.all(blank => brights.all(bright => passes(bright.turned, blank.turned, ratio))) {
+    return :reversed
+  }
+
+  for control in blanks + brights {
+    if control.expected is none { return :unread(control.position) }
+  }
+
+  for blank in blanks {
+    if brights.first_where(bright => not passes(bright.expected, blank.expected, ratio))
+        is some(dim) {
+      return :too_close(blank, dim)
+    }
+  }
+
+  panic("the controls failed, so some pair did")
+}

@@ -1,0 +1,57 @@
+const a1 = Well { row: 0, column: 0 }
+
+fn control(expected: Reading?, turned: Reading?) -> Control {
+  Control { position: a1, expected, turned }
+}
+
+test "controls that fit only as recorded confirm the plate" {
+  expect judge([control(0.05, 0.6)], [control(1.2, 0.4)], 3) == :confirmed
+}
+
+test "controls that fit only when turned show a reversed plate" {
+  expect judge([control(each<Reading?>(0.6, none), 0.05)], [control(0.4, 1.2)], 3)
+    == :doubted(:reversed)
+}
+
+test "a symmetric layout confirms nothing" {
+  blanks = [control(0.05, 0.06), control(0.06, 0.05)]
+  expect judge(blanks, [control(1.2, 1.1), control(1.1, 1.2)], 3) == :doubted(:ambiguous)
+}
+
+test "the other way around has to fail clearly" {
+  expect judge([control(0.1, 0.1)], [control(1, 0.2)], 3) == :doubted(:ambiguous)
+  expect judge([control(0.1, 0.1)], [control(1, 0.199999)], 3) == :confirmed
+  expect judge([control(0.1, none)], [control(1, 0.1)], 3) == :doubted(:ambiguous)
+}
+
+test "the ratio is exact, and one bad control is enough" {
+  blank = control(0.1, 1)
+  dim = control(0.299999, 1)
+  expect judge([blank], [control(0.3, 1)], 3) == :confirmed
+  expect judge([blank], [control(5, 1), dim], 3) == :doubted(:too_close(blank, dim))
+  expect judge([blank], [control(5, 1), control(none, 1)], 3) == :doubted(:unread(a1))
+}
+
+test "noise around zero isn't a bright control" {
+  expect judge([control(-0.002, 1)], [control(0.001, 1)], 3) is :doubted(:too_close(_, _))
+  expect judge([control(0, 0)], [control(0, 0)], 3) is :doubted(:too_close(_, _))
+  expect judge([control(-0.002, 1)], [control(0.9, 1)], 3) == :confirmed
+}
+
+test "both kinds of control are needed" {
+  expect judge([], [control(1, 0)], 3) == :doubted(:too_few_controls)
+  expect judge([control(0, 1)], [], 3) == :doubted(:too_few_controls)
+}
+
+test "a confirmed plate would be held if it had gone in the other way" {
+  levels: List<Reading?> = [none, -0.1, 0, 0.1, 0.25, 1]
+  controls = levels.flat_map(expected => levels.map(turned => control(expected, turned)))
+  for blank in controls {
+    for bright in controls {
+      if judge([blank], [bright], 3) is not :confirmed { continue }
+      expect judge([turn(blank)], [turn(bright)], 3) == :doubted(:reversed)
+    }
+  }
+}
+
+fn turn(original: Control) -> Control { control(original.turned, original.expected) }
