@@ -1,0 +1,69 @@
+// Sorts the files of an experiment by where they came from, whether or not they've been renamed.
+import ./names { Label, Origin }
+import ./plate { Well }
+
+pub type ResultFile {
+  pub readonly path: Text,
+  pub readonly origin: Origin,
+  pub readonly position: Well,
+}
+  claim names.origin_of(@path) == @origin
+
+pub fn ResultFile.at(path: Str) -> ResultFile? {
+  origin = try names.origin_of(path)
+  ResultFile { path, origin, position: try origin.position() }
+}
+
+// A rename. Only this module can make one, and none loses the file's plate or position.
+pub type Move { pub readonly from: Text, pub readonly to: Text }
+  claim names.origin_of(@from) is not none and names.origin_of(@to) == names.origin_of(@from)
+
+// With no label, a file belongs under the reader's name for it.
+pub fn ResultFile.target(self, label: Label?) -> Text {
+  claim names.origin_of(result) == @origin
+
+  if label is some(given) { @origin.labeled_path(given) } else { @origin.original_path() }
+}
+
+// Returns none if the file is there already.
+pub fn ResultFile.move(self, label: Label?) -> Move? {
+  to = @target(label)
+  if to == @path { none } else { Move { from: @path, to } }
+}
+
+// The results of one plate, in order of position.
+pub data PlateFiles { name: Text, files: List<ResultFile> }
+
+// Finds two files of one kind for the same position. The plate was then read twice, perhaps once
+// each way around, and moving any of its files could blend the two.
+pub fn PlateFiles.duplicate(self) -> (Text, Text)? {
+  var seen = Map<(Well, Text), Text>()
+  for file in @files {
+    first = seen.get_or_insert((file.position, file.origin.extension()), file.path)
+    if first != file.path { return (first, file.path) }
+  }
+
+  none
+}
+
+// `strays` are the paths that aren't results.
+pub data Inventory { plates: List<PlateFiles>, strays: List<Text> }
+
+// `others` are links and the like, which are never results.
+pub fn Inventory.of(files: [Text], others: [Text]) -> Inventory {
+  var by_plate = Map<Text, List<ResultFile>>(), strays = copy others
+  for path in files {
+    if ResultFile.at(path) is some(file) {
+      by_plate.get_or_insert(file.origin.plate, []).push(file)
+    } else {
+      strays.push(path)
+    }
+  }
+
+  plates = by_plate.map((name, found) => PlateFiles {
+    name,
+    files: found.sorted_by(file => (file.position, file.origin.file[..], file.path[..])),
+  })
+
+  Inventory { plates: plates.sorted_by(found => found.name[..]), strays: strays.sorted() }
+}

@@ -1,0 +1,22 @@
+test "renamed and original files are grouped by plate, in order of position" {
+  found = Inventory.of(
+    ["results/q/A1.csv", "results/p/A10.csv", "renamed/x/x@p@A2.csv", "results/p/notes.txt"],
+    ["results/p/A3.csv"],
+  )
+  expect found.plates.map(group => group.files.map(file => file.path))
+    == [["renamed/x/x@p@A2.csv", "results/p/A10.csv"], ["results/q/A1.csv"]]
+  expect found.strays == ["results/p/A3.csv", "results/p/notes.txt"]
+}
+
+test "two files of one kind for a position are duplicates" {
+  second = each("results/p/A1.CSV", "renamed/x/x@p@A01.csv")
+  expect Inventory.of(["results/p/A01.csv", second], []).plates[0].duplicate() is not none
+  expect Inventory.of(["results/p/A01.csv", "results/p/A01.png"], []).plates[0].duplicate() is none
+}
+
+test "a file moves only if it's not in its place" {
+  file = ResultFile.at("renamed/controls/blank@p@a1.csv") else panic("that's a result")
+  expect file.move(:blank) is none
+  expect file.move(:bright)?.to == "renamed/controls/bright@p@a1.csv"
+  expect file.move(none)?.to == "results/p/a1.csv"
+}
