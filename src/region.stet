@@ -4,14 +4,15 @@ import ./plate { Format, Well }
 // An evenly spaced grid of wells, whose top left one is `first`.
 pub type Region { first: Well, rows: Int, columns: Int, spacing: Int = 1 }
 
+pub fn Region.whole(format: Format) -> Region {
+  Region { first: Well { row: 0, column: 0 }, rows: format.rows, columns: format.columns }
+}
+
 // Reads "B3", "A1:H1", "all" or "quadrant A2". Returns none for other text, and for a region that
 // the plate doesn't have.
 pub fn Region.parse(text: Str, format: Format) -> Region? {
   lower = text.lower_ascii()
-  if lower == "all" {
-    return Region { first: Well { row: 0, column: 0 }, rows: format.rows, columns: format.columns }
-  }
-
+  if lower == "all" { return Region.whole(format) }
   if lower.strip_prefix("quadrant ") is some(corner) {
     return quadrant(try Well.parse(corner.trim()), format)
   }
