@@ -2,14 +2,24 @@ import cli
 import io
 import system
 import ./experiment { Experiment }
+import ./orientation { Ratio }
+import ./plan { Criteria, Plan }
 import ./plate { Spot, Well }
+import ./records { Records }
 import ./report
 
 // Renames a plate reader's results from well positions to enzyme variants.
 type Command =
+  | preview(folder: cli.File, Options)                // show the folders that rename would make
   | trace(folder: cli.File, plate: Text, well: Text)  // show where a well's liquid came from
 
+data Options {
+  column: Text = "reading",  // the column of a result file that has the reading
+  min_ratio: Ratio = 3,      // how many times as bright as a blank a bright control must be
+}
+
 Command is cli.Cli
+Options is cli.Cli { column as "--column NAME" }
 
 data NoSuchWell { plate: Text, well: Text }
 
@@ -18,7 +28,27 @@ NoSuchWell is Shown {
 }
 
 const exit_done: u8 = 0
+const exit_held: u8 = 1
 const exit_failed: u8 = 2
+
+fn print(text: Str) { io.with_stdout(add => add(text)) }
+
+fn make_plan(opened: Experiment, run: Records, options: Options) -> Plan {
+  criteria = Criteria { column: options.column, ratio: options.min_ratio }
+  plan.make(run, opened.inventory(), criteria, path => opened.read(path))
+}
+
+fn exit_code(held_count: Int) -> u8 {
+  if held_count > 0 { exit_held } else { exit_done }
+}
+
+fn preview(folder: Path, options: Options) -> u8 {
+  opened = Experiment.open_to_read(folder)
+  run = opened.records()
+  planned = make_plan(opened, run, options)
+  print(report.overview(run, planned) + report.preview_summary(planned))
+  exit_code(planned.held_count())
+}
 
 fn trace_well(folder: Path, plate_name: Str, well_name: Str) -> u8 {
   run = Experiment.open_to_read(folder).records()
@@ -26,12 +56,13 @@ fn trace_well(folder: Path, plate_name: Str, well_name: Str) -> u8 {
   found = run.plates.get(plate_name) else fail unknown
   well = Well.parse(well_name) else fail unknown
   if not found.format.has(well) { fail unknown }
-  io.write_stdout(report.trail(run, Spot { plate: plate_name, well }))
+  print(report.trail(run, Spot { plate: plate_name, well }))
   exit_done
 }
 
 fn perform(command: Command) -> u8 {
   match command {
+    :preview(folder, options) => preview(folder.path(), options)
     :trace(folder, plate_name, well_name) => trace_well(folder.path(), plate_name, well_name)
   }
 }

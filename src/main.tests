@@ -1,5 +1,5 @@
 // These tests run the real main on a simulated machine.
-import server/scenarios { CommandResult, run_command, write_file }
+import server/scenarios { CommandResult, remove_file, run_command, write_file }
 
 const plates = "plate,wells\nlib,6\nassay,6\n"
 
@@ -21,6 +21,12 @@ fn with_experiment(scene: fn()) {
     ("run/plates.csv", plates),
     ("run/layout.csv", layout),
     ("run/transfers.csv", transfers),
+    ("run/results/assay/A01.csv", "0.05"),
+    ("run/results/assay/A02.csv", "time,reading\n0,0.1\n60,1.2\n"),
+    ("run/results/assay/A03.csv", "0.7"),
+    ("run/results/assay/B01.csv", "0.3"),
+    ("run/results/assay/B02.csv", "0.06"),
+    ("run/results/assay/B03.csv", "0.04"),
   ]
 
   scenarios.run(main, autostart: false, files: files, scene)
@@ -58,5 +64,64 @@ test "wrong arguments and records exit with 2" with scenarios {
     write_file("run/plates.csv", plates + "lib,96\n")
     expect run_command("trace run assay A1")
       == failure("plates.csv, line 4: plate lib is listed twice")
+  })
+}
+
+test "preview shows the folders by variant" with scenarios {
+  with_experiment(() => {
+    write_file("run/results/assay/notes.txt", "")
+    write_file("run/results/assay/._A01.csv", "")
+    expect run_command("preview run") == CommandResult {
+      stdout: """
+        renamed/controls/
+          blank@assay@A01.csv <- results/assay/A01.csv (from lib A01)
+          bright@assay@A02.csv <- results/assay/A02.csv (from lib A02)
+
+        renamed/mixtures/
+          mixture@assay@B02.csv <- results/assay/B02.csv (includes G7S from lib B02 and WT from lib A03)
+
+        renamed/variants/A12V_L45P/
+          A12V_L45P@assay@B01.csv <- results/assay/B01.csv (from lib B01)
+
+        renamed/variants/WT/
+          WT@assay@A03.csv <- results/assay/A03.csv (from lib A03)
+
+        Not labeled:
+          results/assay/B03.csv (no recorded sample)
+          results/assay/notes.txt (not a plate's result file)
+
+        Plates:
+          assay: orientation confirmed
+
+        5 files to rename, 0 plates held. Nothing was changed.
+
+        """,
+    }
+  })
+}
+
+fn expect_held(arguments: Str, reason: Str) {
+  summary = "0 files to rename, 1 plate held. Nothing was changed.\n"
+  expect run_command("preview run {arguments}") == CommandResult {
+    exit_code: 1,
+    stdout: "Plates:\n  assay: HELD FOR REVIEW. {reason}\n\n{summary}",
+  }
+}
+
+test "preview says why a plate is held, and exits with 1" with scenarios {
+  with_experiment(() => {
+    expect_held(
+      "--min-ratio 24.01",
+      "Its controls fit neither way: blank A01 reads 0.05, bright A02 reads 1.2.",
+    )
+    expect_held("--column od405", "There's no clear reading for the control at A02.")
+    remove_file("run/results/assay/B03.csv")
+    expect_held("", "Its controls fit, but the opposite wells don't rule out a reversed plate.")
+    write_file("run/results/assay/C01.csv", "1")
+    expect_held("", "It has a result for C01, but no such well.")
+    write_file("run/plates.csv", "plate,wells\nlib,6\n")
+    write_file("run/transfers.csv", "from_plate,from_wells,to_plate,to_wells\n")
+    expect_held("", "It isn't in plates.csv.")
+    expect run_command("preview run --min-ratio 1").exit_code == 2
   })
 }

@@ -1,6 +1,6 @@
 // Decides each result's label. It depends only on the records and on where the file came from, and
 // not on its present name, so a second run finishes or corrects the first.
-import ./inventory { Move, PlateFiles, ResultFile }
+import ./inventory { Inventory, Move, PlateFiles, ResultFile }
 import ./names { Label }
 import ./orientation { Control, Doubt, Ratio }
 import ./plate { Format, Spot, Well }
@@ -28,6 +28,27 @@ pub type Outcome = confirmed(List<Placement>) | held(Hold)
 
 pub data PlatePlan { found: PlateFiles, outcome: Outcome }
 
+pub data Plan { plates: List<PlatePlan>, strays: List<Text> }
+
+// `read_file` returns the contents of the file at a path.
+pub fn make<E>(
+  run: Records,
+  files: Inventory,
+  criteria: Criteria,
+  read_file: fn(Str) -> List<u8> fails E,
+) -> Plan {
+  plates = files.plates.map(found => PlatePlan {
+    found,
+    outcome: for_plate(run, found, criteria, read_file),
+  })
+
+  Plan { plates, strays: files.strays }
+}
+
+pub fn Plan.moves(self) -> List<Move> { @plates.flat_map(planned => planned.moves()) }
+
+pub fn Plan.held_count(self) -> Int { @plates.count(planned => planned.outcome is :held(_)) }
+
 // A held plate's files lose any labels that they were given before.
 pub fn PlatePlan.moves(self) -> List<Move> {
   match @outcome {
@@ -37,8 +58,7 @@ pub fn PlatePlan.moves(self) -> List<Move> {
   }
 }
 
-// `read_file` returns the contents of the file at a path.
-pub fn for_plate<E>(
+fn for_plate<E>(
   run: Records,
   found: PlateFiles,
   criteria: Criteria,

@@ -1,5 +1,8 @@
 // What the commands print.
 import printf
+import ./names
+import ./orientation { Control, Doubt }
+import ./plan { Hold, Placement, Plan }
 import ./plate { Spot }
 import ./records { Records }
 
@@ -29,3 +32,91 @@ pub fn trail(run: Records, spot: Spot) -> Text {
 
   printable(lines)
 }
+
+// Shows the folders that the plan makes, then the files that it leaves out, and last the plates,
+// where they won't scroll out of sight.
+pub fn overview(run: Records, planned: Plan) -> Text {
+  var folders = Map<Text, List<Text>>(), restored = List<Text>(), left = List<Text>()
+  var verdicts = List<Text>()
+  for entry in planned.plates {
+    for move in entry.moves() {
+      if move.to.starts_with("{names.results_folder}/") {
+        restored.push("{move.to} <- {move.from}")
+      }
+    }
+
+    match entry.outcome {
+      :held(hold) => verdicts.push("{entry.found.name}: HELD FOR REVIEW. {describe_hold(hold)}")
+      :confirmed(placements) => {
+        verdicts.push("{entry.found.name}: orientation confirmed")
+        for placed in placements {
+          target = placed.file.target(placed.label)
+          if placed.label is none {
+            left.push("{target} (no recorded sample)")
+          } else {
+            (folder, some(name)) = target.cut_last('/') else panic("a target is in a folder")
+            folders.get_or_insert(folder, []).push(describe_placement(run, placed, name))
+          }
+        }
+      }
+    }
+  }
+
+  for path in planned.strays { left.push("{path} (not a plate's result file)") }
+
+  var lines = List<Text>()
+  for folder in folders.keys().sorted() { lines += section("{folder}/", folders[folder]) }
+  lines += section("Back to the reader's names:", restored)
+  lines += section("Not labeled:", left)
+  lines += section("Plates:", verdicts)
+  printable(lines)
+}
+
+fn section(title: Str, items: [Text]) -> List<Text> {
+  if items.is_empty() { return [] }
+  var lines: List<Text> = [title]
+  for item in items { lines.push("  {item}") }
+  lines + [""]
+}
+
+fn describe_placement(run: Records, placed: Placement, name: Str) -> Text {
+  source = match placed.content {
+    :single(origin) => "from {origin}"
+    :mixture(a, b) => "includes {describe_sample(run, a)} and {describe_sample(run, b)}"
+    :empty | :reagent => panic("a well with no sample has no label")
+  }
+
+  is_in_place = placed.file.move(placed.label) is none
+  if is_in_place { "{name} ({source})" } else { "{name} <- {placed.file.path} ({source})" }
+}
+
+pub fn describe_hold(hold: Hold) -> Text {
+  match hold {
+    :read_twice(first, second) => "{first} and {second} are for the same well. Was it read twice?"
+    :unlisted => "It isn't in {records.plates_file}."
+    :off_the_plate(well) => "It has a result for {well}, but no such well."
+    :name_too_long(well) => "The new name for {well} would be too long for a file."
+    :doubted(doubt) => describe_doubt(doubt)
+  }
+}
+
+fn describe_doubt(doubt: Doubt) -> Text {
+  match doubt {
+    :too_few_controls => "It needs at least one blank and one bright control that aren't mixed."
+    :reversed => "Its controls show it turned 180 degrees from what {records.plates_file} says."
+    :ambiguous => "Its controls fit, but the opposite wells don't rule out a reversed plate."
+    :unread(well) => "There's no clear reading for the control at {well}."
+    :too_close(blank, bright) => "Its controls fit neither way: blank {describe_control(blank)}, bright {describe_control(bright)}."
+  }
+}
+
+fn describe_control(control: Control) -> Text {
+  value = control.expected else panic("only controls that were read are compared")
+  "{control.position} reads {value.text().without_trailing_zeros()}"
+}
+
+pub fn preview_summary(planned: Plan) -> Text {
+  "{planned.moves().size.with_noun("file", "files")} to rename, {held(planned)}. Nothing was changed.\n"
+}
+
+fn held(planned: Plan) -> Text { "{planned.held_count().with_noun("plate", "plates")} held" }
