@@ -1,6 +1,6 @@
 // An experiment's folder on disk. No other module touches files.
 import io
-import ./inventory { Inventory }
+import ./inventory { Inventory, Move }
 import ./names
 import ./records { Records }
 
@@ -10,6 +10,12 @@ pub type Experiment { folder: io.Folder, lock: io.Lock }
 pub fn Experiment.open_to_read(path: Path) -> Experiment {
   folder = io.Folder.open_to_read(path)
   lock = folder.lock(shared: true)
+  Experiment { folder, lock }
+}
+
+pub fn Experiment.open_to_edit(path: Path) -> Experiment {
+  folder = io.Folder.open_to_edit(path)
+  lock = folder.lock()
   Experiment { folder, lock }
 }
 
@@ -35,6 +41,22 @@ pub fn Experiment.inventory(self) -> Inventory {
     entries.filter(entry => entry.stat.kind is not :file | :folder).map(entry => entry.name),
   )
 }
+
+// Each move is atomic and replaces nothing, so wherever this stops, every result is under one of
+// its two kinds of name.
+pub fn Experiment.apply(self, moves: [Move]) {
+  for parent in Set.of(moves.map(move => parent_of(move.to))) { @folder.make_folders(parent) }
+  for move in moves { @folder.rename_new(move.from, move.to) }
+
+  // An empty folder would suggest a variant that has no results. Children come before parents.
+  for entry in reverse @entries_below(names.renamed_folder) {
+    if entry.stat.kind is :folder { _ = @folder.remove_folder_if_empty(entry.name) }
+  }
+
+  _ = @folder.remove_folder_if_empty(names.renamed_folder)
+}
+
+fn parent_of(path: Str) -> Text { path.cut_last('/').0 }
 
 // Leaves out hidden files, such as .DS_Store. The names start with `top`.
 fn Experiment.entries_below(self, top: Str) -> List<io.Entry> {

@@ -11,6 +11,7 @@ import ./report
 // Renames a plate reader's results from well positions to enzyme variants.
 type Command =
   | preview(folder: cli.File, Options)                // show the folders that rename would make
+  | rename(folder: cli.File, Options)                 // rename the results of each confirmed plate
   | trace(folder: cli.File, plate: Text, well: Text)  // show where a well's liquid came from
 
 data Options {
@@ -50,6 +51,15 @@ fn preview(folder: Path, options: Options) -> u8 {
   exit_code(planned.held_count())
 }
 
+fn rename(folder: Path, options: Options) -> u8 {
+  opened = Experiment.open_to_edit(folder)
+  run = opened.records()
+  planned = make_plan(opened, run, options)
+  opened.apply(planned.moves())
+  print(report.overview(run, planned) + report.rename_summary(planned))
+  exit_code(planned.held_count())
+}
+
 fn trace_well(folder: Path, plate_name: Str, well_name: Str) -> u8 {
   run = Experiment.open_to_read(folder).records()
   unknown = NoSuchWell { plate: plate_name, well: well_name }
@@ -63,6 +73,7 @@ fn trace_well(folder: Path, plate_name: Str, well_name: Str) -> u8 {
 fn perform(command: Command) -> u8 {
   match command {
     :preview(folder, options) => preview(folder.path(), options)
+    :rename(folder, options) => rename(folder.path(), options)
     :trace(folder, plate_name, well_name) => trace_well(folder.path(), plate_name, well_name)
   }
 }

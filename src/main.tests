@@ -1,5 +1,7 @@
 // These tests run the real main on a simulated machine.
-import server/scenarios { CommandResult, remove_file, run_command, write_file }
+import server/scenarios {
+  CommandResult, check_concurrent, main_host, read_file, remove_file, run_command, write_file,
+}
 
 const plates = "plate,wells\nlib,6\nassay,6\n"
 
@@ -124,4 +126,76 @@ test "preview says why a plate is held, and exits with 1" with scenarios {
     expect_held("", "It isn't in plates.csv.")
     expect run_command("preview run --min-ratio 1").exit_code == 2
   })
+}
+
+// Every result's path, below the experiment's folder.
+fn result_paths() -> List<Text> {
+  paths = main_host().edit_disk(disk => disk.files.keys())
+  paths
+    .filter_map(path => Text(try path.strip_prefix("run/")))
+    .filter(path => path.has('/'))
+    .sorted()
+}
+
+const renamed_paths: List<Text> = [
+  "renamed/controls/blank@assay@A01.csv",
+  "renamed/controls/bright@assay@A02.csv",
+  "renamed/mixtures/mixture@assay@B02.csv",
+  "renamed/variants/A12V_L45P/A12V_L45P@assay@B01.csv",
+  "renamed/variants/WT/WT@assay@A03.csv",
+  "results/assay/B03.csv",
+]
+
+test "rename does what the preview showed, and only once" with scenarios {
+  with_experiment(() => {
+    before = result_paths()
+    shown = run_command("preview run").stdout
+    expect result_paths() == before
+    expect run_command("rename run") == CommandResult {
+      stdout: shown.replace("to rename", "renamed").replace(" Nothing was changed.", ""),
+    }
+
+    expect result_paths() == renamed_paths
+    expect read_file("run/renamed/variants/WT/WT@assay@A03.csv") == "0.7"
+    expect run_command("rename run").stdout.ends_with("0 files renamed, 0 plates held.\n")
+    expect result_paths() == renamed_paths
+  })
+}
+
+test "corrected records correct the names" with scenarios {
+  with_experiment(() => {
+    before = result_paths()
+    _ = run_command("rename run")
+    write_file("run/layout.csv", layout.replace("WT", "K9R"))
+    expect run_command("rename run").stdout.ends_with("1 file renamed, 0 plates held.\n")
+    expect read_file("run/renamed/variants/K9R/K9R@assay@A03.csv") == "0.7"
+    expect not main_host().edit_disk(disk => disk.is_folder("run/renamed/variants/WT"))
+
+    // Once the controls no longer confirm the plate, none of its labels can be trusted.
+    write_file(
+      "run/layout.csv",
+      layout.replace("A1,blank", "B3,blank").replace("A2,bright", "A1,bright"),
+    )
+    held = run_command("rename run")
+    expect held.exit_code == 1 and held.stdout.starts_with("Back to the reader's names:\n")
+    expect result_paths() == before
+  })
+}
+
+test "a second read of a plate neither replaces nor joins the first" with scenarios {
+  with_experiment(() => {
+    _ = run_command("rename run")
+    write_file("run/results/assay/A03.csv", "0.8")
+    held = run_command("rename run")
+    expect held.exit_code == 1 and held.stdout.contains("Was it read twice?")
+    expect result_paths() == (renamed_paths + ["results/assay/A03.csv"]).sorted()
+    expect read_file("run/renamed/variants/WT/WT@assay@A03.csv") == "0.7"
+  })
+}
+
+test "two commands at once act as if one ran after the other" with scenarios {
+  set_time_limit(120s)
+  first = each("rename run", "preview run")
+  second = each("rename run", "preview run")
+  with_experiment(() => check_concurrent(first, second))
 }

@@ -119,4 +119,8 @@ pub fn preview_summary(planned: Plan) -> Text {
   "{planned.moves().size.with_noun("file", "files")} to rename, {held(planned)}. Nothing was changed.\n"
 }
 
+pub fn rename_summary(planned: Plan) -> Text {
+  "{planned.moves().size.with_noun("file", "files")} renamed, {held(planned)}.\n"
+}
+
 fn held(planned: Plan) -> Text { "{planned.held_count().with_noun("plate", "plates")} held" }
