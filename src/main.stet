@@ -12,6 +12,7 @@ import ./report
 type Command =
   | preview(folder: cli.File, Options)                // show the folders that rename would make
   | rename(folder: cli.File, Options)                 // rename the results of each confirmed plate
+  | undo(folder: cli.File)                            // give every result its original name back
   | trace(folder: cli.File, plate: Text, well: Text)  // show where a well's liquid came from
 
 data Options {
@@ -60,6 +61,14 @@ fn rename(folder: Path, options: Options) -> u8 {
   exit_code(planned.held_count())
 }
 
+fn undo(folder: Path) -> u8 {
+  opened = Experiment.open_to_edit(folder)
+  planned = plan.undo(opened.inventory())
+  opened.apply(planned.moves)
+  print(report.undone(planned))
+  exit_code(planned.held.size)
+}
+
 fn trace_well(folder: Path, plate_name: Str, well_name: Str) -> u8 {
   run = Experiment.open_to_read(folder).records()
   unknown = NoSuchWell { plate: plate_name, well: well_name }
@@ -74,6 +83,7 @@ fn perform(command: Command) -> u8 {
   match command {
     :preview(folder, options) => preview(folder.path(), options)
     :rename(folder, options) => rename(folder.path(), options)
+    :undo(folder) => undo(folder.path())
     :trace(folder, plate_name, well_name) => trace_well(folder.path(), plate_name, well_name)
   }
 }

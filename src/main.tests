@@ -188,14 +188,28 @@ test "a second read of a plate neither replaces nor joins the first" with scenar
     write_file("run/results/assay/A03.csv", "0.8")
     held = run_command("rename run")
     expect held.exit_code == 1 and held.stdout.contains("Was it read twice?")
+    expect run_command("undo run").exit_code == 1
     expect result_paths() == (renamed_paths + ["results/assay/A03.csv"]).sorted()
     expect read_file("run/renamed/variants/WT/WT@assay@A03.csv") == "0.7"
   })
 }
 
+test "undo restores the reader's names without the records" with scenarios {
+  with_experiment(() => {
+    before = result_paths()
+    _ = run_command("rename run")
+    for name in ["plates", "layout", "transfers"] { remove_file("run/{name}.csv") }
+    expect run_command("undo run") == CommandResult { stdout: "5 files restored, 0 plates held.\n" }
+    expect result_paths() == before
+    expect read_file("run/results/assay/A03.csv") == "0.7"
+    expect not main_host().edit_disk(disk => disk.is_folder("run/renamed"))
+    expect run_command("undo .") == failure("\"results\": no such file or folder")
+  })
+}
+
 test "two commands at once act as if one ran after the other" with scenarios {
   set_time_limit(120s)
-  first = each("rename run", "preview run")
-  second = each("rename run", "preview run")
+  first = each("rename run", "undo run", "preview run")
+  second = each("rename run", "undo run", "preview run")
   with_experiment(() => check_concurrent(first, second))
 }

@@ -58,6 +58,24 @@ pub fn PlatePlan.moves(self) -> List<Move> {
   }
 }
 
+// Gives every file its original name back, which needs no records. It skips the renamed plates that
+// were read twice.
+pub data Undo { moves: List<Move> = [], held: List<(Text, Hold)> = [] }
+
+pub fn undo(files: Inventory) -> Undo {
+  var planned = Undo {}
+  for found in files.plates {
+    moves = found.files.filter_map(file => file.move(none))
+    if not moves.is_empty() and found.duplicate() is some((first, second)) {
+      planned.held.push((found.name, :read_twice(first, second)))
+    } else {
+      planned.moves += moves
+    }
+  }
+
+  planned
+}
+
 fn for_plate<E>(
   run: Records,
   found: PlateFiles,

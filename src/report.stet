@@ -2,7 +2,7 @@
 import printf
 import ./names
 import ./orientation { Control, Doubt }
-import ./plan { Hold, Placement, Plan }
+import ./plan { Hold, Placement, Plan, Undo }
 import ./plate { Spot }
 import ./records { Records }
 
@@ -46,7 +46,7 @@ pub fn overview(run: Records, planned: Plan) -> Text {
     }
 
     match entry.outcome {
-      :held(hold) => verdicts.push("{entry.found.name}: HELD FOR REVIEW. {describe_hold(hold)}")
+      :held(hold) => verdicts.push(held_line(entry.found.name, hold))
       :confirmed(placements) => {
         verdicts.push("{entry.found.name}: orientation confirmed")
         for placed in placements {
@@ -90,7 +90,11 @@ fn describe_placement(run: Records, placed: Placement, name: Str) -> Text {
   if is_in_place { "{name} ({source})" } else { "{name} <- {placed.file.path} ({source})" }
 }
 
-pub fn describe_hold(hold: Hold) -> Text {
+fn held_line(plate_name: Str, hold: Hold) -> Text {
+  "{plate_name}: HELD FOR REVIEW. {describe_hold(hold)}"
+}
+
+fn describe_hold(hold: Hold) -> Text {
   match hold {
     :read_twice(first, second) => "{first} and {second} are for the same well. Was it read twice?"
     :unlisted => "It isn't in {records.plates_file}."
@@ -116,11 +120,18 @@ fn describe_control(control: Control) -> Text {
 }
 
 pub fn preview_summary(planned: Plan) -> Text {
-  "{planned.moves().size.with_noun("file", "files")} to rename, {held(planned)}. Nothing was changed.\n"
+  "{tally(planned.moves().size, "to rename", planned.held_count())} Nothing was changed.\n"
 }
 
 pub fn rename_summary(planned: Plan) -> Text {
-  "{planned.moves().size.with_noun("file", "files")} renamed, {held(planned)}.\n"
+  "{tally(planned.moves().size, "renamed", planned.held_count())}\n"
 }
 
-fn held(planned: Plan) -> Text { "{planned.held_count().with_noun("plate", "plates")} held" }
+pub fn undone(planned: Undo) -> Text {
+  held = section("Plates:", planned.held.map(((name, hold)) => held_line(name, hold)))
+  printable(held + [tally(planned.moves.size, "restored", planned.held.size)])
+}
+
+fn tally(files: Int, verb: Str, held: Int) -> Text {
+  "{files.with_noun("file", "files")} {verb}, {held.with_noun("plate", "plates")} held."
+}
