@@ -1,6 +1,6 @@
 // An experiment's folder on disk. No other module touches files.
 import io
-import ./inventory { Inventory, Move }
+import ./inventory { Inventory, Leftover, Move }
 import ./names
 import ./records { Records }
 
@@ -36,15 +36,35 @@ pub fn Experiment.inventory(self) -> Inventory {
     fail @folder.error(names.results_folder, :missing)
   }
 
-  Inventory.of(
+  var found = Inventory.of(
     entries.filter(entry => entry.stat.kind is :file).map(entry => entry.name),
     entries.filter(entry => entry.stat.kind is not :file | :folder).map(entry => entry.name),
   )
+  found.separate_leftovers((a, b) => @is_one_file(a, b))
+  found
+}
+
+// Some network disks give different files the same identity, so this compares the bytes too.
+fn Experiment.is_one_file(self, a: Str, b: Str) -> Bool {
+  first = @folder.stat(a) else return false
+  second = @folder.stat(b) else return false
+  first.is_same_file(second) and @read(a) == @read(b)
+}
+
+fn Experiment.drop_leftover(self, leftover: Leftover) {
+  claim before io.Folder.remove(_, path, _) {
+    Experiment.is_one_file(a: path, b: leftover.kept) returned true
+  }
+
+  @folder.sync(parent_of(leftover.kept))
+  if not @is_one_file(leftover.path, leftover.kept) { fail @folder.error(leftover.path, :changed) }
+  @folder.remove(leftover.path)
 }
 
 // Each move is atomic and replaces nothing, so wherever this stops, every result is under one of
 // its two kinds of name.
-pub fn Experiment.apply(self, moves: [Move]) {
+pub fn Experiment.apply(self, leftovers: [Leftover], moves: [Move]) {
+  for leftover in leftovers { @drop_leftover(leftover) }
   for parent in Set.of(moves.map(move => parent_of(move.to))) { @folder.make_folders(parent) }
   for move in moves { @folder.rename_new(move.from, move.to) }
 
@@ -54,6 +74,9 @@ pub fn Experiment.apply(self, moves: [Move]) {
   }
 
   _ = @folder.remove_folder_if_empty(names.renamed_folder)
+
+  // An earlier run may have been cut off between a rename and its sync.
+  @folder.sync_tree()
 }
 
 fn parent_of(path: Str) -> Text { path.cut_last('/').0 }

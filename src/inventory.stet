@@ -46,8 +46,11 @@ pub fn PlateFiles.duplicate(self) -> (Text, Text)? {
   none
 }
 
+// A second name for the file at `kept`. A rename that's cut off leaves one on some disks.
+pub data Leftover { path: Text, kept: Text }
+
 // `strays` are the paths that aren't results.
-pub data Inventory { plates: List<PlateFiles>, strays: List<Text> }
+pub data Inventory { plates: List<PlateFiles>, strays: List<Text>, leftovers: List<Leftover> = [] }
 
 // `others` are links and the like, which are never results.
 pub fn Inventory.of(files: [Text], others: [Text]) -> Inventory {
@@ -66,4 +69,23 @@ pub fn Inventory.of(files: [Text], others: [Text]) -> Inventory {
   })
 
   Inventory { plates: plates.sorted_by(found => found.name[..]), strays: strays.sorted() }
+}
+
+// Sets the leftovers apart, so that they aren't taken for a second read of the plate.
+pub fn Inventory.separate_leftovers<E>(edit self, is_one_file: fn(Str, Str) -> Bool fails E) {
+  for edit found in @plates {
+    var kept_paths = Map<Text, Text>(), files = List<ResultFile>()
+
+    // Backward, so that the reader's own name is the one that's kept.
+    for file in reverse found.files {
+      kept = kept_paths.get_or_insert(file.origin.file, file.path)
+      if kept != file.path and is_one_file(file.path, kept) {
+        @leftovers.push(Leftover { path: file.path, kept })
+      } else {
+        files.push(file)
+      }
+    }
+
+    found.files = files.reversed()
+  }
 }

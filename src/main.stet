@@ -56,15 +56,16 @@ fn rename(folder: Path, options: Options) -> u8 {
   opened = Experiment.open_to_edit(folder)
   run = opened.records()
   planned = make_plan(opened, run, options)
-  opened.apply(planned.moves())
+  opened.apply(planned.leftovers, planned.moves())
   print(report.overview(run, planned) + report.rename_summary(planned))
   exit_code(planned.held_count())
 }
 
 fn undo(folder: Path) -> u8 {
   opened = Experiment.open_to_edit(folder)
-  planned = plan.undo(opened.inventory())
-  opened.apply(planned.moves)
+  files = opened.inventory()
+  planned = plan.undo(files)
+  opened.apply(files.leftovers, planned.moves)
   print(report.undone(planned))
   exit_code(planned.held.size)
 }

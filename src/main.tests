@@ -2,6 +2,7 @@
 import server/scenarios {
   CommandResult, check_concurrent, main_host, read_file, remove_file, run_command, write_file,
 }
+import ./names
 
 const plates = "plate,wells\nlib,6\nassay,6\n"
 
@@ -212,4 +213,43 @@ test "two commands at once act as if one ran after the other" with scenarios {
   first = each("rename run", "undo run", "preview run")
   second = each("rename run", "undo run", "preview run")
   with_experiment(() => check_concurrent(first, second))
+}
+
+// The original path and the contents of every result. A power cut during a rename may leave a file
+// under both of its names, and then it's listed once.
+fn results_by_origin() -> List<(Text, Text?)> {
+  var found = List<(Text, Text?)>()
+  for path in result_paths() {
+    origin = names.origin_of(path) else panic("{path} has lost its origin")
+    found.push_unique((origin.original_path(), read_file("run/{path}")))
+  }
+
+  found.sorted_by(result => result.0[..])
+}
+
+test "whatever fails, no result is lost, and a second run finishes the work" with scenarios {
+  set_time_limit(120s)
+  (first, second) = each(("rename", "rename"), ("rename", "undo"), ("undo", "undo"))
+  with_experiment(() => {
+    (original_paths, before) = (result_paths(), results_by_origin())
+    if first == "undo" { _ = run_command("rename run") }
+    interrupted = simulate(() => run_command("{first} run"))
+    expect results_by_origin() == before
+    if interrupted.exit_code != 0 or second != first {
+      expect run_command("{second} run").exit_code == 0
+    }
+
+    scenarios.power_loss()
+    expect result_paths() == if second == "undo" { original_paths } else { renamed_paths }
+    expect results_by_origin() == before
+  })
+}
+
+test "a copy with the same bytes isn't taken for a leftover" with scenarios {
+  with_experiment(() => {
+    _ = run_command("rename run")
+    write_file("run/results/assay/A03.csv", "0.7")
+    expect run_command("rename run").exit_code == 1
+    expect result_paths().size == renamed_paths.size + 1
+  })
 }

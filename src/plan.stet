@@ -1,6 +1,6 @@
 // Decides each result's label. It depends only on the records and on where the file came from, and
 // not on its present name, so a second run finishes or corrects the first.
-import ./inventory { Inventory, Move, PlateFiles, ResultFile }
+import ./inventory { Inventory, Leftover, Move, PlateFiles, ResultFile }
 import ./names { Label }
 import ./orientation { Control, Doubt, Ratio }
 import ./plate { Format, Spot, Well }
@@ -28,7 +28,7 @@ pub type Outcome = confirmed(List<Placement>) | held(Hold)
 
 pub data PlatePlan { found: PlateFiles, outcome: Outcome }
 
-pub data Plan { plates: List<PlatePlan>, strays: List<Text> }
+pub data Plan { plates: List<PlatePlan>, strays: List<Text>, leftovers: List<Leftover> }
 
 // `read_file` returns the contents of the file at a path.
 pub fn make<E>(
@@ -42,7 +42,7 @@ pub fn make<E>(
     outcome: for_plate(run, found, criteria, read_file),
   })
 
-  Plan { plates, strays: files.strays }
+  Plan { plates, strays: files.strays, leftovers: files.leftovers }
 }
 
 pub fn Plan.moves(self) -> List<Move> { @plates.flat_map(planned => planned.moves()) }

@@ -67,6 +67,10 @@ pub fn overview(run: Records, planned: Plan) -> Text {
   var lines = List<Text>()
   for folder in folders.keys().sorted() { lines += section("{folder}/", folders[folder]) }
   lines += section("Back to the reader's names:", restored)
+  lines += section(
+    "Extra names left by an interrupted run, which rename drops:",
+    planned.leftovers.map(leftover => "{leftover.path} (the same file as {leftover.kept})"),
+  )
   lines += section("Not labeled:", left)
   lines += section("Plates:", verdicts)
   printable(lines)
