@@ -4,7 +4,7 @@ import system
 import ./experiment { Experiment }
 import ./orientation { Ratio }
 import ./plan { Criteria, Plan }
-import ./plate { Spot, Well }
+import ./plate { Well }
 import ./records { Records }
 import ./report
 
@@ -76,7 +76,7 @@ fn trace_well(folder: Path, plate_name: Str, well_name: Str) -> u8 {
   found = run.plates.get(plate_name) else fail unknown
   well = Well.parse(well_name) else fail unknown
   if not found.format.has(well) { fail unknown }
-  print(report.trail(run, Spot { plate: plate_name, well }))
+  print(report.trail(run, plate_name, found, well))
   exit_done
 }
 

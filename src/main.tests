@@ -94,7 +94,7 @@ test "preview shows the folders by variant" with scenarios {
           results/assay/notes.txt (not a plate's result file)
 
         Plates:
-          assay: orientation confirmed
+          assay: confirmed as loaded forward
 
         5 files to rename, 0 plates held. Nothing was changed.
 
@@ -180,6 +180,44 @@ test "corrected records correct the names" with scenarios {
     held = run_command("rename run")
     expect held.exit_code == 1 and held.stdout.starts_with("Back to the reader's names:\n")
     expect result_paths() == before
+  })
+}
+
+const backward_plates = "plate,wells,loaded\nlib,6,\nassay,6,backward\n"
+
+test "a reversed plate is held until it's recorded as loaded backward" with scenarios {
+  with_experiment(() => {
+    // Saying so isn't enough, while the controls say otherwise.
+    reason = "Its controls show it turned 180 degrees from what plates.csv says."
+    write_file("run/plates.csv", backward_plates)
+    expect_held("", reason)
+
+    for (well, value) in [("A01", "0.04"), ("A02", "0.06"), ("B02", "1.2"), ("B03", "0.05")] {
+      write_file("run/results/assay/{well}.csv", value)
+    }
+
+    write_file("run/plates.csv", plates)
+    expect_held("", reason)
+    before = result_paths()
+    expect run_command("rename run").exit_code == 1 and result_paths() == before
+
+    write_file("run/plates.csv", backward_plates)
+    expect run_command("rename run").stdout.contains("assay: confirmed as loaded backward")
+    expect result_paths() == [
+      "renamed/controls/blank@assay@B03.csv",
+      "renamed/controls/bright@assay@B02.csv",
+      "renamed/mixtures/mixture@assay@A02.csv",
+      "renamed/variants/A12V_L45P/A12V_L45P@assay@A03.csv",
+      "renamed/variants/WT/WT@assay@B01.csv",
+      "results/assay/A01.csv",
+    ]
+
+    expect run_command("trace run assay B1").stdout == """
+      assay is recorded as loaded backward, so the reader's B01 is its A03
+      assay A03 holds WT from lib A03
+      transfers.csv, line 2: lib A03 -> assay A03
+
+      """
   })
 }
 

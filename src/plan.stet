@@ -5,7 +5,7 @@ import ./names { Label }
 import ./orientation { Control, Doubt, Ratio }
 import ./plate { Format, Spot, Well }
 import ./reading { Reading }
-import ./records { Records }
+import ./records { Plate, Records }
 import ./region { Region }
 import ./tracing { Content }
 
@@ -91,7 +91,7 @@ fn for_plate<E>(
   by_position = found.files.group_by(file => file.position)
   var blanks = List<Control>(), brights = List<Control>()
   for position in Region.whole(listed.format).wells() {
-    label = label_for(run, Spot { plate: found.name, well: position })
+    label = label_for(run, Spot { plate: found.name, well: listed.well_at(position) })
     if label is not some(:blank | :bright) { continue }
     opposite = listed.format.opposite(position)
     control = Control {
@@ -103,7 +103,7 @@ fn for_plate<E>(
     if label is some(:blank) { blanks.push(control) } else { brights.push(control) }
   }
 
-  decide(run, found, blanks, brights, criteria.ratio)
+  decide(run, listed, found, blanks, brights, criteria.ratio)
 }
 
 // A well with several files has a reading only if those that give one agree.
@@ -123,6 +123,7 @@ fn reading_in<E>(
 
 fn decide(
   run: Records,
+  listed: Plate,
   found: PlateFiles,
   blanks: [Control],
   brights: [Control],
@@ -135,7 +136,7 @@ fn decide(
 
   if orientation.judge(blanks, brights, ratio) is :doubted(doubt) { return :held(:doubted(doubt)) }
   placements = found.files.map(file => {
-    spot = Spot { plate: found.name, well: file.position }
+    spot = Spot { plate: found.name, well: listed.well_at(file.position) }
     Placement { file, content: run.bench.content(spot), label: label_for(run, spot) }
   })
 

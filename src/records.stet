@@ -1,7 +1,7 @@
 // The lab's records of an experiment: its plates, what they started with, and the transfers.
 import unicode
 import ./names
-import ./plate { Format, Spot }
+import ./plate { Format, Spot, Well }
 import ./region { Region }
 import ./sheet { Row }
 import ./tracing { Bench, Transfer }
@@ -10,7 +10,18 @@ pub const plates_file = "plates.csv"
 pub const layout_file = "layout.csv"
 pub const transfers_file = "transfers.csv"
 
-pub data Plate { format: Format }
+// Which way the plate went into the reader. The controls have to confirm either.
+pub type Loading = forward | backward
+
+pub data Plate { format: Format, loaded: Loading }
+
+// The well that the reader saw at this position.
+pub fn Plate.well_at(self, position: Well) -> Well {
+  match @loaded {
+    :forward => position
+    :backward => @format.opposite(position)
+  }
+}
 
 pub type Sample = variant(Text) | blank | bright
 
@@ -58,7 +69,13 @@ fn parse_plates(text: Str) -> Map<Text, Plate> {
     if not keys.add(unicode.name_key(name)) { fail row.mistake("plate {name} is listed twice") }
     format = Format.with_well_count(row.cell("wells").to_int() else 0)
       else fail row.mistake("a plate has 6, 12, 24, 48, 96, 384 or 1536 wells")
-    plates[name] = Plate { format }
+    loaded: Loading = match row.cell("loaded").lower_ascii() {
+      "" | "forward" => :forward
+      "backward" => :backward
+      else => fail row.mistake("a plate is loaded forward or backward")
+    }
+
+    plates[name] = Plate { format, loaded }
   }
 
   plates

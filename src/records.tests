@@ -45,6 +45,11 @@ test "a damaged sheet is refused" {
 }
 
 test "mistakes in the plates" {
+  expect Records.parse("plate,wells,loaded\nlib,96,sideways\n", layout, transfers) fails Mistake {
+    message: "a plate is loaded forward or backward",
+    ..,
+  }
+
   expect mistake("LIB,96") == "plates.csv, line 4: plate LIB is listed twice"
   expect mistake("x,{each("100", "", "many")}").ends_with("96, 384 or 1536 wells")
   expect mistake("{each("", "..", "a/b", "a@b")},96").contains("can't be a plate's name")

@@ -3,8 +3,8 @@ import printf
 import ./names
 import ./orientation { Control, Doubt }
 import ./plan { Hold, Placement, Plan, Undo }
-import ./plate { Spot }
-import ./records { Records }
+import ./plate { Spot, Well }
+import ./records { Plate, Records }
 
 // Names come from files and sheets, so they mustn't be able to steer the terminal.
 fn printable(lines: [Text]) -> Text {
@@ -13,9 +13,17 @@ fn printable(lines: [Text]) -> Text {
 
 fn describe_sample(run: Records, origin: Spot) -> Text { "{run.sample(origin)} from {origin}" }
 
-pub fn trail(run: Records, spot: Spot) -> Text {
+// `position` is the reader's name for the well.
+pub fn trail(run: Records, plate_name: Str, listed: Plate, position: Well) -> Text {
+  spot = Spot { plate: plate_name, well: listed.well_at(position) }
   found = run.bench.trail(spot)
   var lines = List<Text>()
+  if listed.loaded is :backward {
+    lines.push(
+      "{plate_name} is recorded as loaded backward, so the reader's {position} is its {spot.well}"
+    )
+  }
+
   match found.samples {
     [] => lines.push("{spot} holds no recorded sample")
     [only] => lines.push("{spot} holds {describe_sample(run, only)}")
@@ -48,7 +56,8 @@ pub fn overview(run: Records, planned: Plan) -> Text {
     match entry.outcome {
       :held(hold) => verdicts.push(held_line(entry.found.name, hold))
       :confirmed(placements) => {
-        verdicts.push("{entry.found.name}: orientation confirmed")
+        loaded = run.plates[entry.found.name].loaded
+        verdicts.push("{entry.found.name}: confirmed as loaded {loaded.name}")
         for placed in placements {
           target = placed.file.target(placed.label)
           if placed.label is none {
