@@ -65,3 +65,84 @@ test "a name may take up to 255 bytes" {
   expect outcome(layout_text: layout.replace("WT", "x".repeat(room + 1)))
     == :held(:name_too_long(Well { row: 0, column: 2 }))
 }
+
+// Four 6-well plates are interleaved into one of 24 wells, which are numbered row by row.
+type Place = Int where 0 <= it < 24
+
+fn place_name(place: Int) -> Text { "{["A", "B", "C", "D"][place / 6]}{place % 6 + 1}" }
+
+// A bench that knows nothing of the program: each well's starting materials, by name.
+fn model_wells(spills: [(Place, Place)]) -> List<List<Text>> {
+  var wells = List.filled_by(24, place => {
+    (row, column) = (place / 6, place % 6)
+    source = row % 2 * 2 + column % 2
+    material: Text = match row / 2 * 3 + column / 2 {
+      0 => "blank {source}"
+      1 => "bright {source}"
+      well => "V{source}{well}"
+    }
+
+    List.filled(1, material)
+  })
+
+  for (from, to) in spills {
+    for material in copy wells[from] { wells[to].push_unique(material) }
+  }
+
+  wells
+}
+
+fn interleaved_records(spills: [(Place, Place)], loaded: Str) -> Records {
+  var plates = "plate,wells,loaded\nbig,24,{loaded}\n", contents = "plate,wells,role,name\n"
+  var moves = "from_plate,from_wells,to_plate,to_wells\n"
+  for source, corner in ["A1", "A2", "B1", "B2"] {
+    plates += "s{source},6,\n"
+    contents += "s{source},A1,blank,\ns{source},A2,bright,\n"
+    for at, well in ["A3", "B1", "B2", "B3"] {
+      contents += "s{source},{well},variant,V{source}{at + 2}\n"
+    }
+
+    moves += "s{source},all,big,quadrant {corner}\n"
+  }
+
+  for (from, to) in spills {
+    if from != to { moves += "big,{place_name(from)},big,{place_name(to)}\n" }
+  }
+
+  Records.parse(plates, contents, moves)
+}
+
+test "whichever way a plate went in, each file gets the label of its liquid, or none" (
+  many_spills: List<(Place, Place)>,
+  activity: [u8; 24],
+  is_turned: Bool,
+  is_recorded_turned: Bool,
+) {
+  // More than three could leave no clean control, and then every plate would be held.
+  spills = many_spills.first_items(3)
+  var disk = Map<Text, Text>(), expected = Map<Text, Text>()
+  for place, materials in model_wells(spills) {
+    (prefix, value): (Text, Int) = match materials {
+      [only] if only.starts_with("blank") => ("controls/blank", 10)
+      [only] if only.starts_with("bright") => ("controls/bright", 200)
+      [only] => ("variants/{only}/{only}", Int(activity[place]))
+      else => ("mixtures/mixture", Int(activity[place]))
+    }
+
+    name = "{place_name(if is_turned { 23 - place } else { place })}.csv"
+    disk["results/big/{name}"] = "{value}"
+    expected["results/big/{name}"] = "renamed/{prefix}@big@{name}"
+  }
+
+  run = interleaved_records(spills, if is_recorded_turned { "backward" } else { "forward" })
+  criteria = Criteria { column: "reading", ratio: 3 }
+  planned = make(run, Inventory.of(disk.keys(), []), criteria, path => copy disk[path].bytes)
+  if is_turned != is_recorded_turned {
+    expect planned.held_count() == 1 and planned.moves().is_empty()
+  } else if planned.plates[0].outcome is :held(hold) {
+    // The samples opposite the controls may happen to look like them.
+    expect hold == :doubted(:ambiguous) and planned.moves().is_empty()
+  } else {
+    expect Map.of(planned.moves(), move => (move.from, move.to)) == expected
+  }
+}
