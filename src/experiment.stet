@@ -52,6 +52,7 @@ fn Experiment.is_one_file(self, a: Str, b: Str) -> Bool {
 }
 
 fn Experiment.drop_leftover(self, leftover: Leftover) {
+  claim never uses files except [files.read, io.Folder.sync, io.Folder.remove]
   claim before io.Folder.remove(_, path, _) {
     Experiment.is_one_file(a: path, b: leftover.kept) returned true
   }

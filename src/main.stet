@@ -2,6 +2,7 @@ import cli
 import io
 import system
 import ./experiment { Experiment }
+import ./names
 import ./orientation { Ratio }
 import ./plan { Criteria, Plan }
 import ./plate { Well }
@@ -33,6 +34,22 @@ const exit_done: u8 = 0
 const exit_held: u8 = 1
 const exit_failed: u8 = 2
 
+// No file is written or replaced, and a rename keeps the file's plate and position.
+claim never uses files except [
+  files.read,
+  io.Folder.open_to_edit,
+  io.Folder.lock,
+  io.Folder.make_folders,
+  io.Folder.rename_new,
+  io.Folder.remove_folder_if_empty,
+  io.Folder.sync_tree,
+  Experiment.drop_leftover,
+]
+
+claim before io.Folder.rename_new(_, from, to, _, _) {
+  names.origin_of(from) is not none and names.origin_of(to) == names.origin_of(from)
+}
+
 fn print(text: Str) { io.with_stdout(add => add(text)) }
 
 fn make_plan(opened: Experiment, run: Records, options: Options) -> Plan {
@@ -45,6 +62,8 @@ fn exit_code(held_count: Int) -> u8 {
 }
 
 fn preview(folder: Path, options: Options) -> u8 {
+  claim never uses files except [files.read, io.Folder.lock]
+
   opened = Experiment.open_to_read(folder)
   run = opened.records()
   planned = make_plan(opened, run, options)

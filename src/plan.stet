@@ -51,6 +51,12 @@ pub fn Plan.held_count(self) -> Int { @plates.count(planned => planned.outcome i
 
 // A held plate's files lose any labels that they were given before.
 pub fn PlatePlan.moves(self) -> List<Move> {
+  claim if @outcome is :held(_) {
+    every move in result {
+      names.origin_of(move.from) is some(origin) and move.to == origin.original_path()
+    }
+  }
+
   match @outcome {
     :confirmed(placements) => placements.filter_map(placed => placed.file.move(placed.label))
     :held(:read_twice(_, _)) => []
@@ -132,6 +138,15 @@ fn decide(
   claim if result is :confirmed(_) {
     orientation.controls_pass(blanks, brights, ratio)
       and not orientation.could_be_reversed(blanks, brights, ratio)
+  }
+
+  // Each file of a confirmed plate gets the label of the well that the reader saw there.
+  claim if result is :confirmed(placed) {
+    placed.size == found.files.size and every at, file in found.files {
+      placed[at].file == file
+        and placed[at].label
+          == label_for(run, Spot { plate: found.name, well: listed.well_at(file.position) })
+    }
   }
 
   if orientation.judge(blanks, brights, ratio) is :doubted(doubt) { return :held(:doubted(doubt)) }
