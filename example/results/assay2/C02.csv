@@ -1,0 +1,3 @@
+seconds,reading
+0,0.045
+600,0.624
