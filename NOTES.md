@@ -19,3 +19,27 @@
 4. I can always get back a file's original plate and position, even without the records.
 5. No result is lost, overwritten or altered, even if the command is cut off halfway.
 6. A preview changes nothing, and a rename does what the preview showed.
+
+## Other rules that a user would notice
+- A transfer adds to its target and never empties its source. Volumes and other extra columns are
+  ignored, so even a transfer of 0 µl counts.
+- The layout is in place before the first transfer. A well that it doesn't list starts empty.
+- A row of transfers is refused if all its source wells are empty, or if it fills one of them.
+- Any mistake in the records stops the command before it renames anything.
+- A control that another sample or control went into is a mixture, and isn't used in the check.
+- A blank counts by its distance from zero, and a bright control has to be above zero. Readings are
+  rounded to six places. One beyond about 9 trillion, or in a UTF-16 file, counts as unread.
+- If a well has several text files, those that give a reading have to agree.
+- A file from a well with no recorded sample keeps its name. So do links, and files that aren't
+  named for a well. They're listed, and don't change the exit code. Hidden files are ignored.
+- A plate is also held if it isn't in plates.csv, has a result for a well that it lacks, or would
+  need a file name of over 255 bytes.
+- When a plate that was renamed becomes held, `rename` gives its files their original names back.
+- Two files with one position and extension mean that the plate was read twice. It's held, and no
+  command moves its files until one read is taken away.
+- In a variant's file name, `/ \ : * ? " < > | @`, control characters and a dot at either end become
+  `_`. Two variants that would then differ only by case, or not at all, are refused.
+- A plate's name can't have those characters, and has to be spelled the same everywhere.
+- renamed/ belongs to the command, which moves results back into place there and removes empty
+  folders.
+- `trace` takes the position in the file's name. It follows the records, and doesn't check controls.
