@@ -37,6 +37,8 @@
 - When a plate that was renamed becomes held, `rename` gives its files their original names back.
 - Two files with one position and extension mean that the plate was read twice. It's held, and no
   command moves its files until one read is taken away.
+- Two hard links to one result aren't a second read. `rename` and `undo` drop the extra name, which
+  is what an interrupted rename leaves on some disks.
 - In a variant's file name, `/ \ : * ? " < > | @`, control characters and a dot at either end become
   `_`. Two variants that would then differ only by case, or not at all, are refused.
 - A plate's name can't have those characters, and has to be spelled the same everywhere.
