@@ -28,3 +28,11 @@ test "plates are known by their number of wells" {
   expect Format.with_well_count(384) == :wells_384
   expect Format.with_well_count(100) is none
 }
+
+test "each size of plate ends at its standard corner" {
+  corners = [6, 12, 24, 48, 96, 384, 1536].filter_map(count => {
+    "{(try Format.with_well_count(count)).opposite(Well { row: 0, column: 0 })}"
+  })
+
+  expect corners == ["B03", "C04", "D06", "F08", "H12", "P24", "AF48"]
+}

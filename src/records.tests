@@ -29,6 +29,16 @@ test "a partly filled plate is stamped into a quadrant, and gets a reagent" {
   expect records.sample(spot("lib", "B2")) == :blank
 }
 
+test "a sample that's added to a quadrant of 12 wells mixes with what's in row C" {
+  records = Records.parse(
+    plates + "small,12\n",
+    layout + "small,C3,variant,G7S\n",
+    transfers + "lib,A1,small,quadrant A1\n",
+  )
+  expect records.bench.content(spot("small", "C3"))
+    == :mixture(spot("small", "C3"), spot("lib", "A1"))
+}
+
 test "a spreadsheet's export is read as it comes" {
   exported = "\u{feff}Note; Wells ;Plate\r\n;;\r\nx;96; lib\u{a0}\r\n"
   expect Records.parse(exported, layout, transfers).plates.keys() == ["lib"]

@@ -27,8 +27,13 @@ pub fn Region.parse(text: Str, format: Format) -> Region? {
 // A quadrant is every second row and column, so four of them interleave. It's named by its first
 // well because the makers of liquid handlers disagree on how to number the four.
 fn quadrant(first: Well, format: Format) -> Region? {
-  if first.row > 1 or first.column > 1 or format.columns % 2 != 0 { return none }
-  Region { first, rows: format.rows / 2, columns: format.columns / 2, spacing: 2 }
+  if first.row > 1 or first.column > 1 { return none }
+  Region {
+    first,
+    rows: (format.rows - first.row).ceil_div(2),
+    columns: (format.columns - first.column).ceil_div(2),
+    spacing: 2,
+  }
 }
 
 // Lists the wells row by row.

@@ -21,10 +21,16 @@ test "a small plate lands on every second row and column" {
 }
 
 test "four quadrants fill each well of a plate exactly once" {
-  format = each(Format.wells_24, Format.wells_96, Format.wells_384, Format.wells_1536)
+  format = each(Format.all)
   filled = ["A1", "A2", "B1", "B2"].flat_map(corner => region("quadrant {corner}", format).wells())
   expect filled.sorted() == region("all", format).wells()
   expect filled.size == format.well_count()
+}
+
+test "a quadrant reaches an odd last row or column" {
+  expect "{region("quadrant A2", :wells_12).wells()}" == "[A02, A04, C02, C04]"
+  expect "{region("quadrant B2", :wells_12).wells()}" == "[B02, B04]"
+  expect "{region("quadrant B1", :wells_6).wells()}" == "[B01, B03]"
 }
 
 test "one well fills a block, and a block fills one of its own shape" {
@@ -38,5 +44,4 @@ test "one well fills a block, and a block fills one of its own shape" {
 test "a region has to be on the plate" {
   text = each("I1", "A13", "A1:I1", "B2:A3", "B2:C1", "A1:", "quadrant C1", "quadrant 1", "")
   expect Region.parse(text, :wells_96) is none
-  expect Region.parse("quadrant A1", :wells_6) is none
 }
