@@ -10,6 +10,9 @@ pub const plates_file = "plates.csv"
 pub const layout_file = "layout.csv"
 pub const transfers_file = "transfers.csv"
 
+const layout_columns: [Str] = ["plate", "wells", "role", "name"]
+const transfer_columns: [Str] = ["from_plate", "from_wells", "to_plate", "to_wells"]
+
 // Which way the plate went into the reader. The controls have to confirm either.
 pub type Loading = forward | backward
 
@@ -42,16 +45,67 @@ pub type Records {
   // The line of transfers.csv for each of the bench's transfers.
   pub readonly transfer_lines: List<Int> = [],
 }
+  claim every spot: Spot { @bench.samples.has(spot) == @samples.has(spot) }
 
 // Takes the text of each of the three files.
 pub fn Records.parse(plates_text: Str, layout_text: Str, transfers_text: Str) -> Records {
+  // The samples are exactly those that the layout's rows place.
+  claim if succeeds and sheet.rows(layout_file, layout_text, layout_columns) returns rows {
+    lists_samples(result.samples, rows, result.plates)
+  }
+
+  // The transfers that are traced are exactly those that the rows ask for.
+  claim if succeeds and sheet.rows(transfers_file, transfers_text, transfer_columns) returns rows {
+    lists_transfers(result.bench.transfers, rows, result.plates)
+  }
+
   plates = parse_plates(plates_text)
-  layout = parse_layout(layout_text, plates)
+  layout = parse_layout(sheet.rows(layout_file, layout_text, layout_columns), plates)
   bench = Bench.new(Set.of(layout.samples.keys()), layout.reagents)
   var records = Records { plates, samples: layout.samples, bench }
-  columns: [Str] = ["from_plate", "from_wells", "to_plate", "to_wells"]
-  for row in sheet.rows(transfers_file, transfers_text, columns) { records.add_transfers(row) }
+  rows = sheet.rows(transfers_file, transfers_text, transfer_columns)
+  spec start = records
+  for at, row in rows {
+    invariant identical(records.plates, start.plates) and identical(records.samples, start.samples)
+    invariant lists_transfers(records.bench.transfers, rows[..at], start.plates)
+
+    records.add_transfers(row)
+  }
+
   records
+}
+
+// Whether a row of the layout is about this well.
+spec fn covers(row: Row, plates: Map<Text, Plate>, spot: Spot) -> Bool {
+  spot.plate == row.cell("plate")
+    and parse_region(row, "plate", "wells", plates) returns wells
+    and wells.has(spot.well)
+}
+
+spec fn places(row: Row, plates: Map<Text, Plate>, spot: Spot, sample: Sample) -> Bool {
+  covers(row, plates, spot) and parse_role(row) returns some(role) and role == sample
+}
+
+spec fn lists_samples(samples: Map<Spot, Sample>, rows: [Row], plates: Map<Text, Plate>) -> Bool {
+  every spot: Spot {
+    every sample: Sample {
+      (samples.get(spot) == sample) == any row in rows { places(row, plates, spot, sample) }
+    }
+  }
+}
+
+spec fn asks_for(row: Row, plates: Map<Text, Plate>, transfer: Transfer) -> Bool {
+  transfer.from.plate == row.cell("from_plate")
+    and transfer.to.plate == row.cell("to_plate")
+    and parse_region(row, "from_plate", "from_wells", plates) returns source
+    and parse_region(row, "to_plate", "to_wells", plates) returns target
+    and region.joins(source, target, transfer.from.well, transfer.to.well)
+}
+
+spec fn lists_transfers(transfers: [Transfer], rows: [Row], plates: Map<Text, Plate>) -> Bool {
+  every transfer: Transfer {
+    transfers.has(transfer) == any row in rows { asks_for(row, plates, transfer) }
+  }
 }
 
 pub fn Records.sample(self, origin: Spot) -> Sample {
@@ -83,9 +137,13 @@ fn parse_plates(text: Str) -> Map<Text, Plate> {
 
 data Layout { samples: Map<Spot, Sample> = Map(), reagents: Set<Spot> = Set() }
 
-fn parse_layout(text: Str, plates: Map<Text, Plate>) -> Layout {
+fn parse_layout(rows: [Row], plates: Map<Text, Plate>) -> Layout {
+  claim if succeeds { lists_samples(result.samples, rows, plates) }
+
   var layout = Layout {}, variants_by_folder = Map<Text, Text>()
-  for row in sheet.rows(layout_file, text, ["plate", "wells", "role", "name"]) {
+  for at, row in rows {
+    invariant lists_samples(layout.samples, rows[..at], plates)
+
     sample = parse_role(row)
     if sample is some(:variant(name)) {
       // Many disks ignore case, so wt and WT would share a folder too.
@@ -95,17 +153,42 @@ fn parse_layout(text: Str, plates: Map<Text, Plate>) -> Layout {
       }
     }
 
-    for well in parse_region(row, "plate", "wells", plates).wells() {
-      spot = Spot { plate: row.cell("plate"), well }
-      if layout.samples.has(spot) or layout.reagents.has(spot) {
-        fail row.mistake("{spot} is listed twice")
-      }
-
-      if sample is some(held) { layout.samples[spot] = held } else { layout.reagents.add(spot) }
-    }
+    layout.fill(row, parse_region(row, "plate", "wells", plates).wells(), sample)
   }
 
   layout
+}
+
+// With no sample, the wells hold a reagent.
+fn Layout.fill(edit self, row: Row, wells: [Well], sample: Sample?) {
+  claim if succeeds {
+    is_filled(old @samples, @samples, row.cell("plate"), wells, sample)
+  }
+
+  for at, well in wells {
+    invariant is_filled(old @samples, @samples, row.cell("plate"), wells[..at], sample)
+
+    spot = Spot { plate: row.cell("plate"), well }
+    if @samples.has(spot) or @reagents.has(spot) { fail row.mistake("{spot} is listed twice") }
+    if sample is some(held) { @samples[spot] = held } else { @reagents.add(spot) }
+  }
+}
+
+// Whether these wells had no sample and now have this one, while no other well has changed.
+spec fn is_filled(
+  was: Map<Spot, Sample>,
+  now: Map<Spot, Sample>,
+  plate_name: Str,
+  wells: [Well],
+  sample: Sample?,
+) -> Bool {
+  every spot: Spot {
+    if spot.plate == plate_name and wells.has(spot.well) {
+      not was.has(spot) and now.get(spot) == sample
+    } else {
+      now.get(spot) == was.get(spot)
+    }
+  }
 }
 
 // Returns none for a reagent.
@@ -127,6 +210,11 @@ fn parse_region(
   wells_column: Str,
   plates: Map<Text, Plate>,
 ) -> Region {
+  claim if succeeds {
+    plates.get(row.cell(plate_column)) is some(listed)
+      and Region.parse(row.cell(wells_column), listed.format) == result
+  }
+
   name = row.cell(plate_column)
   wells = row.cell(wells_column)
   found = plates.get(name) else fail row.mistake("plate \"{name}\" isn't in {plates_file}")
@@ -135,15 +223,37 @@ fn parse_region(
   )
 }
 
-fn Records.add_transfers(edit self, row: Row) {
-  source = parse_region(row, "from_plate", "from_wells", @plates)
-  target = parse_region(row, "to_plate", "to_wells", @plates)
+fn parse_transfers(row: Row, plates: Map<Text, Plate>) -> List<Transfer> {
+  claim if succeeds {
+    every transfer: Transfer { result.has(transfer) == asks_for(row, plates, transfer) }
+  }
+
+  source = parse_region(row, "from_plate", "from_wells", plates)
+  target = parse_region(row, "to_plate", "to_wells", plates)
   pairs = region.pair_wells(source, target)
     else fail row.mistake("{source.shape()} wells don't fit {target.shape()} wells")
-  transfers = pairs.map(((from, to)) => Transfer {
+  prove every transfer: Transfer {
+    if asks_for(row, plates, transfer) { pairs.has((transfer.from.well, transfer.to.well)) }
+  }
+
+  pairs.map(((from, to)) => Transfer {
     from: Spot { plate: row.cell("from_plate"), well: from },
     to: Spot { plate: row.cell("to_plate"), well: to },
   })
+}
+
+fn Records.add_transfers(edit self, row: Row) {
+  claim identical(@plates, old @plates) and identical(@samples, old @samples)
+
+  // A row's transfers come after all the earlier ones.
+  claim if succeeds {
+    (old @bench.transfers).is_prefix_of(@bench.transfers) and every transfer: Transfer {
+      @bench.transfers[(old @bench.transfers).size..].has(transfer)
+        == asks_for(row, @plates, transfer)
+    }
+  }
+
+  transfers = parse_transfers(row, @plates)
 
   // What such a well passes on would depend on an order that the row doesn't give.
   sources = Set.of(transfers.map(transfer => transfer.from))
@@ -157,7 +267,10 @@ fn Records.add_transfers(edit self, row: Row) {
     fail row.mistake("nothing is recorded in {place} yet. Are the transfers in order?")
   }
 
-  for transfer in transfers {
+  for at, transfer in transfers {
+    invariant @bench.transfers == old @bench.transfers + transfers[..at]
+    invariant @bench.samples == old @bench.samples
+
     @bench.pour(transfer)
     @transfer_lines.push(row.line)
   }
