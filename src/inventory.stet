@@ -7,7 +7,7 @@ pub type ResultFile {
   pub readonly origin: Origin,
   pub readonly position: Well,
 }
-  claim names.origin_of(@path) == @origin
+  claim names.origin_of(@path) == @origin and @origin.position() == @position
 
 pub fn ResultFile.at(path: Str) -> ResultFile? {
   origin = try names.origin_of(path)
@@ -20,19 +20,25 @@ pub type Move { pub readonly from: Text, pub readonly to: Text }
 
 // With no label, a file belongs under the reader's name for it.
 pub fn ResultFile.target(self, label: Label?) -> Text {
-  claim names.origin_of(result) == @origin
+  claim names.origin_of(result) == @origin and names.bears(result, label)
 
   if label is some(given) { @origin.labeled_path(given) } else { @origin.original_path() }
 }
 
 // Returns none if the file is there already.
 pub fn ResultFile.move(self, label: Label?) -> Move? {
+  claim match result {
+    some(move) => move.from == @path and names.bears(move.to, label)
+    none => names.bears(@path, label)
+  }
+
   to = @target(label)
   if to == @path { none } else { Move { from: @path, to } }
 }
 
 // The results of one plate, in order of position.
-pub data PlateFiles { name: Text, files: List<ResultFile> }
+pub type PlateFiles { pub readonly name: Text, pub readonly files: List<ResultFile> }
+  claim every file in @files { file.origin.plate == @name }
 
 // Finds two files of one kind for the same position. The plate was then read twice, perhaps once
 // each way around, and moving any of its files could blend the two.
@@ -56,6 +62,10 @@ pub data Inventory { plates: List<PlateFiles>, strays: List<Text>, leftovers: Li
 pub fn Inventory.of(files: [Text], others: [Text]) -> Inventory {
   var by_plate = Map<Text, List<ResultFile>>(), strays = copy others
   for path in files {
+    invariant every name, found in by_plate {
+      every file in found { file.origin.plate == name }
+    }
+
     if ResultFile.at(path) is some(file) {
       by_plate.get_or_insert(file.origin.plate, []).push(file)
     } else {
@@ -78,6 +88,8 @@ pub fn Inventory.separate_leftovers<E>(edit self, is_one_file: fn(Str, Str) -> B
 
     // Backward, so that the reader's own name is the one that's kept.
     for file in reverse found.files {
+      invariant every each in files { each.origin.plate == found.name }
+
       kept = kept_paths.get_or_insert(file.origin.file, file.path)
       if kept != file.path and is_one_file(file.path, kept) {
         @leftovers.push(Leftover { path: file.path, kept })

@@ -50,6 +50,12 @@ claim before io.Folder.rename_new(_, from, to, _, _) {
   names.origin_of(from) is not none and names.origin_of(to) == names.origin_of(from)
 }
 
+// A file is only ever moved to its own well's label, or back to the reader's name for it.
+claim before io.Folder.rename_new(_, from, to, _, _) {
+  names.bears(to, none)
+    or (last Experiment.records returned run and plan.is_rightly_labeled(run, from, to))
+}
+
 fn print(text: Str) { io.with_stdout(add => add(text)) }
 
 fn make_plan(opened: Experiment, run: Records, options: Options) -> Plan {
@@ -75,7 +81,13 @@ fn rename(folder: Path, options: Options) -> u8 {
   opened = Experiment.open_to_edit(folder)
   run = opened.records()
   planned = make_plan(opened, run, options)
-  opened.apply(planned.leftovers, planned.moves())
+  moves = planned.moves()
+  prove every move in moves {
+    names.bears(move.to, none) or plan.is_rightly_labeled(run, move.from, move.to)
+  }
+
+  prove last Experiment.records returned parsed and identical(parsed, run)
+  opened.apply(planned.leftovers, moves)
   print(report.overview(run, planned) + report.rename_summary(planned))
   exit_code(planned.held_count())
 }

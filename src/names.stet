@@ -18,14 +18,35 @@ pub data Origin { plate: Part, file: Part }
 
 pub type Label = variant(Part) | blank | bright | mixture
 
+// Whether someone who reads this path sees that label on it.
+pub spec fn bears(path: Str, label: Label?) -> Bool {
+  shown = path.cut('@').0
+  match label {
+    none => path.cut('/').0 == "results" and shown == path
+    some(:variant(name)) => shown == "renamed/variants/{name}/{name}"
+    some(:blank) => shown == "renamed/controls/blank"
+    some(:bright) => shown == "renamed/controls/bright"
+    some(:mixture) => shown == "renamed/mixtures/mixture"
+  }
+}
+
+// No variant's name, however odd, makes a path look like another variant's, or like a control's.
+pub proof fn bears_one_label(path: Str, a: Label?, b: Label?) {
+  require bears(path, a) and bears(path, b)
+
+  claim a == b
+}
+
 pub fn Origin.original_path(self) -> Text {
   claim origin_of(result) == self
+  claim bears(result, none)
 
   "{results_folder}/{@plate}/{@file}"
 }
 
 pub fn Origin.labeled_path(self, label: Label) -> Text {
   claim origin_of(result) == self
+  claim bears(result, label)
 
   prefix = match label {
     :variant(name) => "variants/{name}/{name}"

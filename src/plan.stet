@@ -8,6 +8,7 @@ import ./reading { Reading }
 import ./records { Plate, Records }
 import ./region { Region }
 import ./tracing { Content }
+import ./labels
 
 // The longest file name that common file systems take.
 const max_name_bytes = 255
@@ -30,6 +31,30 @@ pub data PlatePlan { found: PlateFiles, outcome: Outcome }
 
 pub data Plan { plates: List<PlatePlan>, strays: List<Text>, leftovers: List<Leftover> }
 
+// Whether `path` bears the label of the well that the reader saw, when it wrote the file `from`.
+pub spec fn is_rightly_labeled(run: Records, from: Str, path: Str) -> Bool {
+  opaque
+
+  names.origin_of(from) is some(origin)
+    and origin.position() is some(position)
+    and any label: Label? {
+      fits_position(run, origin.plate, position, label) and names.bears(path, label)
+    }
+}
+
+spec fn fits_position(run: Records, plate_name: Text, position: Well, label: Label?) -> Bool {
+  run.plates.get(plate_name) is some(listed)
+    and listed.format.has(position)
+    and labels.fits(run, Spot { plate: plate_name, well: listed.well_at(position) }, label)
+}
+
+// Whether each file has one placement, with its well's label.
+spec fn places_all(run: Records, found: PlateFiles, placed: [Placement]) -> Bool {
+  placed.size == found.files.size and every at, file in found.files {
+    placed[at].file == file and fits_position(run, found.name, file.position, placed[at].label)
+  }
+}
+
 // `read_file` returns the contents of the file at a path.
 pub fn make<E>(
   run: Records,
@@ -37,6 +62,22 @@ pub fn make<E>(
   criteria: Criteria,
   read_file: fn(Str) -> List<u8> fails E,
 ) -> Plan {
+  claim if succeeds {
+    every planned in result.plates {
+      if planned.outcome is :confirmed(placed) { places_all(run, planned.found, placed) }
+    }
+  }
+
+  claim if succeeds {
+    every planned in result.plates {
+      every move: Move {
+        if planned.allows(move) and not names.bears(move.to, none) {
+          is_rightly_labeled(run, move.from, move.to)
+        }
+      }
+    }
+  }
+
   plates = files.plates.map(found => PlatePlan {
     found,
     outcome: for_plate(run, found, criteria, read_file),
@@ -45,7 +86,23 @@ pub fn make<E>(
   Plan { plates, strays: files.strays, leftovers: files.leftovers }
 }
 
-pub fn Plan.moves(self) -> List<Move> { @plates.flat_map(planned => planned.moves()) }
+// Whether the move takes a file to the label that was decided for it, or else takes its label off.
+spec fn PlatePlan.allows(self, move: Move) -> Bool {
+  match @outcome {
+    :confirmed(placements) => any placed in placements {
+      move.from == placed.file.path and names.bears(move.to, placed.label)
+    }
+    :held(_) => names.bears(move.to, none)
+  }
+}
+
+pub fn Plan.moves(self) -> List<Move> {
+  claim every move in result {
+    any planned in @plates { planned.allows(move) }
+  }
+
+  @plates.flat_map(planned => planned.moves())
+}
 
 pub fn Plan.held_count(self) -> Int { @plates.count(planned => planned.outcome is :held(_)) }
 
@@ -54,6 +111,23 @@ pub fn PlatePlan.moves(self) -> List<Move> {
   claim if @outcome is :held(_) {
     every move in result {
       names.origin_of(move.from) is some(origin) and move.to == origin.original_path()
+    }
+  }
+
+  claim every move in result { @allows(move) }
+
+  // No file of a confirmed plate is left under the wrong label.
+  claim if @outcome is :confirmed(placements) {
+    every placed in placements {
+      names.bears(placed.file.path, placed.label)
+        or any move in result { move.from == placed.file.path }
+    }
+  }
+
+  // Nor does a held plate keep a label, unless it was read twice.
+  claim if @outcome is :held(hold) and hold is not :read_twice(_, _) {
+    every file in @found.files {
+      names.bears(file.path, none) or any move in result { move.from == file.path }
     }
   }
 
@@ -69,8 +143,12 @@ pub fn PlatePlan.moves(self) -> List<Move> {
 pub data Undo { moves: List<Move> = [], held: List<(Text, Hold)> = [] }
 
 pub fn undo(files: Inventory) -> Undo {
+  claim every move in result.moves { names.bears(move.to, none) }
+
   var planned = Undo {}
   for found in files.plates {
+    invariant every move in planned.moves { names.bears(move.to, none) }
+
     moves = found.files.filter_map(file => file.move(none))
     if not moves.is_empty() and found.duplicate() is some((first, second)) {
       planned.held.push((found.name, :read_twice(first, second)))
@@ -88,6 +166,8 @@ fn for_plate<E>(
   criteria: Criteria,
   read_file: fn(Str) -> List<u8> fails E,
 ) -> Outcome {
+  claim if succeeds and result is :confirmed(placed) { places_all(run, found, placed) }
+
   if found.duplicate() is some((first, second)) { return :held(:read_twice(first, second)) }
   listed = run.plates.get(found.name) else return :held(:unlisted)
   for file in found.files {
@@ -97,7 +177,7 @@ fn for_plate<E>(
   by_position = found.files.group_by(file => file.position)
   var blanks = List<Control>(), brights = List<Control>()
   for position in Region.whole(listed.format).wells() {
-    label = label_for(run, Spot { plate: found.name, well: listed.well_at(position) })
+    label = labels.label_for(run, Spot { plate: found.name, well: listed.well_at(position) })
     if label is not some(:blank | :bright) { continue }
     opposite = listed.format.opposite(position)
     control = Control {
@@ -135,24 +215,21 @@ fn decide(
   brights: [Control],
   ratio: Ratio,
 ) -> Outcome {
+  proved require run.plates.get(found.name) == listed
+  proved require every file in found.files { listed.format.has(file.position) }
+
   claim if result is :confirmed(_) {
     orientation.controls_pass(blanks, brights, ratio)
       and not orientation.could_be_reversed(blanks, brights, ratio)
   }
 
   // Each file of a confirmed plate gets the label of the well that the reader saw there.
-  claim if result is :confirmed(placed) {
-    placed.size == found.files.size and every at, file in found.files {
-      placed[at].file == file
-        and placed[at].label
-          == label_for(run, Spot { plate: found.name, well: listed.well_at(file.position) })
-    }
-  }
+  claim if result is :confirmed(placed) { places_all(run, found, placed) }
 
   if orientation.judge(blanks, brights, ratio) is :doubted(doubt) { return :held(:doubted(doubt)) }
   placements = found.files.map(file => {
     spot = Spot { plate: found.name, well: listed.well_at(file.position) }
-    Placement { file, content: run.bench.content(spot), label: label_for(run, spot) }
+    Placement { file, content: run.bench.content(spot), label: labels.label_for(run, spot) }
   })
 
   for placed in placements {
@@ -163,37 +240,4 @@ fn decide(
   }
 
   :confirmed(placements)
-}
-
-spec fn holds(run: Records, spot: Spot, sample: Spot) -> Bool {
-  run.bench.samples.has(sample) and tracing.reaches(run.bench.transfers, sample, spot)
-}
-
-// Returns none for a well with no sample in it.
-fn label_for(run: Records, spot: Spot) -> Label? {
-  claim (result is none) == every sample in run.bench.samples { not holds(run, spot, sample) }
-
-  // A well that two samples went into is a mixture, and no other is.
-  claim (result is some(:mixture)) == any a in run.bench.samples {
-    any b in run.bench.samples { a != b and holds(run, spot, a) and holds(run, spot, b) }
-  }
-
-  // No variant's name goes on another's result.
-  claim if result is some(:variant(name)) {
-    every sample in run.bench.samples {
-      if holds(run, spot, sample) {
-        run.samples.get(sample) is some(:variant(variant)) and name == names.file_safe(variant)
-      }
-    }
-  }
-
-  match run.bench.content(spot) {
-    :empty | :reagent => none
-    :mixture(_, _) => :mixture
-    :single(origin) => match run.sample(origin) {
-      :variant(name) => :variant(names.file_safe(name))
-      :blank => :blank
-      :bright => :bright
-    }
-  }
 }

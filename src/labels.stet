@@ -1,0 +1,64 @@
+// Says what each well is labeled, from the samples that reached it.
+import ./names { Label }
+import ./plate { Spot }
+import ./records { Records, Sample }
+import ./tracing
+
+spec fn holds(run: Records, spot: Spot, sample: Spot) -> Bool {
+  run.bench.samples.has(sample) and tracing.reaches(run.bench.transfers, sample, spot)
+}
+
+spec fn holds_only(run: Records, spot: Spot, only: Spot) -> Bool {
+  holds(run, spot, only)
+    and every sample in run.bench.samples { sample == only or not holds(run, spot, sample) }
+}
+
+spec fn stands_for(label: Label, sample: Sample?) -> Bool {
+  match (label, sample) {
+    (:variant(name), some(:variant(variant))) => name == names.file_safe(variant)
+    (:blank, some(:blank)) | (:bright, some(:bright)) => true
+    else => false
+  }
+}
+
+// Whether the label tells the truth about what went into the well.
+pub spec fn fits(run: Records, spot: Spot, label: Label?) -> Bool {
+  match label {
+    none => every sample in run.bench.samples { not holds(run, spot, sample) }
+    some(:mixture) => any a in run.bench.samples {
+      any b in run.bench.samples { a != b and holds(run, spot, a) and holds(run, spot, b) }
+    }
+    some(single) => any only in run.bench.samples {
+      holds_only(run, spot, only) and stands_for(single, run.samples.get(only))
+    }
+  }
+}
+
+// Returns none for a well with no sample in it.
+pub fn label_for(run: Records, spot: Spot) -> Label? {
+  claim (result is none) == every sample in run.bench.samples { not holds(run, spot, sample) }
+
+  // A well that two samples went into is a mixture, and no other is.
+  claim (result is some(:mixture)) == any a in run.bench.samples {
+    any b in run.bench.samples { a != b and holds(run, spot, a) and holds(run, spot, b) }
+  }
+
+  // No variant's name goes on another's result.
+  claim if result is some(:variant(name)) {
+    every sample in run.bench.samples {
+      if holds(run, spot, sample) {
+        run.samples.get(sample) is some(:variant(variant)) and name == names.file_safe(variant)
+      }
+    }
+  }
+
+  match run.bench.content(spot) {
+    :empty | :reagent => none
+    :mixture(_, _) => :mixture
+    :single(origin) => match run.sample(origin) {
+      :variant(name) => :variant(names.file_safe(name))
+      :blank => :blank
+      :bright => :bright
+    }
+  }
+}
