@@ -1,6 +1,6 @@
 // Says what each well is labeled, from the samples that reached it.
 import ./names { Label }
-import ./plate { Spot }
+import ./plate { Spot, Well }
 import ./records { Records, Sample }
 import ./tracing
 
@@ -32,6 +32,16 @@ pub spec fn fits(run: Records, spot: Spot, label: Label?) -> Bool {
       holds_only(run, spot, only) and stands_for(single, run.samples.get(only))
     }
   }
+}
+
+// The same, for the well that the reader saw at this position.
+pub spec fn fits_position(run: Records, plate_name: Text, position: Well, label: Label?) -> Bool {
+  opaque
+
+  listed = run.plates.get(plate_name) else return false
+  if not listed.format.has(position) { return false }
+  well = if listed.loaded is :backward { listed.format.opposite(position) } else { position }
+  fits(run, Spot { plate: plate_name, well }, label)
 }
 
 // Returns none for a well with no sample in it.

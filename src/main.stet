@@ -1,10 +1,11 @@
 import cli
 import io
 import system
+import ./controls { Criteria }
 import ./experiment { Experiment }
 import ./names
 import ./orientation { Ratio }
-import ./plan { Criteria, Plan }
+import ./plan { Plan }
 import ./plate { Well }
 import ./records { Records }
 import ./report
@@ -53,7 +54,7 @@ claim before io.Folder.rename_new(_, from, to, _, _) {
 // A file is only ever moved to its own well's label, or back to the reader's name for it.
 claim before io.Folder.rename_new(_, from, to, _, _) {
   names.bears(to, none)
-    or (last Experiment.records returned run and plan.is_rightly_labeled(run, from, to))
+    or any Experiment.records returned run { plan.is_rightly_labeled(run, from, to) }
 }
 
 fn print(text: Str) { io.with_stdout(add => add(text)) }

@@ -1,19 +1,17 @@
 // Decides each result's label. It depends only on the records and on where the file came from, and
 // not on its present name, so a second run finishes or corrects the first.
+import ./controls { Criteria }
 import ./inventory { Inventory, Leftover, Move, PlateFiles, ResultFile }
-import ./names { Label }
-import ./orientation { Control, Doubt, Ratio }
-import ./plate { Format, Spot, Well }
-import ./reading { Reading }
-import ./records { Plate, Records }
-import ./region { Region }
-import ./tracing { Content }
 import ./labels
+import ./measuring
+import ./names { Label }
+import ./orientation { Doubt }
+import ./plate { Spot, Well }
+import ./records { Plate, Records }
+import ./tracing { Content }
 
 // The longest file name that common file systems take.
 const max_name_bytes = 255
-
-pub data Criteria { column: Text, ratio: Ratio }
 
 // Why a plate is held for review.
 pub type Hold =
@@ -38,20 +36,24 @@ pub spec fn is_rightly_labeled(run: Records, from: Str, path: Str) -> Bool {
   names.origin_of(from) is some(origin)
     and origin.position() is some(position)
     and any label: Label? {
-      fits_position(run, origin.plate, position, label) and names.bears(path, label)
+      labels.fits_position(run, origin.plate, position, label) and names.bears(path, label)
     }
-}
-
-spec fn fits_position(run: Records, plate_name: Text, position: Well, label: Label?) -> Bool {
-  run.plates.get(plate_name) is some(listed)
-    and listed.format.has(position)
-    and labels.fits(run, Spot { plate: plate_name, well: listed.well_at(position) }, label)
 }
 
 // Whether each file has one placement, with its well's label.
 spec fn places_all(run: Records, found: PlateFiles, placed: [Placement]) -> Bool {
   placed.size == found.files.size and every at, file in found.files {
-    placed[at].file == file and fits_position(run, found.name, file.position, placed[at].label)
+    placed[at].file == file
+      and labels.fits_position(run, found.name, file.position, placed[at].label)
+  }
+}
+
+// Whether the plate's control files were opened, and their readings confirm how it was loaded.
+pub spec fn was_confirmed(run: Records, found: PlateFiles, criteria: Criteria) -> Bool {
+  any measuring.measure(_, column, _) returned measured {
+    column == criteria.column
+      and controls.is_complete(run, found, measured)
+      and controls.confirm(run, found.name, measured, criteria.ratio)
   }
 }
 
@@ -62,9 +64,12 @@ pub fn make<E>(
   criteria: Criteria,
   read_file: fn(Str) -> List<u8> fails E,
 ) -> Plan {
+  claim if succeeds { result.plates.map(planned => planned.found) == files.plates }
   claim if succeeds {
     every planned in result.plates {
-      if planned.outcome is :confirmed(placed) { places_all(run, planned.found, placed) }
+      if planned.outcome is :confirmed(placed) {
+        was_confirmed(run, planned.found, criteria) and places_all(run, planned.found, placed)
+      }
     }
   }
 
@@ -78,10 +83,19 @@ pub fn make<E>(
     }
   }
 
-  plates = files.plates.map(found => PlatePlan {
-    found,
-    outcome: for_plate(run, found, criteria, read_file),
-  })
+  var plates = List<PlatePlan>()
+  for at, found in files.plates {
+    invariant plates.map(planned => planned.found) == files.plates[..at]
+    invariant every planned in plates {
+      if planned.outcome is :confirmed(placed) { places_all(run, planned.found, placed) }
+    }
+
+    invariant every planned in plates {
+      if planned.outcome is :confirmed(_) { was_confirmed(run, planned.found, criteria) }
+    }
+
+    plates.push(PlatePlan { found, outcome: for_plate(run, found, criteria, read_file) })
+  }
 
   Plan { plates, strays: files.strays, leftovers: files.leftovers }
 }
@@ -168,76 +182,56 @@ fn for_plate<E>(
 ) -> Outcome {
   claim if succeeds and result is :confirmed(placed) { places_all(run, found, placed) }
 
+  claim if succeeds and result is :confirmed(_) { was_confirmed(run, found, criteria) }
+
+  // No plate is held without cause.
+  claim if succeeds and result is :held(hold) {
+    match hold {
+      :read_twice(_, _) => found.duplicate() is not none
+      :unlisted => not run.plates.has(found.name)
+      :off_the_plate(well) => run.plates.get(found.name) is some(known)
+        and not known.format.has(well)
+        and any file in found.files { file.position == well }
+      :doubted(_) => any measuring.measure(_, column, _) returned measured {
+        column == criteria.column
+          and controls.is_complete(run, found, measured)
+          and not controls.confirm(run, found.name, measured, criteria.ratio)
+      }
+      :name_too_long(_) => is_too_long returned true
+    }
+  }
+
   if found.duplicate() is some((first, second)) { return :held(:read_twice(first, second)) }
   listed = run.plates.get(found.name) else return :held(:unlisted)
   for file in found.files {
     if not listed.format.has(file.position) { return :held(:off_the_plate(file.position)) }
   }
 
-  by_position = found.files.group_by(file => file.position)
-  var blanks = List<Control>(), brights = List<Control>()
-  for position in Region.whole(listed.format).wells() {
-    label = labels.label_for(run, Spot { plate: found.name, well: listed.well_at(position) })
-    if label is not some(:blank | :bright) { continue }
-    opposite = listed.format.opposite(position)
-    control = Control {
-      position,
-      expected: reading_in(by_position.get(position) else [], criteria.column, read_file),
-      turned: reading_in(by_position.get(opposite) else [], criteria.column, read_file),
-    }
-
-    if label is some(:blank) { blanks.push(control) } else { brights.push(control) }
-  }
-
-  decide(run, listed, found, blanks, brights, criteria.ratio)
+  verdict = controls.check(run, listed, found, criteria, read_file)
+  if verdict is :doubted(doubt) { return :held(:doubted(doubt)) }
+  place(run, listed, found)
 }
 
-// A well with several files has a reading only if those that give one agree.
-fn reading_in<E>(
-  files: [ResultFile],
-  column: Str,
-  read_file: fn(Str) -> List<u8> fails E,
-) -> Reading? {
-  var values = List<Reading>()
-  for file in files {
-    if not reading.is_text_extension(file.origin.extension()) { continue }
-    if reading.parse(read_file(file.path), column) is some(value) { values.push_unique(value) }
-  }
-
-  if values is [only] { only } else { none }
-}
-
-fn decide(
-  run: Records,
-  listed: Plate,
-  found: PlateFiles,
-  blanks: [Control],
-  brights: [Control],
-  ratio: Ratio,
-) -> Outcome {
+fn place(run: Records, listed: Plate, found: PlateFiles) -> Outcome {
   proved require run.plates.get(found.name) == listed
   proved require every file in found.files { listed.format.has(file.position) }
 
-  claim if result is :confirmed(_) {
-    orientation.controls_pass(blanks, brights, ratio)
-      and not orientation.could_be_reversed(blanks, brights, ratio)
-  }
-
-  // Each file of a confirmed plate gets the label of the well that the reader saw there.
   claim if result is :confirmed(placed) { places_all(run, found, placed) }
 
-  if orientation.judge(blanks, brights, ratio) is :doubted(doubt) { return :held(:doubted(doubt)) }
   placements = found.files.map(file => {
     spot = Spot { plate: found.name, well: listed.well_at(file.position) }
     Placement { file, content: run.bench.content(spot), label: labels.label_for(run, spot) }
   })
 
   for placed in placements {
-    (_, name) = placed.file.target(placed.label).cut_last('/')
-    if name is some(text) and text.size > max_name_bytes {
+    if is_too_long(placed.file.target(placed.label)) {
       return :held(:name_too_long(placed.file.position))
     }
   }
 
   :confirmed(placements)
+}
+
+fn is_too_long(path: Str) -> Bool {
+  path.cut_last('/').1 is some(name) and name.size > max_name_bytes
 }

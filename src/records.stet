@@ -20,8 +20,6 @@ pub data Plate { format: Format, loaded: Loading }
 
 // The well that the reader saw at this position.
 pub fn Plate.well_at(self, position: Well) -> Well {
-  claim result == if @loaded is :backward { @format.opposite(position) } else { position }
-
   match @loaded {
     :forward => position
     :backward => @format.opposite(position)

@@ -1,0 +1,193 @@
+// Finds a plate's controls, and judges it by what the reader measured in them and opposite them.
+import ./inventory { PlateFiles, ResultFile }
+import ./labels { fits_position }
+import ./measuring { Measurement, reading_at }
+import ./orientation { Control, Ratio, Verdict, is_brighter }
+import ./plate { Format, Spot, Well }
+import ./reading
+import ./records { Plate, Records }
+import ./region { Region }
+
+pub data Criteria { column: Text, ratio: Ratio }
+
+spec fn are_controls(run: Records, plate_name: Text, blank: Well, bright: Well) -> Bool {
+  fits_position(run, plate_name, blank, :blank) and fits_position(run, plate_name, bright, :bright)
+}
+
+spec fn pair_passes(blank: Well, bright: Well, measured: [Measurement], ratio: Ratio) -> Bool {
+  opaque
+
+  is_brighter(reading_at(measured, bright), reading_at(measured, blank), ratio.units, 100)
+}
+
+spec fn rules_out_turn(
+  format: Format,
+  blank: Well,
+  bright: Well,
+  measured: [Measurement],
+  ratio: Ratio,
+) -> Bool {
+  opaque
+
+  format.has(blank)
+    and format.has(bright)
+    and reading_at(measured, format.opposite(blank)) is some(low)
+    and reading_at(measured, format.opposite(bright)) is some(high)
+    and not is_brighter(high, low, ratio.units + 100, 200)
+}
+
+// README.md's two conditions, over all the wells that the records make this plate's controls.
+pub spec fn confirm(run: Records, plate_name: Text, measured: [Measurement], ratio: Ratio) -> Bool {
+  opaque
+
+  listed = run.plates.get(plate_name) else return false
+  all_pass = every blank: Well {
+    every bright: Well {
+      if are_controls(run, plate_name, blank, bright) {
+        pair_passes(blank, bright, measured, ratio)
+      }
+    }
+  }
+
+  all_pass and any blank: Well {
+    any bright: Well {
+      are_controls(run, plate_name, blank, bright)
+        and rules_out_turn(listed.format, blank, bright, measured, ratio)
+    }
+  }
+}
+
+spec fn is_control(run: Records, plate_name: Text, position: Well) -> Bool {
+  fits_position(run, plate_name, position, :blank)
+    or fits_position(run, plate_name, position, :bright)
+}
+
+// Whether this is a text file of a control, or of the well opposite one.
+spec fn is_evidence(run: Records, plate_name: Text, file: ResultFile) -> Bool {
+  run.plates.get(plate_name) is some(listed)
+    and listed.format.has(file.position)
+    and (is_control(run, plate_name, file.position)
+      or is_control(run, plate_name, listed.format.opposite(file.position)))
+    and is_text(file)
+}
+
+// Whether all of this plate's evidence was measured, and no other plate's.
+pub spec fn is_complete(run: Records, found: PlateFiles, measured: [Measurement]) -> Bool {
+  opaque
+
+  is_own = every each in measured { found.files.has(each.file) }
+  is_own and every file in found.files {
+    if is_evidence(run, found.name, file) {
+      any each in measured { each.file == file }
+    }
+  }
+}
+
+pub fn check<E>(
+  run: Records,
+  listed: Plate,
+  found: PlateFiles,
+  criteria: Criteria,
+  read_file: fn(Str) -> List<u8> fails E,
+) -> Verdict {
+  proved require run.plates.get(found.name) == listed
+  proved require every file in found.files { listed.format.has(file.position) }
+
+  claim if succeeds {
+    last measuring.measure(_, column, _) returned measured
+      and column == criteria.column
+      and is_complete(run, found, measured)
+      and (result is :confirmed) == confirm(run, found.name, measured, criteria.ratio)
+  }
+
+  (blanks, brights) = locate(run, found.name, listed)
+  positions = Set.of(blanks + brights)
+  evidence = found.files.filter(file => {
+    (positions.has(file.position) or positions.has(listed.format.opposite(file.position)))
+      and is_text(file)
+  })
+
+  prove every file in found.files {
+    if is_evidence(run, found.name, file) { evidence.has(file) }
+  }
+
+  measured = measuring.measure(evidence, criteria.column, read_file)
+  prove is_complete(run, found, measured)
+  verdict = judge(listed.format, blanks, brights, measured, criteria.ratio)
+  prove every blank in blanks {
+    every bright in brights { are_controls(run, found.name, blank, bright) }
+  }
+
+  prove (verdict is :confirmed) == confirm(run, found.name, measured, criteria.ratio) by {
+    unfold confirm(run, found.name, measured, criteria.ratio) 1
+  }
+
+  verdict
+}
+
+fn is_text(file: ResultFile) -> Bool { reading.is_text_extension(file.origin.extension()) }
+
+// Returns where the reader should have seen the blank controls, and the bright ones.
+fn locate(run: Records, plate_name: Text, listed: Plate) -> (List<Well>, List<Well>) {
+  proved require run.plates.get(plate_name) == listed
+
+  claim every well: Well {
+    result.0.has(well) == fits_position(run, plate_name, well, :blank)
+  }
+
+  claim every well: Well {
+    result.1.has(well) == fits_position(run, plate_name, well, :bright)
+  }
+
+  var blanks = List<Well>(), brights = List<Well>()
+  wells = Region.whole(listed.format).wells()
+  for at, position in wells {
+    invariant every well: Well {
+      blanks.has(well) == (wells[..at].has(well) and fits_position(run, plate_name, well, :blank))
+    }
+
+    invariant every well: Well {
+      brights.has(well) == (wells[..at].has(well) and fits_position(run, plate_name, well, :bright))
+    }
+
+    label = labels.label_for(run, Spot { plate: plate_name, well: listed.well_at(position) })
+    if label is some(:blank) { blanks.push(position) }
+    if label is some(:bright) { brights.push(position) }
+  }
+
+  (blanks, brights)
+}
+
+fn judge(
+  format: Format,
+  blanks: [Well],
+  brights: [Well],
+  measured: [Measurement],
+  ratio: Ratio,
+) -> Verdict {
+  proved require every well in blanks { format.has(well) },
+    every well in brights { format.has(well) }
+
+  spec all_pass = every blank in blanks {
+    every bright in brights { pair_passes(blank, bright, measured, ratio) }
+  }
+
+  claim (result is :confirmed)
+    == (all_pass and any blank in blanks {
+      any bright in brights { rules_out_turn(format, blank, bright, measured, ratio) }
+    })
+
+  orientation.judge(
+    blanks.map(position => control_at(format, position, measured)),
+    brights.map(position => control_at(format, position, measured)),
+    ratio,
+  )
+}
+
+fn control_at(format: Format, position: Well, measured: [Measurement]) -> Control {
+  Control {
+    position,
+    expected: reading_at(measured, position),
+    turned: reading_at(measured, format.opposite(position)),
+  }
+}
