@@ -40,6 +40,10 @@ pub fn ResultFile.move(self, label: Label?) -> Move? {
 pub type PlateFiles { pub readonly name: Text, pub readonly files: List<ResultFile> }
   claim every file in @files { file.origin.plate == @name }
 
+pub spec fn PlateFiles.has_path(self, path: Str) -> Bool {
+  any file in @files { file.path == path }
+}
+
 // Finds two files of one kind for the same position. The plate was then read twice, perhaps once
 // each way around, and moving any of its files could blend the two.
 pub fn PlateFiles.duplicate(self) -> (Text, Text)? {
@@ -60,8 +64,23 @@ pub data Inventory { plates: List<PlateFiles>, strays: List<Text>, leftovers: Li
 
 // `others` are links and the like, which are never results.
 pub fn Inventory.of(files: [Text], others: [Text]) -> Inventory {
+  // A plate has all of its results, so none is kept from the check of its controls.
+  claim every found in result.plates {
+    every path in files {
+      if ResultFile.at(path) is some(file) and file.origin.plate == found.name {
+        found.files.has(file)
+      }
+    }
+  }
+
   var by_plate = Map<Text, List<ResultFile>>(), strays = copy others
-  for path in files {
+  for at, path in files {
+    invariant every seen in files[..at] {
+      if ResultFile.at(seen) is some(file) {
+        by_plate.get(file.origin.plate) is some(found) and found.has(file)
+      }
+    }
+
     invariant every name, found in by_plate {
       every file in found { file.origin.plate == name }
     }
@@ -73,10 +92,15 @@ pub fn Inventory.of(files: [Text], others: [Text]) -> Inventory {
     }
   }
 
-  plates = by_plate.map((name, found) => PlateFiles {
-    name,
-    files: found.sorted_by(file => (file.position, file.origin.file[..], file.path[..])),
-  })
+  var plates = List<PlateFiles>()
+  for name, found in by_plate {
+    invariant every group in plates {
+      by_plate.get(group.name) is some(own) and every file in own { group.files.has(file) }
+    }
+
+    in_order = found.sorted_by(file => (file.position, file.origin.file[..], file.path[..]))
+    plates.push(PlateFiles { name, files: in_order })
+  }
 
   Inventory { plates: plates.sorted_by(found => found.name[..]), strays: strays.sorted() }
 }

@@ -13,9 +13,12 @@ spec fn holds_only(run: Records, spot: Spot, only: Spot) -> Bool {
     and every sample in run.bench.samples { sample == only or not holds(run, spot, sample) }
 }
 
+// To a proof, this is none if the call doesn't return, so it has a value for any name.
+fn spelling_of(variant: Str) -> names.Part? { names.file_safe(variant) }
+
 spec fn stands_for(label: Label, sample: Sample?) -> Bool {
   match (label, sample) {
-    (:variant(name), some(:variant(variant))) => name == names.file_safe(variant)
+    (:variant(name), some(:variant(variant))) => spelling_of(variant) == name
     (:blank, some(:blank)) | (:bright, some(:bright)) => true
     else => false
   }

@@ -25,6 +25,8 @@ data Options {
 Command is cli.Cli
 Options is cli.Cli { column as "--column NAME" }
 
+fn Options.criteria(self) -> Criteria { Criteria { column: @column, ratio: @min_ratio } }
+
 data NoSuchWell { plate: Text, well: Text }
 
 NoSuchWell is Shown {
@@ -57,10 +59,24 @@ claim before io.Folder.rename_new(_, from, to, _, _) {
     or any Experiment.records returned run { plan.is_rightly_labeled(run, from, to) }
 }
 
+// No file gets a label until its own plate's controls have been read, and have confirmed it.
+claim before io.Folder.rename_new(_, from, to, _, _) {
+  names.bears(to, none) or is_of_confirmed_plate(from)
+}
+
+spec fn is_of_confirmed_plate(path: Str) -> Bool {
+  any Experiment.records returned run {
+    any make_plan(_, _, criteria) returned planned {
+      any entry in planned.plates {
+        entry.found.has_path(path) and plan.was_confirmed(run, entry.found, criteria)
+      }
+    }
+  }
+}
+
 fn print(text: Str) { io.with_stdout(add => add(text)) }
 
-fn make_plan(opened: Experiment, run: Records, options: Options) -> Plan {
-  criteria = Criteria { column: options.column, ratio: options.min_ratio }
+fn make_plan(opened: Experiment, run: Records, criteria: Criteria) -> Plan {
   plan.make(run, opened.inventory(), criteria, path => opened.read(path))
 }
 
@@ -73,7 +89,7 @@ fn preview(folder: Path, options: Options) -> u8 {
 
   opened = Experiment.open_to_read(folder)
   run = opened.records()
-  planned = make_plan(opened, run, options)
+  planned = make_plan(opened, run, options.criteria())
   print(report.overview(run, planned) + report.preview_summary(planned))
   exit_code(planned.held_count())
 }
@@ -81,13 +97,30 @@ fn preview(folder: Path, options: Options) -> u8 {
 fn rename(folder: Path, options: Options) -> u8 {
   opened = Experiment.open_to_edit(folder)
   run = opened.records()
-  planned = make_plan(opened, run, options)
+  planned = make_plan(opened, run, options.criteria())
   moves = planned.moves()
+  prove last Experiment.records returned parsed and identical(parsed, run)
   prove every move in moves {
     names.bears(move.to, none) or plan.is_rightly_labeled(run, move.from, move.to)
   }
 
-  prove last Experiment.records returned parsed and identical(parsed, run)
+  prove every move in moves {
+    names.bears(move.to, none)
+      or any Experiment.records returned parsed {
+        plan.is_rightly_labeled(parsed, move.from, move.to)
+      }
+  }
+
+  prove every move in moves {
+    names.bears(move.to, none) or any entry in planned.plates {
+      entry.found.has_path(move.from) and entry.outcome is :confirmed(_)
+    }
+  }
+
+  prove every move in moves {
+    names.bears(move.to, none) or is_of_confirmed_plate(move.from)
+  }
+
   opened.apply(planned.leftovers, moves)
   print(report.overview(run, planned) + report.rename_summary(planned))
   exit_code(planned.held_count())
