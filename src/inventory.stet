@@ -11,6 +11,9 @@ pub type ResultFile {
 
 pub fn ResultFile.at(path: Str) -> ResultFile? {
   origin = try names.origin_of(path)
+
+  // The reader's name for such a file would be hidden, or not in a plate's folder at all.
+  if origin.plate.is_empty() or origin.plate.starts_with(".") { return none }
   ResultFile { path, origin, position: try origin.position() }
 }
 

@@ -246,6 +246,17 @@ test "undo restores the reader's names without the records" with scenarios {
   })
 }
 
+test "a name with an impossible plate in it is left alone" with scenarios {
+  stray = "renamed/x@{each("", ".", "..", ".hidden")}@A01.csv"
+  with_experiment(() => {
+    write_file("run/{stray}", "1")
+    before = result_paths()
+    expect run_command("rename run").stdout.contains("{stray} (not a plate's result file)")
+    expect result_paths() == (renamed_paths + [stray]).sorted()
+    expect run_command("undo run").exit_code == 0 and result_paths() == before
+  })
+}
+
 test "two commands at once act as if one ran after the other" with scenarios {
   set_time_limit(120s)
   first = each("rename run", "undo run", "preview run")
