@@ -31,7 +31,8 @@
   rounded to six places. One beyond about 9 trillion, or in a UTF-16 file, counts as unread.
 - If a well has several text files, those that give a reading have to agree.
 - A file from a well with no recorded sample keeps its name. So do links, and files that aren't
-  named for a well. They're listed, and don't change the exit code. Hidden files are ignored.
+  named for a well, or whose plate's name is empty or starts with a dot. They're listed, and don't
+  change the exit code. Hidden files are ignored.
 - A plate is also held if it isn't in plates.csv, has a result for a well that it lacks, or would
   need a file name of over 255 bytes.
 - When a plate that was renamed becomes held, `rename` gives its files their original names back.
@@ -44,4 +45,6 @@
 - A plate's name can't have those characters, and has to be spelled the same everywhere.
 - renamed/ belongs to the command, which moves results back into place there and removes empty
   folders.
+- If a link, a folder or another file has a name that a move needs, `preview`, `rename` and `undo`
+  name it and exit with 2, before anything is moved.
 - `trace` takes the position in the file's name. It follows the records, and doesn't check controls.

@@ -18,8 +18,8 @@ was loaded.
     ./wellname undo demo               # restores the reader's names, with no need for the records
 
 The exit code is 0 when all is well, 1 if a plate is held, and 2 for a mistake in the arguments or
-the records, or a failure of the disk. Run `rename` again after an interruption, or after you
-correct the records. It moves whatever isn't in its right place.
+the records, a file that's in the way, or a failure of the disk. Run `rename` again after an
+interruption, or after you correct the records. It moves whatever isn't in its right place.
 
 ## An experiment's folder
 

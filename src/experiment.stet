@@ -40,6 +40,7 @@ pub fn Experiment.inventory(self) -> Inventory {
     entries.filter(entry => entry.stat.kind is :file).map(entry => entry.name),
     entries.filter(entry => entry.stat.kind is not :file | :folder).map(entry => entry.name),
   )
+  found.folders = entries.filter(entry => entry.stat.kind is :folder).map(entry => entry.name)
   found.separate_leftovers((a, b) => @is_one_file(a, b))
   found
 }

@@ -62,8 +62,12 @@ pub fn PlateFiles.duplicate(self) -> (Text, Text)? {
 // A second name for the file at `kept`. A rename that's cut off leaves one on some disks.
 pub data Leftover { path: Text, kept: Text }
 
-// `strays` are the paths that aren't results.
-pub data Inventory { plates: List<PlateFiles>, strays: List<Text>, leftovers: List<Leftover> = [] }
+pub data Inventory {
+  plates: List<PlateFiles>,
+  strays: List<Text>,  // the files and links that aren't results
+  folders: List<Text> = [],
+  leftovers: List<Leftover> = [],
+}
 
 // `others` are links and the like, which are never results.
 pub fn Inventory.of(files: [Text], others: [Text]) -> Inventory {
@@ -126,5 +130,28 @@ pub fn Inventory.separate_leftovers<E>(edit self, is_one_file: fn(Str, Str) -> B
     }
 
     found.files = files.reversed()
+  }
+}
+
+pub data Blocked { obstacle: Text, move: Move }
+
+pub Blocked is Shown {
+  fn text(self) -> Text {
+    "{@move.from} can't be renamed, since {@obstacle} is in the way"
+  }
+}
+
+// Fails if something else has a name that these moves need, so that they don't stop halfway.
+pub fn Inventory.check_room(self, moves: [Move]) {
+  strays = Set.of(@strays)
+  folders = Set.of(@folders)
+  for move in moves {
+    if folders.has(move.to) { fail Blocked { obstacle: move.to, move } }
+    var path = move.to[..]
+    loop {
+      if strays.has(path) { fail Blocked { obstacle: path, move } }
+      (parent, some(_)) = path.cut_last('/') else break
+      path = parent
+    }
   }
 }

@@ -77,7 +77,10 @@ spec fn is_of_confirmed_plate(path: Str) -> Bool {
 fn print(text: Str) { io.with_stdout(add => add(text)) }
 
 fn make_plan(opened: Experiment, run: Records, criteria: Criteria) -> Plan {
-  plan.make(run, opened.inventory(), criteria, path => opened.read(path))
+  files = opened.inventory()
+  planned = plan.make(run, files, criteria, path => opened.read(path))
+  files.check_room(planned.moves())
+  planned
 }
 
 fn exit_code(held_count: Int) -> u8 {
@@ -130,6 +133,7 @@ fn undo(folder: Path) -> u8 {
   opened = Experiment.open_to_edit(folder)
   files = opened.inventory()
   planned = plan.undo(files)
+  files.check_room(planned.moves)
   opened.apply(files.leftovers, planned.moves)
   print(report.undone(planned))
   exit_code(planned.held.size)

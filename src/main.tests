@@ -257,6 +257,21 @@ test "a name with an impossible plate in it is left alone" with scenarios {
   })
 }
 
+test "a file or a folder that's in the way stops the preview and the rename alike" with scenarios {
+  (obstacle, below) = each(
+    ("renamed/variants", ""),
+    ("renamed/variants/WT", ""),
+    ("renamed/variants/WT/WT@assay@A03.csv", "/notes.txt"),
+  )
+  with_experiment(() => {
+    write_file("run/{obstacle}{below}", "")
+    before = result_paths()
+    refusal = failure("results/assay/A03.csv can't be renamed, since {obstacle} is in the way")
+    expect run_command("preview run") == refusal
+    expect run_command("rename run") == refusal and result_paths() == before
+  })
+}
+
 test "two commands at once act as if one ran after the other" with scenarios {
   set_time_limit(120s)
   first = each("rename run", "undo run", "preview run")

@@ -53,3 +53,9 @@ ln -s A06.csv demo/results/assay1/A05.csv
 expect_exit 0 rename demo
 expect_text out "results/assay1/A05.csv (not a plate's result file)"
 test -L demo/results/assay1/A05.csv
+
+# A link that has taken a result's original name stops undo before it moves anything.
+ln -s nowhere demo/results/assay1/C01.csv
+expect_exit 2 undo demo
+expect_text err 'results/assay1/C01.csv is in the way'
+test ! -e demo/results/assay1/A01.csv
