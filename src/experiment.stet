@@ -1,7 +1,7 @@
 // An experiment's folder on disk. No other module touches files.
 import io
 import ./inventory { Inventory, Leftover, Move }
-import ./names
+import ./names { parent_of }
 import ./records { Records }
 
 // The lock keeps other runs from moving files while this one looks at them.
@@ -67,21 +67,30 @@ fn Experiment.drop_leftover(self, leftover: Leftover) {
 // its two kinds of name.
 pub fn Experiment.apply(self, leftovers: [Leftover], moves: [Move]) {
   for leftover in leftovers { @drop_leftover(leftover) }
-  for parent in Set.of(moves.map(move => parent_of(move.to))) { @folder.make_folders(parent) }
-  for move in moves { @folder.rename_new(move.from, move.to) }
-
-  // An empty folder would suggest a variant that has no results. Children come before parents.
-  for entry in reverse @entries_below(names.renamed_folder) {
-    if entry.stat.kind is :folder { _ = @folder.remove_folder_if_empty(entry.name) }
-  }
-
-  _ = @folder.remove_folder_if_empty(names.renamed_folder)
+  (first, rest) = inventory.split_respellings(moves)
+  @move_all(first)  // Even with no moves, this clears the empty folders of a run that was cut off.
+  @move_all(rest)
 
   // An earlier run may have been cut off between a rename and its sync.
   @folder.sync_tree()
 }
 
-fn parent_of(path: Str) -> Text { path.cut_last('/').0 }
+fn Experiment.move_all(self, moves: [Move]) {
+  for parent in Set.of(moves.map(move => parent_of(move.to))) { @folder.make_folders(parent) }
+  for move in moves { @folder.rename_new(move.from, move.to) }
+
+  // An empty folder would suggest a variant that has no results. Children come before parents.
+  entries = @entries_below(names.renamed_folder)
+  occupied =
+    Set.of(entries.filter(entry => entry.stat.kind is :file).map(entry => parent_of(entry.name)))
+  for entry in reverse entries {
+    if entry.stat.kind is :folder and not occupied.has(entry.name) {
+      _ = @folder.remove_folder_if_empty(entry.name)
+    }
+  }
+
+  _ = @folder.remove_folder_if_empty(names.renamed_folder)
+}
 
 // Leaves out hidden files, such as .DS_Store. The names start with `top`.
 fn Experiment.entries_below(self, top: Str) -> List<io.Entry> {

@@ -1,4 +1,5 @@
 // Sorts the files of an experiment by where they came from, whether or not they've been renamed.
+import unicode
 import ./names { Label, Origin }
 import ./plate { Well }
 
@@ -39,12 +40,48 @@ pub fn ResultFile.move(self, label: Label?) -> Move? {
   if to == @path { none } else { Move { from: @path, to } }
 }
 
+// A disk that ignores case takes the folder wt for WT, and keeps the old spelling. So the files in
+// such a folder go back to the reader's names first, and it's removed before they move on. Returns
+// those first moves, and then the rest.
+pub fn split_respellings(moves: [Move]) -> (List<Move>, List<Move>) {
+  claim every move in result.0 { names.bears(move.to, none) }
+  claim every onward in result.1 {
+    any move in moves { move.to == onward.to }
+  }
+
+  targets = Map.of(moves, move => (folder_key(move.to), names.parent_of(move.to)))
+  var first = List<Move>(), rest = List<Move>()
+  for move in moves {
+    invariant every back in first { names.bears(back.to, none) }
+    invariant every onward in rest {
+      any each in moves { each.to == onward.to }
+    }
+
+    is_respelled = move.from.starts_with(names.renamed_folder)
+      and targets.get(folder_key(move.from)) is some(target)
+      and target != names.parent_of(move.from)
+    if is_respelled {
+      origin = names.origin_of(move.from) else panic("only results are moved")
+      original = origin.original_path()
+      first.push(Move { from: move.from, to: original })
+      if move.to != original { rest.push(Move { from: original, to: move.to }) }
+    } else {
+      rest.push(move)
+    }
+  }
+
+  (first, rest)
+}
+
+fn folder_key(path: Str) -> Text { unicode.name_key(names.parent_of(path)) }
+
 // The results of one plate, in order of position.
 pub type PlateFiles { pub readonly name: Text, pub readonly files: List<ResultFile> }
   claim every file in @files { file.origin.plate == @name }
 
-pub spec fn PlateFiles.has_path(self, path: Str) -> Bool {
-  any file in @files { file.path == path }
+// Whether one of the files has the origin that this path spells out.
+pub spec fn PlateFiles.has_result(self, path: Str) -> Bool {
+  any file in @files { names.origin_of(path) == file.origin }
 }
 
 // Finds two files of one kind for the same position. The plate was then read twice, perhaps once
@@ -145,7 +182,8 @@ pub Blocked is Shown {
 pub fn Inventory.check_room(self, moves: [Move]) {
   strays = Set.of(@strays)
   folders = Set.of(@folders)
-  for move in moves {
+  (first, rest) = split_respellings(moves)
+  for move in first + rest {
     if folders.has(move.to) { fail Blocked { obstacle: move.to, move } }
     var path = move.to[..]
     loop {

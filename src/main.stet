@@ -54,21 +54,20 @@ claim before io.Folder.rename_new(_, from, to, _, _) {
 }
 
 // A file is only ever moved to its own well's label, or back to the reader's name for it.
-claim before io.Folder.rename_new(_, from, to, _, _) {
-  names.bears(to, none)
-    or any Experiment.records returned run { plan.is_rightly_labeled(run, from, to) }
+claim before io.Folder.rename_new(_, _, to, _, _) {
+  names.bears(to, none) or any Experiment.records returned run { plan.is_rightly_labeled(run, to) }
 }
 
 // No file gets a label until its own plate's controls have been read, and have confirmed it.
-claim before io.Folder.rename_new(_, from, to, _, _) {
-  names.bears(to, none) or is_of_confirmed_plate(from)
+claim before io.Folder.rename_new(_, _, to, _, _) {
+  names.bears(to, none) or is_of_confirmed_plate(to)
 }
 
 spec fn is_of_confirmed_plate(path: Str) -> Bool {
   any Experiment.records returned run {
     any make_plan(_, _, criteria) returned planned {
       any entry in planned.plates {
-        entry.found.has_path(path) and plan.was_confirmed(run, entry.found, criteria)
+        entry.found.has_result(path) and plan.was_confirmed(run, entry.found, criteria)
       }
     }
   }
@@ -104,25 +103,21 @@ fn rename(folder: Path, options: Options) -> u8 {
   moves = planned.moves()
   prove last Experiment.records returned parsed and identical(parsed, run)
   prove every move in moves {
-    names.bears(move.to, none) or plan.is_rightly_labeled(run, move.from, move.to)
+    names.bears(move.to, none) or plan.is_rightly_labeled(run, move.to)
   }
 
   prove every move in moves {
     names.bears(move.to, none)
-      or any Experiment.records returned parsed {
-        plan.is_rightly_labeled(parsed, move.from, move.to)
-      }
+      or any Experiment.records returned parsed { plan.is_rightly_labeled(parsed, move.to) }
   }
 
   prove every move in moves {
     names.bears(move.to, none) or any entry in planned.plates {
-      entry.found.has_path(move.from) and entry.outcome is :confirmed(_)
+      entry.found.has_result(move.to) and entry.outcome is :confirmed(_)
     }
   }
 
-  prove every move in moves {
-    names.bears(move.to, none) or is_of_confirmed_plate(move.from)
-  }
+  prove every move in moves { names.bears(move.to, none) or is_of_confirmed_plate(move.to) }
 
   opened.apply(planned.leftovers, moves)
   print(report.overview(run, planned) + report.rename_summary(planned))

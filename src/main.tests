@@ -183,6 +183,17 @@ test "corrected records correct the names" with scenarios {
   })
 }
 
+test "a variant's case can be corrected, on a disk that ignores case" with scenarios {
+  with_experiment(() => {
+    main_host().edit_disk(disk => { disk.ignores_case = true })
+    _ = run_command("rename run")
+    write_file("run/layout.csv", layout.replace("WT", "wt"))
+    expect run_command("rename run").stdout.ends_with("1 file renamed, 0 plates held.\n")
+    expect result_paths() == renamed_paths.map(path => path.replace("WT", "wt"))
+    expect run_command("rename run").stdout.ends_with("0 files renamed, 0 plates held.\n")
+  })
+}
+
 const backward_plates = "plate,wells,loaded\nlib,6,\nassay,6,backward\n"
 
 test "a reversed plate is held until it's recorded as loaded backward" with scenarios {

@@ -72,6 +72,8 @@ pub fn origin_of(path: Str) -> Origin? {
   Origin { plate: try Part.of(plate), file: try Part.of(try file) }
 }
 
+pub fn parent_of(path: Str) -> Text { path.cut_last('/').0 }
+
 // The position that the reader named the file for, which is all that comes before the first dot.
 pub fn Origin.position(self) -> Well? { Well.parse(@file.cut('.').0) }
 

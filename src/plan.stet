@@ -29,11 +29,11 @@ pub data PlatePlan { found: PlateFiles, outcome: Outcome }
 
 pub data Plan { plates: List<PlatePlan>, strays: List<Text>, leftovers: List<Leftover> }
 
-// Whether `path` bears the label of the well that the reader saw, when it wrote the file `from`.
-pub spec fn is_rightly_labeled(run: Records, from: Str, path: Str) -> Bool {
+// Whether `path` bears the label of the well that the reader saw at its plate and position.
+pub spec fn is_rightly_labeled(run: Records, path: Str) -> Bool {
   opaque
 
-  names.origin_of(from) is some(origin)
+  names.origin_of(path) is some(origin)
     and origin.position() is some(position)
     and any label: Label? {
       labels.fits_position(run, origin.plate, position, label) and names.bears(path, label)
@@ -77,7 +77,7 @@ pub fn make<E>(
     every planned in result.plates {
       every move: Move {
         if planned.allows(move) and not names.bears(move.to, none) {
-          is_rightly_labeled(run, move.from, move.to)
+          is_rightly_labeled(run, move.to)
         }
       }
     }
