@@ -1,4 +1,6 @@
+import random
 import ./inventory { Inventory }
+import ./model { Lab }
 
 const layout = """
   plate,wells,role,name
@@ -112,14 +114,12 @@ fn interleaved_records(spills: [(Place, Place)], loaded: Str) -> Records {
   Records.parse(plates, contents, moves)
 }
 
-test "whichever way a plate went in, each file gets the label of its liquid, or none" (
-  many_spills: List<(Place, Place)>,
-  activity: [u8; 24],
+fn check_interleaved(
+  spills: [(Place, Place)],
+  activity: [u8],
   is_turned: Bool,
   is_recorded_turned: Bool,
-) {
-  // More than three could leave no clean control, and then every plate would be held.
-  spills = many_spills.first_items(3)
+) -> Plan {
   var disk = Map<Text, Text>(), expected = Map<Text, Text>()
   for place, materials in model_wells(spills) {
     (prefix, value): (Text, Int) = match materials {
@@ -145,4 +145,95 @@ test "whichever way a plate went in, each file gets the label of its liquid, or 
   } else {
     expect Map.of(planned.moves(), move => (move.from, move.to)) == expected
   }
+
+  planned
+}
+
+test "whichever way a plate went in, each file gets the label of its liquid, or none" (
+  spills: List<(Place, Place)>,
+  activity: [u8; 24],
+  is_turned: Bool,
+  is_recorded_turned: Bool,
+) {
+  // More than three could leave no clean control, and then every plate would be held.
+  _ = check_interleaved(spills.first_items(3), activity, is_turned, is_recorded_turned)
+}
+
+test "a plate is held if the samples opposite its controls look like them" {
+  activity = List.filled_by(24, place => u8(if place is 16 | 17 | 22 | 23 { 10 } else { 200 }))
+  expect check_interleaved([], activity, each(false, true), each(false, true)).held_count() == 1
+}
+
+fn check_against_model(lab: Lab) -> Plan {
+  run = Records.parse(lab.plates_text(), lab.layout_text(), lab.transfers_text())
+  var disk = lab.original_files()
+  criteria = Criteria { column: "od", ratio: if lab.ratio == 2 { 2 } else { 3 } }
+  planned = make(run, Inventory.of(disk.keys(), []), criteria, path => copy disk[path].bytes)
+  held = planned.plates.filter(entry => entry.outcome is :held(_)).map(entry => entry.found.name)
+  expect held == lab.held_names()
+
+  for move in planned.moves() {
+    contents = disk.swap_remove(move.from) else panic("{move.from} isn't there to move")
+    disk[move.to] = contents
+  }
+
+  expect disk == lab.renamed_files()
+
+  // Whatever the rule says, working controls never let a plate through the wrong way around.
+  for tray in lab.trays {
+    if tray.do_controls_work and tray.is_turned != tray.is_recorded_turned {
+      expect not disk.any((path, _) => path.contains("@{tray.name}@"))
+    }
+  }
+
+  planned
+}
+
+// Plates of one size, among others that have a quarter as many wells.
+fn lab_around(shape: (Int, Int), seed: Int) -> Lab {
+  var rng = random.new(seed)
+  Lab.generate(
+    edit rng,
+    model.shapes.filter(other => other == shape or shape == (other.0 * 2, other.1 * 2)),
+  )
+}
+
+test "a generated experiment's plan is the model's" (seed: Int) {
+  set_time_limit(120s)
+  var rng = random.new(seed)
+  allowed = model.shapes.first_items(rng.between(2, model.shapes.size))
+  _ = check_against_model(Lab.generate(edit rng, allowed))
+}
+
+test "generated experiments reach each label, and a hold, on every size of plate" {
+  set_time_limit(120s)
+  shape = each(model.shapes)
+  wanted: List<Text> = [
+    "backward", "blank", "bright", "forward", "held", "mixture", "unlabeled", "variant",
+  ]
+  var seen = Set<Text>()
+  for seed in 0..100 {
+    if seen.size == wanted.size { break }
+    lab = lab_around(shape, seed)
+    for entry in check_against_model(lab).plates {
+      tray =
+        lab.trays.first_where(listed => listed.name == entry.found.name) else panic("it was read")
+      if (tray.rows, tray.columns) != shape { continue }
+      :confirmed(placements) = entry.outcome else {
+        seen.add("held")
+        continue
+      }
+
+      seen.add(if tray.is_turned { "backward" } else { "forward" })
+      for placed in placements {
+        seen.add(match placed.label {
+          none => "unlabeled"
+          some(:variant(_)) => "variant"
+          some(label) => "{label}"
+        })
+      }
+    }
+  }
+
+  expect seen.keys().sorted() == wanted
 }
