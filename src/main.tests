@@ -1,7 +1,9 @@
 // These tests run the real main on a simulated machine.
+import random
 import server/scenarios {
   CommandResult, check_concurrent, main_host, read_file, remove_file, run_command, write_file,
 }
+import ./model { Lab }
 import ./names
 
 const plates = "plate,wells\nlib,6\nassay,6\n"
@@ -326,5 +328,70 @@ test "a copy with the same bytes isn't taken for a leftover" with scenarios {
     write_file("run/results/assay/A03.csv", "0.7")
     expect run_command("rename run").exit_code == 1
     expect result_paths().size == renamed_paths.size + 1
+  })
+}
+
+fn results_on_disk() -> Map<Text, Text> {
+  Map.of(result_paths(), path => (path, read_file("run/{path}") else panic("{path} was listed")))
+}
+
+// Returns the files as they'd be if someone did just what this preview says.
+fn follow_preview(shown: Str, take files: Map<Text, Text>) -> Map<Text, Text> {
+  var folder = ""
+  for line in shown.lines() {
+    if not line.starts_with("  ") {
+      folder = if line.ends_with("/") { line } else { "" }
+    }
+
+    (name, some(source)) = line.trim().cut_text(" <- ") else continue
+    contents = files.swap_remove(source.cut(' ').0) else panic("there's no {source}")
+    files["{folder}{name}"] = contents
+  }
+
+  files
+}
+
+fn preview_and_rename(lab: Lab) {
+  write_file("run/plates.csv", lab.plates_text())
+  write_file("run/layout.csv", lab.layout_text())
+  write_file("run/transfers.csv", lab.transfers_text())
+  arguments = "run --column od --min-ratio {lab.ratio}"
+  (before, expected, held) = (results_on_disk(), lab.renamed_files(), lab.held_names())
+
+  shown = run_command("preview {arguments}")
+  expect results_on_disk() == before
+  expect shown.exit_code == if held.is_empty() { 0 } else { 1 }
+  lines = shown.stdout.lines()
+  expect lines.filter(line => line.contains("HELD")).map(line => Text(line.trim().cut(':').0))
+    == held
+  expect lines[lines.size - 1].starts_with(
+    "{expected.count((path, _) => not before.has(path))} file"
+  )
+
+  expect run_command("rename {arguments}") == CommandResult {
+    exit_code: shown.exit_code,
+    stdout: shown.stdout.replace("to rename", "renamed").replace(" Nothing was changed.", ""),
+  }
+
+  after = results_on_disk()
+  expect after == follow_preview(shown.stdout, before)
+  expect after == expected
+}
+
+test "on generated experiments, rename does what the preview showed, and undo takes it back" (
+  seed: Int,
+  ignores_case: Bool,
+) with scenarios {
+  set_time_limit(120s)
+  var rng = random.new(seed)
+  var lab = Lab.generate(edit rng, model.shapes.first_items(3))
+  scenarios.run(main, autostart: false, () => {
+    main_host().edit_disk(disk => { disk.ignores_case = ignores_case })
+    for path, contents in lab.original_files() { write_file("run/{path}", contents) }
+    preview_and_rename(lab)
+    lab.correct(edit rng)
+    preview_and_rename(lab)
+    expect run_command("undo run").exit_code == 0
+    expect results_on_disk() == lab.original_files()
   })
 }
