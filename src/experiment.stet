@@ -55,7 +55,12 @@ fn Experiment.is_one_file(self, a: Str, b: Str) -> Bool {
 fn Experiment.drop_leftover(self, leftover: Leftover) {
   claim never uses files except [files.read, io.Folder.sync, io.Folder.remove]
   claim before io.Folder.remove(_, path, _) {
-    Experiment.is_one_file(a: path, b: leftover.kept) returned true
+    last Experiment.is_one_file(a: path, b: leftover.kept) returned true
+  }
+
+  // The harm: the name that goes is the file's only one, or the only one with its origin.
+  claim before io.Folder.remove(_, path, _) {
+    path != leftover.kept and names.origin_of(path) == names.origin_of(leftover.kept)
   }
 
   @folder.sync(parent_of(leftover.kept))

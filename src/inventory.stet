@@ -97,7 +97,8 @@ pub fn PlateFiles.duplicate(self) -> (Text, Text)? {
 }
 
 // A second name for the file at `kept`. A rename that's cut off leaves one on some disks.
-pub data Leftover { path: Text, kept: Text }
+pub type Leftover { pub readonly path: Text, pub readonly kept: Text }
+  claim @path != @kept and names.origin_of(@path) == names.origin_of(@kept)
 
 pub data Inventory {
   plates: List<PlateFiles>,
@@ -157,6 +158,9 @@ pub fn Inventory.separate_leftovers<E>(edit self, is_one_file: fn(Str, Str) -> B
     // Backward, so that the reader's own name is the one that's kept.
     for file in reverse found.files {
       invariant every each in files { each.origin.plate == found.name }
+      invariant every name, path in kept_paths {
+        names.origin_of(path) is some(origin) and origin.plate == found.name and origin.file == name
+      }
 
       kept = kept_paths.get_or_insert(file.origin.file, file.path)
       if kept != file.path and is_one_file(file.path, kept) {

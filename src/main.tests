@@ -322,6 +322,29 @@ test "whatever fails, no result is lost, and a second run finishes the work" wit
   })
 }
 
+test "a correction that's cut off is finished too, on a network disk that ignores case"
+    with scenarios {
+  set_time_limit(120s)
+  with_experiment(() => {
+    main_host().edit_disk(disk => {
+      disk.ignores_case = true
+      disk.supports_new_renames = false  // Each rename is then a link and a removal.
+    })
+
+    before = results_by_origin()
+    _ = run_command("rename run")
+    write_file("run/layout.csv", layout.replace("WT", "wt").replace("A12V/L45P", "K9R"))
+    _ = simulate(() => run_command("rename run"))
+    expect results_by_origin() == before
+
+    expect run_command("rename run").exit_code == 0
+    expect run_command("preview run").stdout.contains("\n0 files to rename, 0 plates held.")
+    expect result_paths()
+      == renamed_paths.map(path => path.replace("WT", "wt").replace("A12V_L45P", "K9R"))
+    expect results_by_origin() == before
+  })
+}
+
 test "a copy with the same bytes isn't taken for a leftover" with scenarios {
   with_experiment(() => {
     _ = run_command("rename run")
