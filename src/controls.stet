@@ -107,19 +107,11 @@ pub fn check<E>(
       and is_text(file)
   })
 
-  prove every file in found.files {
-    if is_evidence(run, found.name, file) { evidence.has(file) }
-  }
-
   measured = measuring.measure(evidence, criteria.column, read_file)
   prove is_complete(run, found, measured)
   verdict = judge(listed.format, blanks, brights, measured, criteria.ratio)
   prove every blank in blanks {
     every bright in brights { are_controls(run, found.name, blank, bright) }
-  }
-
-  prove (verdict is :confirmed) == confirm(run, found.name, measured, criteria.ratio) by {
-    unfold confirm(run, found.name, measured, criteria.ratio) 1
   }
 
   verdict

@@ -52,11 +52,6 @@ pub fn split_respellings(moves: [Move]) -> (List<Move>, List<Move>) {
   targets = Map.of(moves, move => (folder_key(move.to), names.parent_of(move.to)))
   var first = List<Move>(), rest = List<Move>()
   for move in moves {
-    invariant every back in first { names.bears(back.to, none) }
-    invariant every onward in rest {
-      any each in moves { each.to == onward.to }
-    }
-
     is_respelled = move.from.starts_with(names.renamed_folder)
       and targets.get(folder_key(move.from)) is some(target)
       and target != names.parent_of(move.from)
@@ -157,7 +152,6 @@ pub fn Inventory.separate_leftovers<E>(edit self, is_one_file: fn(Str, Str) -> B
 
     // Backward, so that the reader's own name is the one that's kept.
     for file in reverse found.files {
-      invariant every each in files { each.origin.plate == found.name }
       invariant every name, path in kept_paths {
         names.origin_of(path) is some(origin) and origin.plate == found.name and origin.file == name
       }

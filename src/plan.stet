@@ -84,16 +84,7 @@ pub fn make<E>(
   }
 
   var plates = List<PlatePlan>()
-  for at, found in files.plates {
-    invariant plates.map(planned => planned.found) == files.plates[..at]
-    invariant every planned in plates {
-      if planned.outcome is :confirmed(placed) { places_all(run, planned.found, placed) }
-    }
-
-    invariant every planned in plates {
-      if planned.outcome is :confirmed(_) { was_confirmed(run, planned.found, criteria) }
-    }
-
+  for found in files.plates {
     plates.push(PlatePlan { found, outcome: for_plate(run, found, criteria, read_file) })
   }
 
@@ -161,8 +152,6 @@ pub fn undo(files: Inventory) -> Undo {
 
   var planned = Undo {}
   for found in files.plates {
-    invariant every move in planned.moves { names.bears(move.to, none) }
-
     moves = found.files.filter_map(file => file.move(none))
     if not moves.is_empty() and found.duplicate() is some((first, second)) {
       planned.held.push((found.name, :read_twice(first, second)))

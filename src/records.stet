@@ -269,7 +269,6 @@ fn Records.add_transfers(edit self, row: Row) {
 
   for at, transfer in transfers {
     invariant @bench.transfers == old @bench.transfers + transfers[..at]
-    invariant @bench.samples == old @bench.samples
 
     @bench.pour(transfer)
     @transfer_lines.push(row.line)

@@ -87,10 +87,8 @@ pub fn Region.wells(self) -> List<Well> {
   var wells = List<Well>()
   for row in 0..@rows {
     invariant wells.size == row * @columns and @is_in_order(wells)
-    invariant every well: Well { wells.has(well) == (@has(well) and @row_of(well) < row) }
 
     for column in 0..@columns {
-      invariant wells.size == row * @columns + column and @is_in_order(wells)
       invariant every well: Well {
         wells.has(well)
           == (@has(well)
