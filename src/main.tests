@@ -47,6 +47,8 @@ test "trace shows a well's samples and the transfers that brought them" with sce
       stdout: "assay A03 holds WT from lib A03\ntransfers.csv, line 2: lib A03 -> assay A03\n",
     }
 
+    expect run_command("trace run assay A1").stdout.starts_with("assay A01 holds blank control")
+    expect run_command("trace run assay A2").stdout.starts_with("assay A02 holds bright control")
     expect run_command("trace run assay B3").stdout == "assay B03 holds no recorded sample\n"
     expect run_command("trace run assay B2").stdout == """
       assay B02 holds a mixture of 2 samples
@@ -76,6 +78,7 @@ test "preview shows the folders by variant" with scenarios {
   with_experiment(() => {
     write_file("run/results/assay/notes.txt", "")
     write_file("run/results/assay/._A01.csv", "")
+    write_file("run/results/.DS_Store", "")
     expect run_command("preview run") == CommandResult {
       stdout: """
         renamed/controls/
@@ -246,6 +249,13 @@ test "a second read of a plate neither replaces nor joins the first" with scenar
   })
 }
 
+test "a plate that was read twice but never renamed doesn't trouble undo" with scenarios {
+  with_experiment(() => {
+    write_file("run/results/assay/A3.csv", "0.8")
+    expect run_command("undo run") == CommandResult { stdout: "0 files restored, 0 plates held.\n" }
+  })
+}
+
 test "undo restores the reader's names without the records" with scenarios {
   with_experiment(() => {
     before = result_paths()
@@ -401,20 +411,34 @@ fn preview_and_rename(lab: Lab) {
   expect after == expected
 }
 
-test "on generated experiments, rename does what the preview showed, and undo takes it back" (
-  seed: Int,
-  ignores_case: Bool,
-) with scenarios {
-  set_time_limit(120s)
+fn check_generated_experiment(seed: Int, ignores_case: Bool) {
   var rng = random.new(seed)
   var lab = Lab.generate(edit rng, model.shapes.first_items(3))
   scenarios.run(main, autostart: false, () => {
     main_host().edit_disk(disk => { disk.ignores_case = ignores_case })
     for path, contents in lab.original_files() { write_file("run/{path}", contents) }
     preview_and_rename(lab)
-    lab.correct(edit rng)
-    preview_and_rename(lab)
+    for correction in model.Correction.all {
+      lab.correct(edit rng, correction)
+      preview_and_rename(lab)
+    }
+
     expect run_command("undo run").exit_code == 0
     expect results_on_disk() == lab.original_files()
   })
+}
+
+test "on generated experiments, rename does what the preview showed, and undo takes it back" (
+  seed: Int,
+  ignores_case: Bool,
+) with scenarios {
+  set_time_limit(120s)
+  check_generated_experiment(seed, ignores_case)
+}
+
+// A slow test may get as few as four inputs, and their plates might all be held.
+test "on generated experiments with fixed seeds, the same holds" with scenarios {
+  set_time_limit(120s)
+  seed = each(0..30)
+  check_generated_experiment(seed, seed % 2 == 0)
 }

@@ -297,15 +297,17 @@ fn Lab.write(edit self, tray: Int, position: Int, extension: Str, level: Int?) {
   })
 }
 
-// Changes the records, as someone who found a mistake in them would.
-pub fn Lab.correct(edit self, edit rng: Rng) {
-  match rng.below(4) {
-    0 => _ = @transfers.pop()
-    1 => @add_transfer(edit rng)
-    2 => for edit row in @layout {
+pub type Correction = extra_transfer | missing_transfer | misspelled_variants | wrong_way_around
+
+// Changes the records, as someone who found this mistake in them would.
+pub fn Lab.correct(edit self, edit rng: Rng, correction: Correction) {
+  match correction {
+    :extra_transfer => _ = @transfers.pop()
+    :missing_transfer => @add_transfer(edit rng)
+    :misspelled_variants => for edit row in @layout {
       if row.1 is :variant(name) { row.1 = :variant(name.lower_ascii()) }
     }
-    else => {
+    :wrong_way_around => {
       edit tray = @trays[rng.below(@trays.size)]
       tray.is_recorded_turned = not tray.is_recorded_turned
     }

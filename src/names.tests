@@ -22,6 +22,7 @@ test "other paths have no origin" {
 test "variants are spelled as file systems allow" {
   expect file_safe("A12V/L45P") == "A12V_L45P"
   expect file_safe("W45*") == "W45_"
+  expect file_safe(`a/\:*?"<>|@b`) == "a__________b"
   expect file_safe("..") == "__"
   expect file_safe("p.Δ5-9 v2\n") == "p.Δ5-9 v2_"
 }
