@@ -11,6 +11,8 @@
 - **How far apart must blank and bright be?** No figure is given. The default is a factor of 3.
 - **What ends a review?** Here only better evidence or corrected records do. Nothing forces a plate
   past its controls.
+- **Should a plate with an odd number of rows or columns have quadrants?** Here it does, so those
+  of a 6-well or 12-well plate differ in shape.
 
 ## Rules that must always hold
 1. A file that bears a variant's name came from exactly one original sample, of that variant.

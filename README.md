@@ -60,23 +60,42 @@ The controls then have to confirm that, and the files get the names of the wells
 
 Proved:
 
-- Given the well-to-well transfers, a well is labeled a mixture exactly when two or more samples
-  reached it, and gets a variant's name only when its one sample is of that variant.
-- Given the controls' readings, a plate is confirmed only under the two conditions above, and never
-  if the controls also fit when it's turned. Any rename of a held plate's file is back to its
-  original name.
-- Every rename keeps the plate and the reader's file name readable from the new path.
-- No command writes or replaces a file, and `preview` changes nothing. The only name ever removed,
-  apart from empty folders, is a second link that an interrupted rename left. That it's the same
-  file as the one kept is checked at run time.
+- **Regions.** A region that's accepted lists exactly the wells that its text names, on every size
+  of plate. A transfer pairs the wells that have the same place in its two regions, or one well with
+  all of its target, and leaves none out.
+- **Records.** The samples and transfers that are traced are exactly those that the rows of
+  layout.csv and transfers.csv name.
+- **Labels.** A well is a mixture exactly when two or more samples reached it. It's labeled as a
+  variant, a blank or a bright control exactly when its one sample is that.
+- **Renames.** Every path that any command moves a file to is either in results/, with no label, or
+  bears the label of the well that the reader saw, and no other. It keeps the plate and the reader's
+  file name readable.
+- **Controls.** No file is moved to a label until its plate meets the two conditions above. They're
+  judged on every control that the records put on the plate, each with the reading from its own
+  files, and from those of the opposite well. A plate that meets them isn't held for its controls.
+- **The plan** has a move for each file of a confirmed plate that lacks its label, and for each
+  labeled file of a held plate, unless that was read twice.
+- **Files.** No command writes a file or asks the disk to replace one, and `preview` changes nothing.
+  Apart from empty folders, a name is only removed in favor of another with the same plate and
+  reader's name. That the two are one file is checked on every removal.
 
-Only tested:
+Where those proofs stop, and there are only tests:
 
-- Reading the records, and turning regions and quadrants into well-to-well transfers.
-- Finding the controls and their readings, spelling a variant for a file name, and carrying each
-  label through to its rename. The whole plan is compared with a model on generated experiments.
-- What's printed, and that `undo` restores every file.
+- Splitting the sheets into rows and cells, and taking the transfers in the order of their rows.
+- Reading a well's name, a role, and a plate's size and `loaded` column, and spelling a variant for
+  a file name. The proofs take these as the program has them.
+- That valid records are accepted, and mistaken ones refused.
+- Listing the results, telling which are text, finding the number in one, and passing on `--column`
+  and `--min-ratio`.
+- Noticing a second read, a second link, a name that's too long or a file that's in the way.
+- That `rename` makes all of the plan's moves, that those are what `preview` showed, that `undo`
+  restores every file, and all that's printed, including by `trace`.
 - That a kill, a power cut, a failing disk or a second run at the same time loses nothing.
+
+src/model.tests generates experiments, with drawn layouts and transfers and with missing or
+unreadable files, and works out by itself where each file belongs. Plans are compared with it on all
+seven sizes of plate. On plates of up to 24 wells, so are the real `preview`, `rename` and `undo`,
+before and after the records are corrected.
 
 The labels are only as good as the records. The controls can show a reversed plate, but not a
 transfer that nobody wrote down.
