@@ -85,8 +85,8 @@ Where those proofs stop, and there are only tests:
 - Reading a well's name, a role, and a plate's size and `loaded` column, and spelling a variant for
   a file name. The proofs take these as the program has them.
 - That valid records are accepted, and mistaken ones refused.
-- Listing the results, telling which are text, finding the number in one, and passing on `--column`
-  and `--min-ratio`.
+- Listing the results, telling which are text, fetching one's bytes and finding the number in them,
+  and passing on `--column` and `--min-ratio`.
 - Noticing a second read, a second link, a name that's too long or a file that's in the way.
 - That `rename` makes all of the plan's moves, that those are what `preview` showed, that `undo`
   restores every file, and all that's printed, including by `trace`.

@@ -101,6 +101,8 @@ fn rename(folder: Path, options: Options) -> u8 {
   run = opened.records()
   planned = make_plan(opened, run, options.criteria())
   moves = planned.moves()
+
+  // These steps carry the plan's claims over to the rules on rename_new, above.
   prove last Experiment.records returned parsed and identical(parsed, run)
   prove every move in moves {
     names.bears(move.to, none) or plan.is_rightly_labeled(run, move.to)

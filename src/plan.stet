@@ -101,10 +101,27 @@ spec fn PlatePlan.allows(self, move: Move) -> Bool {
   }
 }
 
+// Whether these moves leave no file under the wrong label. A plate that was read twice needs none.
+spec fn PlatePlan.is_carried_out_by(self, moves: [Move]) -> Bool {
+  match @outcome {
+    :confirmed(placements) => every placed in placements {
+      names.bears(placed.file.path, placed.label) or is_moved(placed.file, moves)
+    }
+    :held(:read_twice(_, _)) => true
+    :held(_) => every file in @found.files { names.bears(file.path, none) or is_moved(file, moves) }
+  }
+}
+
+spec fn is_moved(file: ResultFile, moves: [Move]) -> Bool {
+  any move in moves { move.from == file.path }
+}
+
 pub fn Plan.moves(self) -> List<Move> {
   claim every move in result {
     any planned in @plates { planned.allows(move) }
   }
+
+  claim every planned in @plates { planned.is_carried_out_by(result) }
 
   @plates.flat_map(planned => planned.moves())
 }
@@ -121,20 +138,7 @@ pub fn PlatePlan.moves(self) -> List<Move> {
 
   claim every move in result { @allows(move) }
 
-  // No file of a confirmed plate is left under the wrong label.
-  claim if @outcome is :confirmed(placements) {
-    every placed in placements {
-      names.bears(placed.file.path, placed.label)
-        or any move in result { move.from == placed.file.path }
-    }
-  }
-
-  // Nor does a held plate keep a label, unless it was read twice.
-  claim if @outcome is :held(hold) and hold is not :read_twice(_, _) {
-    every file in @found.files {
-      names.bears(file.path, none) or any move in result { move.from == file.path }
-    }
-  }
+  claim @is_carried_out_by(result)
 
   match @outcome {
     :confirmed(placements) => placements.filter_map(placed => placed.file.move(placed.label))
