@@ -237,6 +237,26 @@ test "a reversed plate is held until it's recorded as loaded backward" with scen
   })
 }
 
+test "another number in the files doesn't confirm a reversed plate" with scenarios {
+  // The other number is the well's place in the reader's order, whichever way the plate went in.
+  form = each(
+    "Reading,1\nnumber,reading\nPLACE,VALUE\n",
+    "Reading,reading\nPLACE,VALUE\n",
+    "time,reading\n60,VALUE\n\nWell number,PLACE\n",
+    "time,reading\n60,VALUE\nWell number,PLACE\n",
+    "time,reading\n60,VALUE\ntime,number\n60,PLACE\n",
+  )
+  wells = ["A01", "A02", "A03", "B01", "B02", "B03"]
+  with_experiment(() => {
+    for place, value in ["0.04", "0.06", "0.3", "0.7", "1.2", "0.05"] {
+      contents = form.replace("PLACE", "{place}").replace("VALUE", value)
+      write_file("run/results/assay/{wells[place]}.csv", contents)
+    }
+
+    expect_held("", "There's no clear reading for the control at A01.")
+  })
+}
+
 test "a second read of a plate neither replaces nor joins the first" with scenarios {
   with_experiment(() => {
     _ = run_command("rename run")
