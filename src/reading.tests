@@ -34,3 +34,86 @@ test "only text files are opened" {
   expect is_text_extension(each("csv", "tsv", "txt", "raw.csv"))
   expect not is_text_extension(each("png", "csv.gz", ""))
 }
+
+type Preamble = blank_line | title | setting | column_as_key | column_as_value
+type Trailer = blank_line | remark | summary | other_table | second_read
+type Layout = time_first | reading_first | reading_twice
+
+// A reader's file, in which only the reading's own cells have a number below 1.
+data Export {
+  preamble: List<Preamble>,
+  layout: Layout,
+  has_units: Bool,
+  earlier: List<u8?>,  // none is an overflow
+  endpoint: u8?,
+  trailer: List<Trailer>,
+}
+
+fn Export.lines(self) -> List<Text> {
+  var lines = @preamble.map(line => Text(match line {
+    :blank_line => ""
+    :title => "Reader 2"
+    :setting => "Gain,50"
+    :column_as_key => "Reading,1"
+    :column_as_value => "Mode,Reading"
+  }))
+
+  header = @row(if @layout is :reading_twice { "Reading" } else { "time" }, "reading")
+  lines.push(header)
+  if @has_units { lines.push(@row("s", "AU")) }
+  for at, value in @earlier + [@endpoint] { lines.push(@row("{at + 1}", cell(value))) }
+  lines + @trailer.map(part => match part {
+    :blank_line => ""
+    :remark => "end of run"
+    :summary => "Well number,3"
+    :other_table => "time,temperature\n60,37"
+    :second_read => "{header}\n{@row("60", "2")}"
+  })
+}
+
+fn Export.row(self, time: Str, value: Str) -> Text {
+  if @layout is :reading_first { "{value},{time}" } else { "{time},{value}" }
+}
+
+fn cell(value: u8?) -> Text { value.map(digits => "0.{digits}") else "OVRFLW" }
+
+// Whether the file has one table, and names the column nowhere else.
+fn Export.is_plain(self) -> Bool {
+  @preamble.all(line => line is :blank_line | :title | :setting)
+    and @layout is not :reading_twice
+    and @trailer.all(part => part is :blank_line)
+}
+
+fn Export.check(self, separator: Str) {
+  found = parse(@lines().join("\n").replace(",", separator), "reading")
+  if found is not none or @is_plain() { expect found == parse(cell(@endpoint), "reading") }
+}
+
+test "whatever surrounds the table, the reading is its endpoint or none" (export: Export) {
+  for separator in [",", ";", "\t"] { export.check(separator) }
+}
+
+// Long drawn lists nearly always have some line that leaves the file unread.
+test "the same holds for every short preamble and trailer" {
+  for preamble in up_to_two(Preamble.all) {
+    for trailer in up_to_two(Trailer.all) {
+      for layout in Layout.all {
+        for has_units in [false, true] {
+          for endpoint in [u8.of(7), none] {
+            Export { preamble, layout, has_units, earlier: [], endpoint, trailer }.check(",")
+          }
+        }
+      }
+    }
+  }
+}
+
+fn up_to_two<T: Copy>(items: [T]) -> List<List<T>> {
+  var lists: List<List<T>> = [[]]
+  for first in items {
+    lists.push([first])
+    for second in items { lists.push([first, second]) }
+  }
+
+  lists
+}
