@@ -31,6 +31,8 @@
 - A control that another sample or control went into is a mixture, and isn't used in the check.
 - A blank counts by its distance from zero, and a bright control has to be above zero. Readings are
   rounded to six places. One beyond about 9 trillion, or in a UTF-16 file, counts as unread.
+- A result's table starts at the first line that names the column, and has to run unbroken to the end
+  of the file. With a footer, a second table, or the column named in two places, it counts as unread.
 - If a well has several text files, those that give a reading have to agree.
 - A file from a well with no recorded sample keeps its name. So do links, and files that aren't
   named for a well, or whose plate's name is empty or starts with a dot. They're listed, and don't

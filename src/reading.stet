@@ -4,6 +4,7 @@ import csv
 pub type Reading = Decimal(6)
 
 const separators: [csv.Separator; 3] = [',', ';', '\t']
+const signs_and_spaces = ascii_set("+-., \t")
 
 // Whether a file with this extension may hold a reading. Others, such as pictures, aren't opened.
 pub fn is_text_extension(extension: Str) -> Bool {
@@ -16,26 +17,68 @@ pub fn is_text_extension(extension: Str) -> Bool {
 // a guess at which number is meant could confirm the wrong orientation.
 pub fn parse(contents: [u8], column: Str) -> Reading? {
   decoded = contents.utf8_lossy()  // A preamble such as "37 °C" may be in another encoding.
-  lines = decoded.trim_prefix("\u{feff}").lines().filter(line => not line.is_blank())
-  if lines is [only] { return number(only) }
+  lines = decoded.trim_prefix("\u{feff}").lines()
+  if lines.filter(line => not line.is_blank()) is [only] { return number(only) }
   for at, line in lines {
     for separator in separators {
       header = cells(line, separator) else continue
-      index = header.find_where(name => name.trim().equals_no_case_ascii(column)) else continue
-      var last: List<Text>? = none
-      for row_text in lines[at + 1..] {
-        row = try cells(row_text, separator)
-        if row.size != header.size { return none }
-        last = row
-      }
+      if not header.any(cell => is_named(cell, column)) { continue }
+      value = try last_value(header, lines[at + 1..], separator, column)
 
       // Tables with semicolons come from countries that write a decimal comma.
-      value = (try last)[index]
       return if separator == ';' { number(value.replace(",", ".")) } else { number(value) }
     }
   }
 
   none
+}
+
+// Returns none unless the lines below the header are one table, which runs to the end of the file.
+fn last_value(header: [Text], below: [Str], separator: csv.Separator, column: Str) -> Text? {
+  index = try place_of(header, column)
+  var last: List<Text>? = none, has_ended = false
+  for line in below {
+    if line.is_blank() {
+      has_ended = true
+      continue
+    }
+
+    row = try cells(line, separator)
+    if row.size != header.size { return none }
+    is_heading = not row.any(cell => starts_with_number(cell))
+    if is_heading and last is none {
+      // These are units, or else the real header, if the first was a line of the preamble.
+      if row.any(cell => is_named(cell, column)) {
+        if place_of(row, column) != index { return none }
+        has_ended = false
+      }
+
+      continue
+    }
+
+    // A footer has a word where the rows above it have a time.
+    is_footer = index > 0
+      and last is some(above)
+      and starts_with_number(above[0])
+      and not starts_with_number(row[0])
+    if has_ended or is_heading or is_footer { return none }
+    last = row
+  }
+
+  (try last)[index]
+}
+
+fn is_named(cell: Str, column: Str) -> Bool { cell.trim().equals_no_case_ascii(column) }
+
+// Returns none unless exactly one cell names the column.
+fn place_of(header: [Text], column: Str) -> Int? {
+  if header.count(cell => is_named(cell, column)) != 1 { return none }
+  header.find_where(cell => is_named(cell, column))
+}
+
+// A time or a date counts too.
+fn starts_with_number(cell: Str) -> Bool {
+  cell.trim_chars(signs_and_spaces).bytes.first() is some(first) and first.is_digit()
 }
 
 fn cells(line: Str, separator: csv.Separator) -> List<Text>? {

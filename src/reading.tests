@@ -11,6 +11,14 @@ test "a table gives the last value of its column" {
   expect parse(concat(["37 ", [0xb0], "C\nreading\n7\n"]), "reading") == 7
 }
 
+test "units, overflows and a preamble that names the column don't hide the endpoint" {
+  expect parse("time,reading\ns,AU\n00:00,OVRFLW\n00:30,\n01:00,-.5\n", "reading") == -0.5
+  expect parse("reading,time\n0.9,0\nOVRFLW,30\n0.25,60\n", "reading") == 0.25
+  expect parse("Label,OD405\n\ntime,OD405\n0,0.25\n", "od405") == 0.25
+  expect parse("well,reading\nA01,0.1\nA01,0.25\n", "reading") == 0.25
+  expect parse("time,450\n450,0.1\n900,0.25\n", "450") == 0.25
+}
+
 test "a doubtful file has no reading" {
   text = each(
     "",
@@ -26,6 +34,9 @@ test "a doubtful file has no reading" {
     "time,reading\n0,0,93",
     "time,reading\n0,1\nend of run",
     "time;reading\n0;1.234,5",
+    "time,reading\n\nGain,50",
+    "well,reading\nA01,1\n\nGain,50",
+    "well,reading\nA01,1\nwell,temperature\nA01,37",
   )
   expect parse(text, "reading") is none
 }
