@@ -269,6 +269,24 @@ test "a second read of a plate neither replaces nor joins the first" with scenar
   })
 }
 
+test "a plate that was read twice is told of the labels that a correction has made wrong"
+    with scenarios {
+  with_experiment(() => {
+    _ = run_command("rename run")
+    write_file("run/results/assay/A01.csv", "0.04")
+    write_file("run/transfers.csv", transfers + "lib,B1,assay,A3\n")
+    before = result_paths()
+    held = run_command("{each("preview", "rename")} run")
+    expect held.exit_code == 1 and result_paths() == before
+    expect held.stdout.starts_with("""
+      WRONGLY LABELED, and left so until one read of the plate is taken away:
+        renamed/variants/WT/WT@assay@A03.csv
+
+      Plates:
+      """)
+  })
+}
+
 test "a plate that was read twice but never renamed doesn't trouble undo" with scenarios {
   with_experiment(() => {
     write_file("run/results/assay/A3.csv", "0.8")
