@@ -422,10 +422,14 @@ fn follow_preview(shown: Str, take files: Map<Text, Text>) -> Map<Text, Text> {
   files
 }
 
-fn preview_and_rename(lab: Lab) {
+fn write_records(lab: Lab) {
   write_file("run/plates.csv", lab.plates_text())
   write_file("run/layout.csv", lab.layout_text())
   write_file("run/transfers.csv", lab.transfers_text())
+}
+
+fn preview_and_rename(lab: Lab) {
+  write_records(lab)
   arguments = "run --column od --min-ratio {lab.ratio}"
   (before, expected, held) = (results_on_disk(), lab.renamed_files(), lab.held_names())
 
@@ -479,4 +483,28 @@ test "on generated experiments with fixed seeds, the same holds" with scenarios 
   set_time_limit(120s)
   seed = each(0..30)
   check_generated_experiment(seed, seed % 2 == 0)
+}
+
+test "after a rename, every label is true or is reported as wrong, even with second reads"
+    with scenarios {
+  set_time_limit(120s)
+  var rng = random.new(each(0..20))
+  var lab = Lab.generate(edit rng, model.shapes.first_items(3))
+  scenarios.run(main, autostart: false, () => {
+    for path, contents in lab.renamed_files() { write_file("run/{path}", contents) }
+    for path, _ in lab.original_files() {
+      if rng.chance(0.1) and read_file("run/{path}") is none { write_file("run/{path}", "1") }
+    }
+
+    for correction in model.Correction.all {
+      lab.correct(edit rng, correction)
+      write_records(lab)
+      shown = run_command("rename run --column od --min-ratio {lab.ratio}").stdout
+      warning = (shown.cut_text("WRONGLY LABELED").1 else "").cut_text("\n\n").0
+      reported = warning.lines().filter_map(line => Text(try line.strip_prefix("  ")))
+      true_paths = lab.true_paths()
+      expect reported.sorted()
+        == result_paths().filter(path => path.starts_with("renamed/") and not true_paths.has(path))
+    }
+  })
 }

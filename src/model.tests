@@ -132,6 +132,12 @@ pub fn Lab.renamed_files(self) -> Map<Text, Text> {
   files
 }
 
+// The path that each result would have if every plate were confirmed.
+pub fn Lab.true_paths(self) -> Set<Text> {
+  labels = List.filled_by(@trays.size, index => @labels(index, @trays[index].is_recorded_turned))
+  Set.of(@outputs.map(output => @path(output, labels[output.tray][output.position])))
+}
+
 fn Lab.path(self, output: Output, label: Text?) -> Text {
   tray = @trays[output.tray].name
   if label is some(text) {
