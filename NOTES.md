@@ -41,7 +41,8 @@
   need a file name of over 255 bytes.
 - When a plate that was renamed becomes held, `rename` gives its files their original names back.
 - Two files with one position and extension mean that the plate was read twice. It's held, and no
-  command moves its files until one read is taken away.
+  command moves its files until one read is taken away. Meanwhile `preview` and `rename` list any of
+  its labels that the records no longer support.
 - Two hard links to one result aren't a second read. `rename` and `undo` drop the extra name, which
   is what an interrupted rename leaves on some disks.
 - In a variant's file name, `/ \ : * ? " < > | @`, control characters and a dot at either end become

@@ -147,6 +147,17 @@ pub fn PlatePlan.moves(self) -> List<Move> {
   }
 }
 
+// Whether the file has a label that the records don't give its well.
+pub fn is_mislabeled(run: Records, file: ResultFile) -> Bool {
+  claim result or names.bears(file.path, none) or is_rightly_labeled(run, file.path)
+
+  if file.move(none) is none { return false }
+  listed = run.plates.get(file.origin.plate) else return true
+  if not listed.format.has(file.position) { return true }
+  spot = Spot { plate: file.origin.plate, well: listed.well_at(file.position) }
+  file.move(labels.label_for(run, spot)) is not none
+}
+
 // Gives every file its original name back, which needs no records. It skips the renamed plates that
 // were read twice.
 pub data Undo { moves: List<Move> = [], held: List<(Text, Hold)> = [] }

@@ -45,11 +45,17 @@ pub fn trail(run: Records, plate_name: Str, listed: Plate, position: Well) -> Te
 // where they won't scroll out of sight.
 pub fn overview(run: Records, planned: Plan) -> Text {
   var folders = Map<Text, List<Text>>(), restored = List<Text>(), left = List<Text>()
-  var verdicts = List<Text>()
+  var mislabeled = List<Text>(), verdicts = List<Text>()
   for entry in planned.plates {
     for move in entry.moves() {
       if move.to.starts_with("{names.results_folder}/") {
         restored.push("{move.to} <- {move.from}")
+      }
+    }
+
+    if entry.outcome is :held(:read_twice(_, _)) {
+      for file in entry.found.files {
+        if plan.is_mislabeled(run, file) { mislabeled.push(file.path) }
       }
     }
 
@@ -81,6 +87,10 @@ pub fn overview(run: Records, planned: Plan) -> Text {
     planned.leftovers.map(leftover => "{leftover.path} (the same file as {leftover.kept})"),
   )
   lines += section("Not labeled:", left)
+  lines += section(
+    "WRONGLY LABELED, and left so until one read of the plate is taken away:",
+    mislabeled,
+  )
   lines += section("Plates:", verdicts)
   printable(lines)
 }
