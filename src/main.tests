@@ -333,6 +333,30 @@ test "a file or a folder that's in the way stops the preview and the rename alik
   })
 }
 
+test "on a disk that ignores case, a name in another case is in the way too" with scenarios {
+  (command, obstacle, layout_text, moved) = each(
+    ("undo", "results/ASSAY/B01.csv", layout, renamed_paths[3]),
+    ("rename", "renamed/variants/k9r", layout.replace("WT", "K9R"), renamed_paths[4]),
+    ("rename", "renamed/variants/WT/.DS_Store", layout.replace("WT", "wt"), renamed_paths[4]),
+  )
+  with_experiment(() => {
+    main_host().edit_disk(disk => { disk.ignores_case = true })
+    _ = run_command("rename run")
+    remove_plate_folder()
+    write_file("run/{obstacle}", "9")
+    write_file("run/layout.csv", layout_text)
+    before = result_paths()
+    expect run_command("{command} run")
+      == failure("{moved} can't be renamed, since {obstacle} is in the way")
+    expect result_paths() == before
+  })
+}
+
+fn remove_plate_folder() {
+  remove_file("run/results/assay/B03.csv")
+  main_host().edit_disk(disk => { _ = disk.folders.swap_remove("run/results/assay") })
+}
+
 test "two commands at once act as if one ran after the other" with scenarios {
   set_time_limit(120s)
   first = each("rename run", "undo run", "preview run")
