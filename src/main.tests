@@ -446,6 +446,50 @@ fn follow_preview(shown: Str, take files: Map<Text, Text>) -> Map<Text, Text> {
   files
 }
 
+// Puts a file at or below `path`, unless the name is taken. Returns whether it did.
+fn plant(path: Str, below: Str) -> Bool {
+  is_folder = main_host().edit_disk(disk => disk.is_folder("run/{path}"))
+  if read_file("run/{path}") is not none or (is_folder and below.is_empty()) { return false }
+  write_file("run/{path}{below}", "9")
+  true
+}
+
+test "whatever is near a name that it needs, rename does what it showed, or else moves nothing"
+    with scenarios {
+  set_time_limit(120s)
+  ignores_case = each(false, true)
+  is_correction = each(false, true)
+  (parent, name) = each(
+    ("renamed", "variants"),
+    ("renamed/variants", "wt"),
+    ("renamed/variants/wt", "wt@assay@A03.csv"),
+    ("results", "assay"),
+    ("results/assay", "A03.csv"),
+  )
+  spelled = each(Text(name), name.upper_ascii())
+  below = each("", "/.DS_Store", "/notes.txt")
+  with_experiment(() => {
+    main_host().edit_disk(disk => { disk.ignores_case = ignores_case })
+    if is_correction { _ = run_command("rename run") }
+    write_file("run/layout.csv", layout.replace("WT", "wt"))
+    if not plant("{parent}/{spelled}", below) { return }
+
+    before = results_on_disk()
+    shown = run_command("preview run")
+    expect run_command("rename run").exit_code == shown.exit_code
+    expect results_on_disk() == follow_preview(shown.stdout, before)
+    if shown.exit_code == 2 {
+      expect shown.stderr.ends_with("is in the way\n") and (ignores_case or spelled == name)
+    } else {
+      expect run_command("preview run").stdout.contains("\n0 files to rename")
+    }
+
+    renamed = results_on_disk()
+    undone = run_command("undo run")
+    expect undone.exit_code == 0 or results_on_disk() == renamed
+  })
+}
+
 fn write_records(lab: Lab) {
   write_file("run/plates.csv", lab.plates_text())
   write_file("run/layout.csv", lab.layout_text())
