@@ -36,7 +36,7 @@
 - If a well has several text files, those that give a reading have to agree.
 - A file from a well with no recorded sample keeps its name. So do links, and files that aren't
   named for a well, or whose plate's name is empty or starts with a dot. They're listed, and don't
-  change the exit code. Hidden files are ignored.
+  change the exit code. Hidden files aren't moved or listed.
 - A plate is also held if it isn't in plates.csv, has a result for a well that it lacks, or would
   need a file name of over 255 bytes.
 - When a plate that was renamed becomes held, `rename` gives its files their original names back.
@@ -51,5 +51,6 @@
 - renamed/ belongs to the command, which moves results back into place there and removes empty
   folders.
 - If a link, a folder or another file has a name that a move needs, `preview`, `rename` and `undo`
-  name it and exit with 2, before anything is moved.
+  name it and exit with 2, before anything is moved. On a disk that ignores case, that includes the
+  name in another case, and any file, even a hidden one, that would keep the folder WT from becoming wt.
 - `trace` takes the position in the file's name. It follows the records, and doesn't check controls.

@@ -29,9 +29,11 @@ pub fn Experiment.records(self) -> Records {
 
 pub fn Experiment.read(self, path: Str) -> List<u8> { @folder.read(path) }
 
+pub fn Experiment.exists(self, path: Str) -> Bool { @folder.exists(path) }
+
 pub fn Experiment.inventory(self) -> Inventory {
-  var entries = @entries_below(names.results_folder)
-  entries.append(@entries_below(names.renamed_folder))
+  listed = @entries_below(names.results_folder) + @entries_below(names.renamed_folder)
+  entries = listed.filter(entry => not is_hidden(entry.name))
   if entries.is_empty() and not @folder.exists(names.results_folder) {
     fail @folder.error(names.results_folder, :missing)
   }
@@ -41,6 +43,7 @@ pub fn Experiment.inventory(self) -> Inventory {
     entries.filter(entry => entry.stat.kind is not :file | :folder).map(entry => entry.name),
   )
   found.folders = entries.filter(entry => entry.stat.kind is :folder).map(entry => entry.name)
+  found.hidden = listed.map(entry => entry.name).filter(path => is_hidden(path))
   found.separate_leftovers((a, b) => @is_one_file(a, b))
   found
 }
@@ -85,7 +88,7 @@ fn Experiment.move_all(self, moves: [Move]) {
   for move in moves { @folder.rename_new(move.from, move.to) }
 
   // An empty folder would suggest a variant that has no results. Children come before parents.
-  entries = @entries_below(names.renamed_folder)
+  entries = @entries_below(names.renamed_folder).filter(entry => not is_hidden(entry.name))
   occupied =
     Set.of(entries.filter(entry => entry.stat.kind is :file).map(entry => parent_of(entry.name)))
   for entry in reverse entries {
@@ -97,12 +100,11 @@ fn Experiment.move_all(self, moves: [Move]) {
   _ = @folder.remove_folder_if_empty(names.renamed_folder)
 }
 
-// Leaves out hidden files, such as .DS_Store. The names start with `top`.
+// Doesn't look inside hidden folders. The names start with `top`.
 fn Experiment.entries_below(self, top: Str) -> List<io.Entry> {
   if not @folder.exists(top) { return [] }
   @folder
     .walk(top, enter: path => not is_hidden(path))
-    .filter(entry => not is_hidden(entry.name))
     .map(entry => io.Entry { name: "{top}/{entry.name}", stat: entry.stat })
 }
 

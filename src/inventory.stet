@@ -99,6 +99,7 @@ pub data Inventory {
   plates: List<PlateFiles>,
   strays: List<Text>,  // the files and links that aren't results
   folders: List<Text> = [],
+  hidden: List<Text> = [],
   leftovers: List<Leftover> = [],
 }
 
@@ -168,26 +169,53 @@ pub fn Inventory.separate_leftovers<E>(edit self, is_one_file: fn(Str, Str) -> B
   }
 }
 
-pub data Blocked { obstacle: Text, move: Move }
+pub data Blocked { obstacle: Text, file: Text }
 
 pub Blocked is Shown {
-  fn text(self) -> Text {
-    "{@move.from} can't be renamed, since {@obstacle} is in the way"
-  }
+  fn text(self) -> Text { "{@file} can't be renamed, since {@obstacle} is in the way" }
 }
 
 // Fails if something else has a name that these moves need, so that they don't stop halfway.
-pub fn Inventory.check_room(self, moves: [Move]) {
+// `exists` asks the disk, which may take a name in another case for the same one.
+pub fn Inventory.check_room<E>(self, moves: [Move], exists: fn(Str) -> Bool fails E) {
   strays = Set.of(@strays)
   folders = Set.of(@folders)
+  folders_by_key = Map.of(@folders, folder => (unicode.name_key(folder), folder))
+  holders = @holders_by_key(moves)
   (first, rest) = split_respellings(moves)
+  detours = Map.of(first, move => (move.to, move.from))
   for move in first + rest {
-    if folders.has(move.to) { fail Blocked { obstacle: move.to, move } }
-    var path = move.to[..]
-    loop {
-      if strays.has(path) { fail Blocked { obstacle: path, move } }
-      (parent, some(_)) = path.cut_last('/') else break
-      path = parent
+    file = detours.get(move.from) else move.from
+    if folders.has(move.to) { fail Blocked { obstacle: move.to, file } }
+    for path in steps_to(move.to) {
+      if strays.has(path) { fail Blocked { obstacle: path, file } }
+      if folders.has(path) { continue }
+      key = unicode.name_key(path)
+      lookalike = holders.get(key) else if path == move.to { folders_by_key.get(key) } else { none }
+      if lookalike is some(obstacle) and exists(path) { fail Blocked { obstacle, file } }
     }
   }
+}
+
+// What keeps each name taken during these moves. A file keeps its own, and in renamed/ it also
+// keeps its folders from being removed and spelled anew.
+fn Inventory.holders_by_key(self, moves: [Move]) -> Map<Text, Text> {
+  moved = Set.of(moves.map(move => move.from))
+  results = @plates.flat_map(found => found.files.map(file => file.path))
+  var holders = Map<Text, Text>()
+  for path in @strays + @hidden + results {
+    if not path.starts_with(names.renamed_folder) {
+      holders[unicode.name_key(path)] = path
+    } else if not moved.has(path) {
+      for step in steps_to(path) { holders[unicode.name_key(step)] = path }
+    }
+  }
+
+  holders
+}
+
+// The folders that lead to a path below results/ or renamed/, outermost first, and then the path.
+fn steps_to(path: Str) -> List<Text> {
+  parts = path.split('/').list()
+  List.filled_by(parts.size - 1, at => parts[..at + 2].join("/"))
 }

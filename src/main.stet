@@ -78,7 +78,7 @@ fn print(text: Str) { io.with_stdout(add => add(text)) }
 fn make_plan(opened: Experiment, run: Records, criteria: Criteria) -> Plan {
   files = opened.inventory()
   planned = plan.make(run, files, criteria, path => opened.read(path))
-  files.check_room(planned.moves())
+  files.check_room(planned.moves(), path => opened.exists(path))
   planned
 }
 
@@ -130,7 +130,7 @@ fn undo(folder: Path) -> u8 {
   opened = Experiment.open_to_edit(folder)
   files = opened.inventory()
   planned = plan.undo(files)
-  files.check_room(planned.moves)
+  files.check_room(planned.moves, path => opened.exists(path))
   opened.apply(files.leftovers, planned.moves)
   print(report.undone(planned))
   exit_code(planned.held.size)

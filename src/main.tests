@@ -342,7 +342,7 @@ test "on a disk that ignores case, a name in another case is in the way too" wit
   with_experiment(() => {
     main_host().edit_disk(disk => { disk.ignores_case = true })
     _ = run_command("rename run")
-    remove_plate_folder()
+    if command == "undo" { remove_plate_folder() }
     write_file("run/{obstacle}", "9")
     write_file("run/layout.csv", layout_text)
     before = result_paths()
@@ -447,9 +447,13 @@ fn follow_preview(shown: Str, take files: Map<Text, Text>) -> Map<Text, Text> {
 }
 
 // Puts a file at or below `path`, unless the name is taken. Returns whether it did.
-fn plant(path: Str, below: Str) -> Bool {
-  is_folder = main_host().edit_disk(disk => disk.is_folder("run/{path}"))
-  if read_file("run/{path}") is not none or (is_folder and below.is_empty()) { return false }
+fn plant(path: Str, below: Str, ignores_case: Bool) -> Bool {
+  for existing in result_paths() {
+    start = existing.first_bytes(path.size)
+    is_same = start == path or (ignores_case and start.equals_no_case_ascii(path))
+    if is_same and (existing.size == path.size or below.is_empty()) { return false }
+  }
+
   write_file("run/{path}{below}", "9")
   true
 }
@@ -472,7 +476,7 @@ test "whatever is near a name that it needs, rename does what it showed, or else
     main_host().edit_disk(disk => { disk.ignores_case = ignores_case })
     if is_correction { _ = run_command("rename run") }
     write_file("run/layout.csv", layout.replace("WT", "wt"))
-    if not plant("{parent}/{spelled}", below) { return }
+    if not plant("{parent}/{spelled}", below, ignores_case) { return }
 
     before = results_on_disk()
     shown = run_command("preview run")
