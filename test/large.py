@@ -1,6 +1,7 @@
 #!/usr/bin/env python3
 """Renames and restores a screen of 1536-well plates, each interleaved from sixteen of 96 wells."""
 import os
+import socket
 import subprocess
 import sys
 from pathlib import Path
@@ -57,3 +58,18 @@ for command, expected in [("preview", original), ("rename", renamed), ("undo", o
     subprocess.run([os.environ["PROGRAM"], command, run], check=True, stdout=subprocess.DEVNULL)
     found = {str(path.relative_to(run)): path.read_text() for path in run.glob("*/**/*.csv")}
     assert found == expected, f"the wrong files are there after {command}"
+
+# A command that's waiting to print, as it would for a pager, holds up no other. The program widens a
+# pipe until this report fits, so a socket stands in for one.
+for command in ["preview", "rename"]:
+    pager, output = socket.socketpair()
+    output.setsockopt(socket.SOL_SOCKET, socket.SO_SNDBUF, 4096)
+    with subprocess.Popen([os.environ["PROGRAM"], command, run], stdout=output) as paged, pager:
+        output.close()
+        pager.recv(1)
+        subprocess.run([os.environ["PROGRAM"], "undo", run], check=True, timeout=45,
+                       stdout=subprocess.DEVNULL)
+        assert paged.poll() is None, f"{command} didn't have to wait"
+        while pager.recv(65536):
+            pass
+    assert paged.returncode == 0
