@@ -147,6 +147,9 @@ fn trace_well(folder: Path, plate_name: Str, well_name: Str) -> u8 {
 }
 
 fn perform(command: Command) -> u8 {
+  // The experiment is locked only in here, so no other run waits for whoever reads the output.
+  claim never uses Stdout
+
   match command {
     :preview(folder, options) => preview(folder.path(), options)
     :rename(folder, options) => rename(folder.path(), options)
