@@ -73,8 +73,6 @@ spec fn is_of_confirmed_plate(path: Str) -> Bool {
   }
 }
 
-fn print(text: Str) { io.with_stdout(add => add(text)) }
-
 fn make_plan(opened: Experiment, run: Records, criteria: Criteria) -> Plan {
   files = opened.inventory()
   planned = plan.make(run, files, criteria, path => opened.read(path))
@@ -82,21 +80,22 @@ fn make_plan(opened: Experiment, run: Records, criteria: Criteria) -> Plan {
   planned
 }
 
-fn exit_code(held_count: Int) -> u8 {
-  if held_count > 0 { exit_held } else { exit_done }
-}
+// What a command has to print, and how many plates it held.
+data Answer { text: Text, held_count: Int = 0 }
 
-fn preview(folder: Path, options: Options) -> u8 {
+fn preview(folder: Path, options: Options) -> Answer {
   claim never uses files except [files.read, io.Folder.lock]
 
   opened = Experiment.open_to_read(folder)
   run = opened.records()
   planned = make_plan(opened, run, options.criteria())
-  print(report.overview(run, planned) + report.preview_summary(planned))
-  exit_code(planned.held_count())
+  Answer {
+    text: report.overview(run, planned) + report.preview_summary(planned),
+    held_count: planned.held_count(),
+  }
 }
 
-fn rename(folder: Path, options: Options) -> u8 {
+fn rename(folder: Path, options: Options) -> Answer {
   opened = Experiment.open_to_edit(folder)
   run = opened.records()
   planned = make_plan(opened, run, options.criteria())
@@ -122,31 +121,31 @@ fn rename(folder: Path, options: Options) -> u8 {
   prove every move in moves { names.bears(move.to, none) or is_of_confirmed_plate(move.to) }
 
   opened.apply(planned.leftovers, moves)
-  print(report.overview(run, planned) + report.rename_summary(planned))
-  exit_code(planned.held_count())
+  Answer {
+    text: report.overview(run, planned) + report.rename_summary(planned),
+    held_count: planned.held_count(),
+  }
 }
 
-fn undo(folder: Path) -> u8 {
+fn undo(folder: Path) -> Answer {
   opened = Experiment.open_to_edit(folder)
   files = opened.inventory()
   planned = plan.undo(files)
   files.check_room(planned.moves, path => opened.exists(path))
   opened.apply(files.leftovers, planned.moves)
-  print(report.undone(planned))
-  exit_code(planned.held.size)
+  Answer { text: report.undone(planned), held_count: planned.held.size }
 }
 
-fn trace_well(folder: Path, plate_name: Str, well_name: Str) -> u8 {
+fn trace_well(folder: Path, plate_name: Str, well_name: Str) -> Answer {
   run = Experiment.open_to_read(folder).records()
   unknown = NoSuchWell { plate: plate_name, well: well_name }
   found = run.plates.get(plate_name) else fail unknown
   well = Well.parse(well_name) else fail unknown
   if not found.format.has(well) { fail unknown }
-  print(report.trail(run, plate_name, found, well))
-  exit_done
+  Answer { text: report.trail(run, plate_name, found, well) }
 }
 
-fn perform(command: Command) -> u8 {
+fn perform(command: Command) -> Answer {
   // The experiment is locked only in here, so no other run waits for whoever reads the output.
   claim never uses Stdout
 
@@ -160,7 +159,11 @@ fn perform(command: Command) -> u8 {
 
 fn main() -> u8 {
   command = cli.read<Command>("wellname") catch e { return cli.report(e) }
-  perform(command) catch e {
+  {
+    answer = perform(command)
+    io.with_stdout(add => add(answer.text))
+    if answer.held_count > 0 { exit_held } else { exit_done }
+  } catch e {
     io.report(exit_failed, "wellname: {system.unquoted_line("{e}")}")
   }
 }
