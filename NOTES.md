@@ -1,13 +1,30 @@
 # Notes
 
 ## Open questions about the spec
+- **Should one failed control be able to rule out a turn?** Here it can. A backward plate is confirmed
+  as forward if a real control failed and the samples opposite happen to look like controls, or if
+  its controls are only noise, such as a blank of 0 and a bright one of 0.001. Requiring most pairs
+  to disagree, or a least reading for a bright control, would stop that and hold more good plates.
+- **What should become of a wrong label on a plate that was read twice?** Here it's reported and
+  stays, against rules 1 to 3, as the second read has the reader's names. It could go to a new
+  folder for held files.
+- **Can one plate's folder hold two separate reads?** Here files with different extensions are one
+  read. If a backward read's controls give no reading, as with pictures or another column, its files
+  get the other read's labels. Each extension could need controls of its own.
+- **How does the reader write numbers?** Here a point is always a decimal point, even in `12.345`
+  between semicolons, and readings are rounded to six places. Grouped thousands, or readings near
+  0.000001, can then confirm a backward plate. Refusing them would also hold some good plates.
+- **Is a transfer of 0 µl a transfer?** Here it is, so an empty well gets the variant's name. Skipping
+  it needs the name of the volume column.
 - **Is a mixed well's file renamed?** The spec says both that every renamed file traces to exactly
   one sample and that mixed wells are labeled. Here a mixture is labeled `mixture` in a folder of
   its own, and never gets a variant's name.
 - **What is one original sample?** Here it's one starting well. Two wells of the same variant that
   are pooled make a mixture, and so do a sample and a control. Reagents don't count.
 - **What do the reader's files look like?** No instrument is named. Here each plate has a folder
-  with a file for each well, such as `A01.csv`, and a control's reading comes from that file.
+  with a file for each well, such as `A01.csv`, and a control's reading comes from that file. A reader
+  that adds a footer or writes UTF-16 has all its plates held. A footer that looks like one more row
+  of the table is taken for one. A real export would settle this.
 - **How far apart must blank and bright be?** No figure is given. The default is a factor of 3.
 - **What ends a review?** Here only better evidence or corrected records do. Nothing forces a plate
   past its controls.
@@ -32,7 +49,8 @@
 - A blank counts by its distance from zero, and a bright control has to be above zero. Readings are
   rounded to six places. One beyond about 9 trillion, or in a UTF-16 file, counts as unread.
 - A result's table starts at the first line that names the column, and has to run unbroken to the end
-  of the file. With a footer, a second table, or the column named in two places, it counts as unread.
+  of the file. With a footer, a second table, or the column's name over two different columns, the
+  file counts as unread.
 - If a well has several text files, those that give a reading have to agree.
 - A file from a well with no recorded sample keeps its name. So do links, and files that aren't
   named for a well, or whose plate's name is empty or starts with a dot. They're listed, and don't

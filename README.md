@@ -51,7 +51,7 @@ Controls are traced like any sample. A plate is confirmed if both of these hold:
   out asymmetrically, and read the wells opposite them too.
 
 A reading comes from the well's .csv, .tsv or .txt file. That's either one number, or a table with
-a column named `reading` (or as `--column` says), whose last row counts.
+a column named `reading` (or as `--column` says), whose last row counts. Nothing may follow the table.
 
 If a plate is held because it really did go in backward, write `backward` in its `loaded` column.
 The controls then have to confirm that, and the files get the names of the wells that were read.
@@ -72,9 +72,11 @@ Proved:
   file name readable.
 - **Controls.** No file is moved to a label until its plate meets the two conditions above. They're
   judged on every control that the records put on the plate, each with the reading from its own
-  files, and from those of the opposite well. A plate that meets them isn't held for its controls.
+  files, and from those of the opposite well, rounded to six places. A plate that meets them isn't
+  held for its controls.
 - **The plan** has a move for each file of a confirmed plate that lacks its label, and for each
-  labeled file of a held plate, unless that was read twice.
+  labeled file of a held plate, unless that was read twice. Such a plate keeps its labels, even
+  wrong ones. The check that finds those misses none.
 - **Files.** No command writes a file or asks the disk to replace one, and `preview` changes nothing.
   Apart from empty folders, a name is only removed in favor of another with the same plate and
   reader's name. That the two are one file is checked on every removal.
@@ -90,6 +92,7 @@ Where those proofs stop, and there are only tests:
 - Noticing a second read, a second link, a name that's too long or a file that's in the way.
 - That `rename` makes all of the plan's moves, that those are what `preview` showed, that `undo`
   restores every file, and all that's printed, including by `trace`.
+- That a wrong label on a plate that was read twice is reported, and a right one isn't.
 - That a kill, a power cut, a failing disk or a second run at the same time loses nothing.
 
 src/model.tests generates experiments, with drawn layouts and transfers and with missing or
@@ -98,4 +101,5 @@ seven sizes of plate. On plates of up to 24 wells, so are the real `preview`, `r
 before and after the records are corrected.
 
 The labels are only as good as the records. The controls can show a reversed plate, but not a
-transfer that nobody wrote down.
+transfer that nobody wrote down. If the controls themselves failed, a reversed plate can still meet
+both conditions by chance.
