@@ -257,6 +257,85 @@ test "another number in the files doesn't confirm a reversed plate" with scenari
   })
 }
 
+const no_transfers = "from_plate,from_wells,to_plate,to_wells\n"
+
+fn with_records(plates_text: Str, layout_text: Str, transfers_text: Str, scene: fn()) {
+  files: [(Str, [u8])] = [
+    ("run/plates.csv", plates_text),
+    ("run/layout.csv", layout_text),
+    ("run/transfers.csv", transfers_text),
+  ]
+
+  scenarios.run(main, autostart: false, files: files, scene)
+}
+
+// Takes readings such as "A01=0.05 A02=1".
+fn write_read(plate_name: Str, readings: Str) {
+  for word in readings.words() {
+    (well, some(value)) = word.cut('=') else panic("{word} has no reading")
+    write_file("run/results/{plate_name}/{well}.csv", "{value}\n")
+  }
+}
+
+const paired_layout = """
+  plate,wells,role,name
+  p,A1:A2,blank,
+  p,A3:A4,bright,
+  p,C1:C2,variant,WT
+  p,C3:C4,variant,D30N
+
+  """
+
+test "one dead bright control, or one dirty blank, doesn't confirm a reversed plate"
+    with scenarios {
+  both_layouts =
+    paired_layout + paired_layout.trim_prefix("plate,wells,role,name").replace("p,", "q,")
+  with_records("plate,wells\np,12\nq,12\n", both_layouts, no_transfers, () => {
+    write_read("p", "A01=0.05 A02=0.05 A03=1 A04=1 C01=0.05 C02=1 C03=0.05 C04=0.05")
+    write_read("q", "A01=0.05 A02=0.05 A03=1 A04=1 C01=1 C02=1 C03=0.05 C04=0.9")
+    expect run_command("rename run") == CommandResult {
+      exit_code: 1,
+      stdout: """
+        Plates:
+          p: HELD FOR REVIEW. Its controls fit, but the opposite wells don't rule out a reversed plate.
+          q: HELD FOR REVIEW. Its controls fit, but the opposite wells don't rule out a reversed plate.
+
+        0 files renamed, 2 plates held.
+
+        """,
+    }
+  })
+}
+
+test "two opposite wells of each kind rule out a turn" with scenarios {
+  with_records("plate,wells\np,12\n", paired_layout, no_transfers, () => {
+    write_read("p", "A01=0.05 A02=0.05 A03=1 A04=1 C01=0.05 C02=0.09 C03=0.05 C04=0.05")
+    expect run_command("preview run") == CommandResult {
+      stdout: """
+        renamed/controls/
+          blank@p@A01.csv <- results/p/A01.csv (from p A01)
+          blank@p@A02.csv <- results/p/A02.csv (from p A02)
+          bright@p@A03.csv <- results/p/A03.csv (from p A03)
+          bright@p@A04.csv <- results/p/A04.csv (from p A04)
+
+        renamed/variants/D30N/
+          D30N@p@C03.csv <- results/p/C03.csv (from p C03)
+          D30N@p@C04.csv <- results/p/C04.csv (from p C04)
+
+        renamed/variants/WT/
+          WT@p@C01.csv <- results/p/C01.csv (from p C01)
+          WT@p@C02.csv <- results/p/C02.csv (from p C02)
+
+        Plates:
+          p: confirmed as loaded forward
+
+        8 files to rename, 0 plates held. Nothing was changed.
+
+        """,
+    }
+  })
+}
+
 test "a second read of a plate neither replaces nor joins the first" with scenarios {
   with_experiment(() => {
     _ = run_command("rename run")
