@@ -41,6 +41,20 @@ pub spec fn could_be_reversed(blanks: [Control], brights: [Control], ratio: Rati
   }
 }
 
+// Whether these two wells can't have held working controls, had the plate been the other way
+// around.
+spec fn tells_against_turn(blank: Control, bright: Control, ratio: Ratio) -> Bool {
+  blank.turned is not none
+    and bright.turned is not none
+    and not is_brighter(bright.turned, blank.turned, ratio.units + 100, 200)
+}
+
+spec fn has_several(controls: [Control]) -> Bool {
+  any a in controls {
+    any b in controls { a.position != b.position }
+  }
+}
+
 pub spec fn controls_pass(blanks: [Control], brights: [Control], ratio: Ratio) -> Bool {
   blanks.size > 0 and brights.size > 0 and every blank in blanks {
     every bright in brights {
@@ -57,6 +71,25 @@ pub fn judge(blanks: [Control], brights: [Control], ratio: Ratio) -> Verdict {
   claim if result is :confirmed {
     not every blank in blanks {
       every bright in brights { is_brighter(bright.turned, blank.turned, ratio.units, 100) }
+    }
+  }
+
+  // The harm: one control that failed is all that tells against a turn, though it had a spare.
+  claim if result is :confirmed and has_several(blanks) {
+    every failed: Well {
+      any blank in blanks {
+        blank.position != failed
+          and any bright in brights { tells_against_turn(blank, bright, ratio) }
+      }
+    }
+  }
+
+  claim if result is :confirmed and has_several(brights) {
+    every failed: Well {
+      any bright in brights {
+        bright.position != failed
+          and any blank in blanks { tells_against_turn(blank, bright, ratio) }
+      }
     }
   }
 

@@ -55,3 +55,27 @@ test "a confirmed plate would be held if it had gone in the other way" {
 }
 
 fn turn(original: Control) -> Control { control(original.turned, original.expected) }
+
+// Controls in one row, which all read `expected`, with these readings opposite them.
+fn controls_in(row: Int, expected: Reading, turned: [Reading?]) -> List<Control> {
+  List.filled_by(turned.size, column => {
+    Control { position: Well { row, column }, expected, turned: turned[column] }
+  })
+}
+
+test "a reversed plate with two or more of each control is held, whatever one of them reads" {
+  // The real controls are in the opposite wells, and samples that look like them are in their
+  // place.
+  var real_blanks = List<Reading?>.filled(each(2, 3), 0.05)
+  var real_brights = List<Reading?>.filled(each(2, 3), 1)
+  failed = each(0..real_blanks.size + real_brights.size)
+  value = each<Reading?>(none, -1, 0, 0.05, 0.6, 1, 50)
+  if failed < real_blanks.size {
+    real_blanks[failed] = value
+  } else {
+    real_brights[failed - real_blanks.size] = value
+  }
+
+  expect judge(controls_in(0, 0.05, real_blanks), controls_in(1, 1, real_brights), 3)
+    == :doubted(:ambiguous)
+}
