@@ -1,10 +1,8 @@
 # Notes
 
 ## Open questions about the spec
-- **Should one failed control be able to rule out a turn?** Here it can. A backward plate is confirmed
-  as forward if a real control failed and the samples opposite happen to look like controls, or if
-  its controls are only noise, such as a blank of 0 and a bright one of 0.001. Requiring most pairs
-  to disagree, or a least reading for a bright control, would stop that and hold more good plates.
+- **Should noise be able to confirm a plate?** Here it can, as with a blank of 0 and a bright control
+  of 0.001. A least reading for a bright control would stop that.
 - **What should become of a wrong label on a plate that was read twice?** Here it's reported and
   stays, against rules 1 to 3, as the second read has the reader's names. It could go to a new
   folder for held files.
@@ -38,6 +36,8 @@
 4. I can always get back a file's original plate and position, even without the records.
 5. No result is lost, overwritten or altered, even if the command is cut off halfway.
 6. A preview changes nothing, and a rename does what the preview showed.
+7. On a plate with two or more controls of each kind, no single opposite well decides that it wasn't
+   turned.
 
 ## Other rules that a user would notice
 - A transfer adds to its target and never empties its source. Volumes and other extra columns are

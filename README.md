@@ -46,9 +46,20 @@ Controls are traced like any sample. A plate is confirmed if both of these hold:
 
 - It has a blank and a bright control, and every bright one reads at least 3 times every blank.
   `--min-ratio` changes the 3.
-- It can't have been turned by 180 degrees: in the opposite wells, some would-be bright control
-  reads less than 2 times some would-be blank (halfway from 1 to the ratio). So lay the controls
-  out asymmetrically, and read the wells opposite them too.
+- It can't have been turned by 180 degrees. A pair of opposite wells rules that out if its would-be
+  bright control reads less than 2 times its would-be blank (halfway from 1 to the ratio). Between
+  them, such pairs must use at least two would-be blanks and two would-be bright controls. Where the
+  plate has only one control of a kind, that one is enough for its kind.
+
+A good plate is held if the wells opposite its controls weren't read, or if their samples look too
+much like controls. To avoid that, use two or more of each kind, and put each blank opposite a bright
+control. Then no sample has a say. On a plate of 96 wells:
+
+    plate,wells,role,name
+    assay1,A1:B1,blank,
+    assay1,G12:H12,bright,
+
+A lone control, or two that fail, can still mislead, and confirm a plate that went in backward.
 
 A reading comes from the well's .csv, .tsv or .txt file. That's either one number, or a table with
 a column named `reading` (or as `--column` says), whose last row counts. Nothing may follow the table.
@@ -73,7 +84,8 @@ Proved:
 - **Controls.** No file is moved to a label until its plate meets the two conditions above. They're
   judged on every control that the records put on the plate, each with the reading from its own
   files, and from those of the opposite well, rounded to six places. A plate that meets them isn't
-  held for its controls.
+  held for its controls. With two or more controls of a kind, the turn is still ruled out when any
+  one of their opposite wells is ignored.
 - **The plan** has a move for each file of a confirmed plate that lacks its label, and for each
   labeled file of a held plate, unless that was read twice. Such a plate keeps its labels, even
   wrong ones. The check that finds those misses none.
@@ -101,5 +113,4 @@ seven sizes of plate. On plates of up to 24 wells, so are the real `preview`, `r
 before and after the records are corrected.
 
 The labels are only as good as the records. The controls can show a reversed plate, but not a
-transfer that nobody wrote down. If the controls themselves failed, a reversed plate can still meet
-both conditions by chance.
+transfer that nobody wrote down.

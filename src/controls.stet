@@ -2,6 +2,7 @@
 import ./inventory { PlateFiles, ResultFile }
 import ./labels { fits_position }
 import ./measuring { Measurement, reading_at }
+import ./names { Label }
 import ./orientation { Control, Ratio, Verdict, is_brighter }
 import ./plate { Format, Spot, Well }
 import ./reading
@@ -49,10 +50,36 @@ pub spec fn confirm(run: Records, plate_name: Text, measured: [Measurement], rat
     }
   }
 
-  all_pass and any blank: Well {
-    any bright: Well {
-      are_controls(run, plate_name, blank, bright)
+  all_pass
+    and are_enough(run, plate_name, :blank, blank => any bright: Well {
+      fits_position(run, plate_name, bright, :bright)
         and rules_out_turn(listed.format, blank, bright, measured, ratio)
+    })
+    and are_enough(run, plate_name, :bright, bright => any blank: Well {
+      fits_position(run, plate_name, blank, :blank)
+        and rules_out_turn(listed.format, blank, bright, measured, ratio)
+    })
+}
+
+// Whether two of the plate's controls of this kind count, or else its only one does.
+spec fn are_enough(run: Records, plate_name: Text, kind: Label, counts: fn(Well) -> Bool) -> Bool {
+  opaque
+
+  any a: Well {
+    any b: Well {
+      fits_position(run, plate_name, a, kind)
+        and fits_position(run, plate_name, b, kind)
+        and counts(a)
+        and counts(b)
+        and (a != b or not has_several(run, plate_name, kind))
+    }
+  }
+}
+
+spec fn has_several(run: Records, plate_name: Text, kind: Label) -> Bool {
+  any a: Well {
+    any b: Well {
+      a != b and fits_position(run, plate_name, a, kind) and fits_position(run, plate_name, b, kind)
     }
   }
 }
@@ -109,12 +136,12 @@ pub fn check<E>(
 
   measured = measuring.measure(evidence, criteria.column, read_file)
   prove is_complete(run, found, measured)
-  verdict = judge(listed.format, blanks, brights, measured, criteria.ratio)
-  prove every blank in blanks {
-    every bright in brights { are_controls(run, found.name, blank, bright) }
-  }
-
-  verdict
+  blank_controls = blanks.map(position => control_at(listed.format, position, measured))
+  bright_controls = brights.map(position => control_at(listed.format, position, measured))
+  proof verdicts_agree(
+    run, found.name, listed, blank_controls, bright_controls, measured, criteria.ratio,
+  )
+  orientation.judge(blank_controls, bright_controls, criteria.ratio)
 }
 
 fn is_text(file: ResultFile) -> Bool { reading.is_text_extension(file.origin.extension()) }
@@ -150,36 +177,105 @@ fn locate(run: Records, plate_name: Text, listed: Plate) -> (List<Well>, List<We
   (blanks, brights)
 }
 
-fn judge(
-  format: Format,
-  blanks: [Well],
-  brights: [Well],
-  measured: [Measurement],
-  ratio: Ratio,
-) -> Verdict {
-  proved require every well in blanks { format.has(well) },
-    every well in brights { format.has(well) }
-
-  spec all_pass = every blank in blanks {
-    every bright in brights { pair_passes(blank, bright, measured, ratio) }
-  }
-
-  claim (result is :confirmed)
-    == (all_pass and any blank in blanks {
-      any bright in brights { rules_out_turn(format, blank, bright, measured, ratio) }
-    })
-
-  orientation.judge(
-    blanks.map(position => control_at(format, position, measured)),
-    brights.map(position => control_at(format, position, measured)),
-    ratio,
-  )
-}
-
 fn control_at(format: Format, position: Well, measured: [Measurement]) -> Control {
   Control {
     position,
     expected: reading_at(measured, position),
     turned: reading_at(measured, format.opposite(position)),
   }
+}
+
+// Whether these are all of the plate's controls of one kind, and no others.
+spec fn are_all(run: Records, plate_name: Text, kind: Label, controls: [Control]) -> Bool {
+  (every control in controls { fits_position(run, plate_name, control.position, kind) })
+    and every well: Well {
+      if fits_position(run, plate_name, well, kind) {
+        any control in controls { control.position == well }
+      }
+    }
+}
+
+spec fn were_measured(format: Format, controls: [Control], measured: [Measurement]) -> Bool {
+  every control in controls {
+    format.has(control.position)
+      and control.expected == reading_at(measured, control.position)
+      and control.turned == reading_at(measured, format.opposite(control.position))
+  }
+}
+
+// What orientation.judge decides of the lists of controls is what `confirm` says of the plate.
+proof fn verdicts_agree(
+  run: Records,
+  plate_name: Text,
+  listed: Plate,
+  blanks: [Control],
+  brights: [Control],
+  measured: [Measurement],
+  ratio: Ratio,
+) {
+  require run.plates.get(plate_name) == listed
+  require are_all(run, plate_name, :blank, blanks), are_all(run, plate_name, :bright, brights)
+  require were_measured(listed.format, blanks, measured),
+    were_measured(listed.format, brights, measured)
+
+  claim confirm(run, plate_name, measured, ratio)
+    == (orientation.controls_pass(blanks, brights, ratio)
+      and orientation.is_turn_ruled_out(blanks, brights, ratio))
+
+  prove every blank in blanks {
+    every bright in brights {
+      orientation.tells_against_turn(blank, bright, ratio)
+        == rules_out_turn(listed.format, blank.position, bright.position, measured, ratio)
+    }
+  }
+
+  prove every blank in blanks {
+    every bright in brights {
+      is_brighter(bright.expected, blank.expected, ratio.units, 100)
+        == pair_passes(blank.position, bright.position, measured, ratio)
+    }
+  }
+
+  counts_agree(
+    run,
+    plate_name,
+    :blank,
+    blanks,
+    blank => any bright in brights { orientation.tells_against_turn(blank, bright, ratio) },
+    blank => any bright: Well {
+      fits_position(run, plate_name, bright, :bright)
+        and rules_out_turn(listed.format, blank, bright, measured, ratio)
+    },
+  )
+  counts_agree(
+    run,
+    plate_name,
+    :bright,
+    brights,
+    bright => any blank in blanks { orientation.tells_against_turn(blank, bright, ratio) },
+    bright => any blank: Well {
+      fits_position(run, plate_name, blank, :blank)
+        and rules_out_turn(listed.format, blank, bright, measured, ratio)
+    },
+  )
+  prove if orientation.is_turn_ruled_out(blanks, brights, ratio) {
+    blanks.size > 0 and brights.size > 0
+  }
+}
+
+proof fn counts_agree(
+  run: Records,
+  plate_name: Text,
+  kind: Label,
+  controls: [Control],
+  control_counts: fn(Control) -> Bool,
+  well_counts: fn(Well) -> Bool,
+) {
+  require are_all(run, plate_name, kind, controls)
+  require every control in controls { control_counts(control) == well_counts(control.position) }
+
+  claim orientation.are_enough(controls, control_counts)
+    == are_enough(run, plate_name, kind, well_counts)
+
+  prove orientation.has_several(controls) == has_several(run, plate_name, kind)
 }

@@ -336,6 +336,17 @@ test "two opposite wells of each kind rule out a turn" with scenarios {
   })
 }
 
+test "README.md's layout settles which way a plate went in, with no help from the samples"
+    with scenarios {
+  controls = "plate,wells,role,name\np,A1:B1,blank,\np,G12:H12,bright,\n"
+  with_records("plate,wells\np,96\n", controls, no_transfers, () => {
+    write_read("p", "A01=0.05 B01=0.05 G12=1 H12=1")
+    expect run_command("preview run").stdout.contains("p: confirmed as loaded forward")
+    write_read("p", "A01=1 B01=1 G12=0.05 H12=0.05")
+    expect run_command("preview run").stdout.contains("Its controls show it turned 180 degrees")
+  })
+}
+
 test "a second read of a plate neither replaces nor joins the first" with scenarios {
   with_experiment(() => {
     _ = run_command("rename run")

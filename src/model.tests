@@ -93,18 +93,22 @@ pub fn Lab.is_confirmed(self, index: Int) -> Bool {
   labels = @labels(index, tray.is_recorded_turned)
   positions = List.filled_by(tray.size(), position => position)
   brights = positions.filter(position => labels[position] == bright_label)
-  var is_turn_ruled_out = false
-  for blank in positions.filter(position => labels[position] == blank_label) {
+  blanks = positions.filter(position => labels[position] == blank_label)
+  var used_blanks = Set<Int>(), used_brights = Set<Int>()
+  for blank in blanks {
     for bright in brights {
       ([low], [high]) = (values[blank], values[bright]) else return false
       if high <= 0 or high < @ratio * low.abs() { return false }
       ([far_low], [far_high]) =
         (values[tray.opposite(blank)], values[tray.opposite(bright)]) else continue
-      if far_high <= 0 or 2 * far_high < (@ratio + 1) * far_low.abs() { is_turn_ruled_out = true }
+      if far_high <= 0 or 2 * far_high < (@ratio + 1) * far_low.abs() {
+        used_blanks.add(blank)
+        used_brights.add(bright)
+      }
     }
   }
 
-  is_turn_ruled_out
+  used_blanks.size >= blanks.size.clamp(1, 2) and used_brights.size >= brights.size.clamp(1, 2)
 }
 
 // The trays that were read, and that their controls don't confirm.

@@ -29,29 +29,35 @@ pub spec fn is_brighter(bright: Reading?, blank: Reading?, times: Int, per: Int)
     and high.units * per >= times * max(low.units, -low.units)
 }
 
-// Whether the plate could have been the other way around, with controls that worked. They only need
-// half the usual margin for that, so that a little noise can't settle a close call.
-pub spec fn could_be_reversed(blanks: [Control], brights: [Control], ratio: Ratio) -> Bool {
-  every blank in blanks {
-    every bright in brights {
-      blank.turned is none
-        or bright.turned is none
-        or is_brighter(bright.turned, blank.turned, ratio.units + 100, 200)
-    }
-  }
-}
-
-// Whether these two wells can't have held working controls, had the plate been the other way
-// around.
-spec fn tells_against_turn(blank: Control, bright: Control, ratio: Ratio) -> Bool {
+// Whether the wells opposite these two can't have held controls that worked. Those would only need
+// half the usual margin, so that a little noise can't settle a close call.
+pub spec fn tells_against_turn(blank: Control, bright: Control, ratio: Ratio) -> Bool {
   blank.turned is not none
     and bright.turned is not none
     and not is_brighter(bright.turned, blank.turned, ratio.units + 100, 200)
 }
 
-spec fn has_several(controls: [Control]) -> Bool {
+pub spec fn has_several(controls: [Control]) -> Bool {
   any a in controls {
     any b in controls { a.position != b.position }
+  }
+}
+
+// Whether such pairs use two wells of each kind between them, or else the only one that there is.
+pub spec fn is_turn_ruled_out(blanks: [Control], brights: [Control], ratio: Ratio) -> Bool {
+  are_enough(blanks, blank => any bright in brights { tells_against_turn(blank, bright, ratio) })
+    and are_enough(brights, bright => any blank in blanks {
+      tells_against_turn(blank, bright, ratio)
+    })
+}
+
+pub spec fn are_enough(controls: [Control], counts: fn(Control) -> Bool) -> Bool {
+  opaque
+
+  any a in controls {
+    any b in controls {
+      counts(a) and counts(b) and (a.position != b.position or not has_several(controls))
+    }
   }
 }
 
@@ -65,7 +71,7 @@ pub spec fn controls_pass(blanks: [Control], brights: [Control], ratio: Ratio) -
 
 pub fn judge(blanks: [Control], brights: [Control], ratio: Ratio) -> Verdict {
   claim (result is :confirmed)
-    == (controls_pass(blanks, brights, ratio) and not could_be_reversed(blanks, brights, ratio))
+    == (controls_pass(blanks, brights, ratio) and is_turn_ruled_out(blanks, brights, ratio))
 
   // The harm: a plate is confirmed although its controls show up in the opposite wells.
   claim if result is :confirmed {
@@ -95,12 +101,25 @@ pub fn judge(blanks: [Control], brights: [Control], ratio: Ratio) -> Verdict {
 
   if blanks.is_empty() or brights.is_empty() { return :doubted(:too_few_controls) }
   if blanks.all(blank => brights.all(bright => passes(bright.expected, blank.expected, ratio))) {
-    is_settled =
-      blanks.any(blank => brights.any(bright => refutes(bright.turned, blank.turned, ratio)))
+    is_settled = has_enough(
+      blanks,
+      blank => brights.any(bright => refutes(bright.turned, blank.turned, ratio)),
+    )
+      and has_enough(
+        brights,
+        bright => blanks.any(blank => refutes(bright.turned, blank.turned, ratio)),
+      )
     return if is_settled { :confirmed } else { :doubted(:ambiguous) }
   }
 
   :doubted(explain_failure(blanks, brights, ratio))
+}
+
+// Whether two of these controls count, or else the only one does.
+fn has_enough(controls: [Control], counts: fn(Control) -> Bool) -> Bool {
+  first = controls.first_where(control => counts(control)) else return false
+  controls.all(other => other.position == first.position)
+    or controls.any(other => other.position != first.position and counts(other))
 }
 
 fn passes(bright: Reading?, blank: Reading?, ratio: Ratio) -> Bool {

@@ -63,6 +63,14 @@ fn controls_in(row: Int, expected: Reading, turned: [Reading?]) -> List<Control>
   })
 }
 
+test "a lone control is enough for its kind, but not for the other" {
+  (blank, bright) = (controls_in(0, 0.05, [0.05]), controls_in(1, 1, [1]))
+  expect judge(blank, controls_in(1, 1, [0.05, 1, 0.05]), 3) == :confirmed
+  expect judge(blank, controls_in(1, 1, [0.05, 1]), 3) == :doubted(:ambiguous)
+  expect judge(controls_in(0, 0.05, [1, 0.05, 1]), bright, 3) == :confirmed
+  expect judge(controls_in(0, 0.05, [1, none]), bright, 3) == :doubted(:ambiguous)
+}
+
 test "a reversed plate with two or more of each control is held, whatever one of them reads" {
   // The real controls are in the opposite wells, and samples that look like them are in their
   // place.
