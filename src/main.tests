@@ -347,6 +347,31 @@ test "README.md's layout settles which way a plate went in, with no help from th
   })
 }
 
+const small_layout = """
+  plate,wells,role,name
+  p,A1,blank,
+  p,A2,bright,
+  p,B2,variant,K9R
+  p,B3,variant,WT
+
+  """
+
+test "noise doesn't confirm a plate" with scenarios {
+  with_records("plate,wells\np,6\n", small_layout, no_transfers, () => {
+    write_read("p", "A01=0 A02=0.001 B02=0 B03=0.002")
+    expect run_command("rename run") == CommandResult {
+      exit_code: 1,
+      stdout: """
+        Plates:
+          p: HELD FOR REVIEW. Its bright control at A02 reads 0.001, and needs at least 0.05.
+
+        0 files renamed, 1 plate held.
+
+        """,
+    }
+  })
+}
+
 test "a second read of a plate neither replaces nor joins the first" with scenarios {
   with_experiment(() => {
     _ = run_command("rename run")
