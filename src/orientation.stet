@@ -99,6 +99,11 @@ pub fn judge(blanks: [Control], brights: [Control], ratio: Ratio) -> Verdict {
     }
   }
 
+  // The harm: a plate is confirmed by a bright control that didn't light up.
+  claim if result is :confirmed {
+    every bright in brights { bright.expected is some(value) and value >= 0.05 }
+  }
+
   if blanks.is_empty() or brights.is_empty() { return :doubted(:too_few_controls) }
   if blanks.all(blank => brights.all(bright => passes(bright.expected, blank.expected, ratio))) {
     is_settled = has_enough(
