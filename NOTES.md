@@ -1,8 +1,6 @@
 # Notes
 
 ## Open questions about the spec
-- **Should noise be able to confirm a plate?** Here it can, as with a blank of 0 and a bright control
-  of 0.001. A least reading for a bright control would stop that.
 - **What should become of a wrong label on a plate that was read twice?** Here it's reported and
   stays, against rules 1 to 3, as the second read has the reader's names. It could go to a new
   folder for held files.
@@ -46,8 +44,13 @@
 - A row of transfers is refused if all its source wells are empty, or if it fills one of them.
 - Any mistake in the records stops the command before it renames anything.
 - A control that another sample or control went into is a mixture, and isn't used in the check.
-- A blank counts by its distance from zero, and a bright control has to be above zero. Readings are
-  rounded to six places. One beyond about 9 trillion, or in a UTF-16 file, counts as unread.
+- A blank counts by its distance from zero. Readings are rounded to six places. One beyond about
+  9 trillion, or in a UTF-16 file, counts as unread.
+- `--min-bright` plays no part in ruling out a turn, and is given as the reason for a hold only if
+  nothing else is wrong with the controls. The one that's named is the first by the reader's row and
+  then column, even on a plate that was loaded backward.
+- `--min-bright` goes by its value, as `--min-ratio` does, so `0.0500000` and `5e-2` are accepted. One
+  that's beyond any reading exits with 2.
 - A result's table starts at the first line that names the column, and has to run unbroken to the end
   of the file. With a footer, a second table, or the column's name over two different columns, the
   file counts as unread.

@@ -42,10 +42,12 @@ from one well. So these rows interleave four 96-well plates into one of 384:
 
 ## The orientation check
 
-Controls are traced like any sample. A plate is confirmed if both of these hold:
+Controls are traced like any sample. A plate is confirmed if all of these hold:
 
 - It has a blank and a bright control, and every bright one reads at least 3 times every blank.
   `--min-ratio` changes the 3.
+- Every bright control reads at least 0.05, so that noise confirms nothing. `--min-bright` changes
+  that to any number above zero with at most six decimal places.
 - It can't have been turned by 180 degrees. A pair of opposite wells rules that out if its would-be
   bright control reads less than 2 times its would-be blank (halfway from 1 to the ratio). Between
   them, such pairs must use at least two would-be blanks and two would-be bright controls. Where the
@@ -81,7 +83,7 @@ Proved:
 - **Renames.** Every path that any command moves a file to is either in results/, with no label, or
   bears the label of the well that the reader saw, and no other. It keeps the plate and the reader's
   file name readable.
-- **Controls.** No file is moved to a label until its plate meets the two conditions above. They're
+- **Controls.** No file is moved to a label until its plate meets the three conditions above. They're
   judged on every control that the records put on the plate, each with the reading from its own
   files, and from those of the opposite well, rounded to six places. A plate that meets them isn't
   held for its controls. With two or more controls of a kind, the turn is still ruled out when any
@@ -100,7 +102,7 @@ Where those proofs stop, and there are only tests:
   a file name. The proofs take these as the program has them.
 - That valid records are accepted, and mistaken ones refused.
 - Listing the results, telling which are text, fetching one's bytes and finding the number in them,
-  and passing on `--column` and `--min-ratio`.
+  and passing on `--column`, `--min-ratio` and `--min-bright`.
 - Noticing a second read, a second link, a name that's too long or a file that's in the way.
 - That `rename` makes all of the plan's moves, that those are what `preview` showed, that `undo`
   restores every file, and all that's printed, including by `trace`.

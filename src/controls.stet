@@ -3,13 +3,13 @@ import ./inventory { PlateFiles, ResultFile }
 import ./labels { fits_position }
 import ./measuring { Measurement, reading_at }
 import ./names { Label }
-import ./orientation { Control, Ratio, Verdict, is_brighter }
+import ./orientation { Control, MinBright, Ratio, Verdict, is_brighter, is_lit }
 import ./plate { Format, Spot, Well }
 import ./reading
 import ./records { Plate, Records }
 import ./region { Region }
 
-pub data Criteria { column: Text, ratio: Ratio }
+pub data Criteria { column: Text, ratio: Ratio, min_bright: MinBright }
 
 spec fn are_controls(run: Records, plate_name: Text, blank: Well, bright: Well) -> Bool {
   fits_position(run, plate_name, blank, :blank) and fits_position(run, plate_name, bright, :bright)
@@ -37,11 +37,23 @@ spec fn rules_out_turn(
     and not is_brighter(high, low, ratio.units + 100, 200)
 }
 
-// README.md's two conditions, over all the wells that the records make this plate's controls.
-pub spec fn confirm(run: Records, plate_name: Text, measured: [Measurement], ratio: Ratio) -> Bool {
+// README.md's three conditions, over all the wells that the records make this plate's controls.
+pub spec fn confirm(
+  run: Records,
+  plate_name: Text,
+  measured: [Measurement],
+  criteria: Criteria,
+) -> Bool {
   opaque
 
   listed = run.plates.get(plate_name) else return false
+  ratio = criteria.ratio
+  all_lit = every bright: Well {
+    if fits_position(run, plate_name, bright, :bright) {
+      is_lit(reading_at(measured, bright), criteria.min_bright)
+    }
+  }
+
   all_pass = every blank: Well {
     every bright: Well {
       if are_controls(run, plate_name, blank, bright) {
@@ -50,7 +62,8 @@ pub spec fn confirm(run: Records, plate_name: Text, measured: [Measurement], rat
     }
   }
 
-  all_pass
+  all_lit
+    and all_pass
     and are_enough(run, plate_name, :blank, blank => any bright: Well {
       fits_position(run, plate_name, bright, :bright)
         and rules_out_turn(listed.format, blank, bright, measured, ratio)
@@ -124,7 +137,7 @@ pub fn check<E>(
     last measuring.measure(_, column, _) returned measured
       and column == criteria.column
       and is_complete(run, found, measured)
-      and (result is :confirmed) == confirm(run, found.name, measured, criteria.ratio)
+      and (result is :confirmed) == confirm(run, found.name, measured, criteria)
   }
 
   (blanks, brights) = locate(run, found.name, listed)
@@ -138,10 +151,8 @@ pub fn check<E>(
   prove is_complete(run, found, measured)
   blank_controls = blanks.map(position => control_at(listed.format, position, measured))
   bright_controls = brights.map(position => control_at(listed.format, position, measured))
-  proof verdicts_agree(
-    run, found.name, listed, blank_controls, bright_controls, measured, criteria.ratio,
-  )
-  orientation.judge(blank_controls, bright_controls, criteria.ratio)
+  proof verdicts_agree(run, found.name, listed, blank_controls, bright_controls, measured, criteria)
+  orientation.judge(blank_controls, bright_controls, criteria.ratio, criteria.min_bright)
 }
 
 fn is_text(file: ResultFile) -> Bool { reading.is_text_extension(file.origin.extension()) }
@@ -211,28 +222,29 @@ proof fn verdicts_agree(
   blanks: [Control],
   brights: [Control],
   measured: [Measurement],
-  ratio: Ratio,
+  criteria: Criteria,
 ) {
   require run.plates.get(plate_name) == listed
   require are_all(run, plate_name, :blank, blanks), are_all(run, plate_name, :bright, brights)
   require were_measured(listed.format, blanks, measured),
     were_measured(listed.format, brights, measured)
 
-  claim confirm(run, plate_name, measured, ratio)
-    == (orientation.controls_pass(blanks, brights, ratio)
-      and orientation.is_turn_ruled_out(blanks, brights, ratio))
+  claim confirm(run, plate_name, measured, criteria)
+    == (orientation.controls_pass(blanks, brights, criteria.ratio)
+      and orientation.is_turn_ruled_out(blanks, brights, criteria.ratio)
+      and every bright in brights { is_lit(bright.expected, criteria.min_bright) })
 
   prove every blank in blanks {
     every bright in brights {
-      orientation.tells_against_turn(blank, bright, ratio)
-        == rules_out_turn(listed.format, blank.position, bright.position, measured, ratio)
+      orientation.tells_against_turn(blank, bright, criteria.ratio)
+        == rules_out_turn(listed.format, blank.position, bright.position, measured, criteria.ratio)
     }
   }
 
   prove every blank in blanks {
     every bright in brights {
-      is_brighter(bright.expected, blank.expected, ratio.units, 100)
-        == pair_passes(blank.position, bright.position, measured, ratio)
+      is_brighter(bright.expected, blank.expected, criteria.ratio.units, 100)
+        == pair_passes(blank.position, bright.position, measured, criteria.ratio)
     }
   }
 
@@ -241,10 +253,12 @@ proof fn verdicts_agree(
     plate_name,
     :blank,
     blanks,
-    blank => any bright in brights { orientation.tells_against_turn(blank, bright, ratio) },
+    blank => any bright in brights {
+      orientation.tells_against_turn(blank, bright, criteria.ratio)
+    },
     blank => any bright: Well {
       fits_position(run, plate_name, bright, :bright)
-        and rules_out_turn(listed.format, blank, bright, measured, ratio)
+        and rules_out_turn(listed.format, blank, bright, measured, criteria.ratio)
     },
   )
   counts_agree(
@@ -252,13 +266,15 @@ proof fn verdicts_agree(
     plate_name,
     :bright,
     brights,
-    bright => any blank in blanks { orientation.tells_against_turn(blank, bright, ratio) },
+    bright => any blank in blanks {
+      orientation.tells_against_turn(blank, bright, criteria.ratio)
+    },
     bright => any blank: Well {
       fits_position(run, plate_name, blank, :blank)
-        and rules_out_turn(listed.format, blank, bright, measured, ratio)
+        and rules_out_turn(listed.format, blank, bright, measured, criteria.ratio)
     },
   )
-  prove if orientation.is_turn_ruled_out(blanks, brights, ratio) {
+  prove if orientation.is_turn_ruled_out(blanks, brights, criteria.ratio) {
     blanks.size > 0 and brights.size > 0
   }
 }

@@ -4,7 +4,7 @@ import system
 import ./controls { Criteria }
 import ./experiment { Experiment }
 import ./names
-import ./orientation { Ratio }
+import ./orientation { MinBright, Ratio }
 import ./plan { Plan }
 import ./plate { Well }
 import ./records { Records }
@@ -18,14 +18,17 @@ type Command =
   | trace(folder: cli.File, plate: Text, well: Text)  // show where a well's liquid came from
 
 data Options {
-  column: Text = "reading",  // the column of a result file that has the reading
-  min_ratio: Ratio = 3,      // how many times as bright as a blank a bright control must be
+  column: Text = "reading",      // the column of a result file that has the reading
+  min_ratio: Ratio = 3,          // how many times as bright as a blank a bright control must be
+  min_bright: MinBright = 0.05,  // the least that a bright control must read
 }
 
 Command is cli.Cli
 Options is cli.Cli { column as "--column NAME" }
 
-fn Options.criteria(self) -> Criteria { Criteria { column: @column, ratio: @min_ratio } }
+fn Options.criteria(self) -> Criteria {
+  Criteria { column: @column, ratio: @min_ratio, min_bright: @min_bright }
+}
 
 data NoSuchWell { plate: Text, well: Text }
 

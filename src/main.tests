@@ -369,6 +369,53 @@ test "noise doesn't confirm a plate" with scenarios {
 
         """,
     }
+
+    expect run_command("preview run --min-bright 0.001") == CommandResult {
+      stdout: """
+        renamed/controls/
+          blank@p@A01.csv <- results/p/A01.csv (from p A01)
+          bright@p@A02.csv <- results/p/A02.csv (from p A02)
+
+        renamed/variants/K9R/
+          K9R@p@B02.csv <- results/p/B02.csv (from p B02)
+
+        renamed/variants/WT/
+          WT@p@B03.csv <- results/p/B03.csv (from p B03)
+
+        Plates:
+          p: confirmed as loaded forward
+
+        4 files to rename, 0 plates held. Nothing was changed.
+
+        """,
+    }
+  })
+}
+
+test "--min-bright is above zero, with six places at most" with scenarios {
+  with_experiment(() => {
+    expect_held(
+      "--min-bright 100.0",
+      "Its bright control at A02 reads 1.2, and needs at least 100.",
+    )
+    expect run_command("preview run --min-bright 0.000001").exit_code == 0
+    before = result_paths()
+    for command in ["preview", "rename"] {
+      for value in ["0", "-1", "0.0000001", "0.0500001", "0,05", "nan", "x"] {
+        expect run_command("{command} run --min-bright {value}").exit_code == 2
+      }
+    }
+
+    expect result_paths() == before
+  })
+}
+
+test "the dim control that's named is the first by the reader's row, and then column"
+    with scenarios {
+  controls = "plate,wells,role,name\np,A1:A2,bright,\np,B1,bright,\np,C2,blank,\n"
+  with_records("plate,wells,loaded\np,12,backward\n", controls, no_transfers, () => {
+    write_read("p", "A01=0 A02=0 A03=0 B01=0 B04=0.04 C02=0 C03=0.01 C04=0.02")
+    expect run_command("preview run").stdout.contains("at B04 reads 0.04, and needs at least 0.05.")
   })
 }
 
@@ -617,7 +664,7 @@ fn write_records(lab: Lab) {
 
 fn preview_and_rename(lab: Lab) {
   write_records(lab)
-  arguments = "run --column od --min-ratio {lab.ratio}"
+  arguments = "run {lab.options()}"
   (before, expected, held) = (results_on_disk(), lab.renamed_files(), lab.held_names())
 
   shown = run_command("preview {arguments}")
@@ -686,7 +733,7 @@ test "after a rename, every label is true or is reported as wrong, even with sec
     for correction in model.Correction.all {
       lab.correct(edit rng, correction)
       write_records(lab)
-      shown = run_command("rename run --column od --min-ratio {lab.ratio}").stdout
+      shown = run_command("rename run {lab.options()}").stdout
       warning = (shown.cut_text("WRONGLY LABELED").1 else "").cut_text("\n\n").0
       reported = warning.lines().filter_map(line => Text(try line.strip_prefix("  ")))
       true_paths = lab.true_paths()

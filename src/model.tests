@@ -27,6 +27,7 @@ pub type Lab {
   transfers: List<(Area, Area)> = [],
   outputs: List<Output> = [],
   pub readonly ratio: Int,
+  pub readonly min_bright: Int,
 }
 
 fn Tray.size(self) -> Int { @rows * @columns }
@@ -98,7 +99,7 @@ pub fn Lab.is_confirmed(self, index: Int) -> Bool {
   for blank in blanks {
     for bright in brights {
       ([low], [high]) = (values[blank], values[bright]) else return false
-      if high <= 0 or high < @ratio * low.abs() { return false }
+      if high < @min_bright or high < @ratio * low.abs() { return false }
       ([far_low], [far_high]) =
         (values[tray.opposite(blank)], values[tray.opposite(bright)]) else continue
       if far_high <= 0 or 2 * far_high < (@ratio + 1) * far_low.abs() {
@@ -151,6 +152,10 @@ fn Lab.path(self, output: Output, label: Text?) -> Text {
   }
 }
 
+pub fn Lab.options(self) -> Text {
+  "--column od --min-ratio {@ratio} --min-bright {@min_bright}"
+}
+
 pub fn Lab.plates_text(self) -> Text {
   "plate,wells,loaded\n"
     + @trays
@@ -186,7 +191,7 @@ fn pick<T: Copy>(edit rng: Rng, items: [T]) -> T { items[rng.below(items.size)] 
 
 // Draws an experiment whose plates have some of these shapes.
 pub fn Lab.generate(edit rng: Rng, allowed: [(Int, Int)]) -> Lab {
-  var lab = Lab { ratio: rng.between(2, 3) }
+  var lab = Lab { ratio: rng.between(2, 3), min_bright: pick(edit rng, [1, 30, 200]) }
   for index in 0..rng.between(2, 4) {
     (rows, columns) = pick(edit rng, allowed)
     is_turned = rng.chance(0.4)

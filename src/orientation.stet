@@ -5,6 +5,9 @@ import ./reading { Reading }
 // How many times as bright as every blank each bright control has to be.
 pub type Ratio = Decimal(2) where it > 1, "must be above 1"
 
+// The least that each bright control has to read, whatever the blanks do.
+pub type MinBright = Reading where it > 0, "must be above 0"
+
 pub data Control {
   position: Well,      // where the reader should have seen it
   expected: Reading?,  // what it read there
@@ -17,6 +20,7 @@ pub type Doubt =
   | ambiguous  // they fit, but the other way around isn't ruled out
   | unread(Well)
   | too_close(blank: Control, bright: Control)
+  | too_dim(bright: Control, needed: MinBright)
 
 pub type Verdict = confirmed | doubted(Doubt)
 
@@ -69,9 +73,21 @@ pub spec fn controls_pass(blanks: [Control], brights: [Control], ratio: Ratio) -
   }
 }
 
-pub fn judge(blanks: [Control], brights: [Control], ratio: Ratio) -> Verdict {
+pub spec fn is_lit(bright: Reading?, min_bright: MinBright) -> Bool {
+  bright is some(value) and value >= min_bright
+}
+
+// `brights` is in order of position, and the first that's too dim is the one that's named.
+pub fn judge(
+  blanks: [Control],
+  brights: [Control],
+  ratio: Ratio,
+  min_bright: MinBright,
+) -> Verdict {
   claim (result is :confirmed)
-    == (controls_pass(blanks, brights, ratio) and is_turn_ruled_out(blanks, brights, ratio))
+    == (controls_pass(blanks, brights, ratio)
+      and is_turn_ruled_out(blanks, brights, ratio)
+      and every bright in brights { is_lit(bright.expected, min_bright) })
 
   // The harm: a plate is confirmed although its controls show up in the opposite wells.
   claim if result is :confirmed {
@@ -101,7 +117,7 @@ pub fn judge(blanks: [Control], brights: [Control], ratio: Ratio) -> Verdict {
 
   // The harm: a plate is confirmed by a bright control that didn't light up.
   claim if result is :confirmed {
-    every bright in brights { bright.expected is some(value) and value >= 0.05 }
+    every bright in brights { bright.expected is some(value) and value >= min_bright }
   }
 
   if blanks.is_empty() or brights.is_empty() { return :doubted(:too_few_controls) }
@@ -114,7 +130,10 @@ pub fn judge(blanks: [Control], brights: [Control], ratio: Ratio) -> Verdict {
         brights,
         bright => blanks.any(blank => refutes(bright.turned, blank.turned, ratio)),
       )
-    return if is_settled { :confirmed } else { :doubted(:ambiguous) }
+    if not is_settled { return :doubted(:ambiguous) }
+    dim = brights.first_where(bright => bright.expected is some(value) and value < min_bright)
+      else return :confirmed
+    return :doubted(:too_dim(dim, min_bright))
   }
 
   :doubted(explain_failure(blanks, brights, ratio))

@@ -5,42 +5,56 @@ fn control(expected: Reading?, turned: Reading?) -> Control {
 }
 
 test "controls that fit only as recorded confirm the plate" {
-  expect judge([control(0.05, 0.6)], [control(1.2, 0.4)], 3) == :confirmed
+  expect judge([control(0.05, 0.6)], [control(1.2, 0.4)], 3, 0.05) == :confirmed
 }
 
 test "controls that fit only when turned show a reversed plate" {
-  expect judge([control(each<Reading?>(0.6, none), 0.05)], [control(0.4, 1.2)], 3)
+  expect judge([control(each<Reading?>(0.6, none), 0.05)], [control(0.4, 1.2)], 3, 0.05)
     == :doubted(:reversed)
 }
 
 test "a symmetric layout confirms nothing" {
   blanks = [control(0.05, 0.06), control(0.06, 0.05)]
-  expect judge(blanks, [control(1.2, 1.1), control(1.1, 1.2)], 3) == :doubted(:ambiguous)
+  expect judge(blanks, [control(1.2, 1.1), control(1.1, 1.2)], 3, 0.05) == :doubted(:ambiguous)
 }
 
 test "the other way around has to fail clearly" {
-  expect judge([control(0.1, 0.1)], [control(1, 0.2)], 3) == :doubted(:ambiguous)
-  expect judge([control(0.1, 0.1)], [control(1, 0.199999)], 3) == :confirmed
-  expect judge([control(0.1, none)], [control(1, 0.1)], 3) == :doubted(:ambiguous)
+  expect judge([control(0.1, 0.1)], [control(1, 0.2)], 3, 0.05) == :doubted(:ambiguous)
+  expect judge([control(0.1, 0.1)], [control(1, 0.199999)], 3, 0.05) == :confirmed
+  expect judge([control(0.1, none)], [control(1, 0.1)], 3, 0.05) == :doubted(:ambiguous)
 }
 
 test "the ratio is exact, and one bad control is enough" {
   blank = control(0.1, 1)
   dim = control(0.299999, 1)
-  expect judge([blank], [control(0.3, 1)], 3) == :confirmed
-  expect judge([blank], [control(5, 1), dim], 3) == :doubted(:too_close(blank, dim))
-  expect judge([blank], [control(5, 1), control(none, 1)], 3) == :doubted(:unread(a1))
+  expect judge([blank], [control(0.3, 1)], 3, 0.05) == :confirmed
+  expect judge([blank], [control(5, 1), dim], 3, 0.05) == :doubted(:too_close(blank, dim))
+  expect judge([blank], [control(5, 1), control(none, 1)], 3, 0.05) == :doubted(:unread(a1))
 }
 
 test "noise around zero isn't a bright control" {
-  expect judge([control(-0.002, 1)], [control(0.001, 1)], 3) is :doubted(:too_close(_, _))
-  expect judge([control(0, 0)], [control(0, 0)], 3) is :doubted(:too_close(_, _))
-  expect judge([control(-0.002, 1)], [control(0.9, 1)], 3) == :confirmed
+  expect judge([control(-0.002, 1)], [control(0.001, 1)], 3, 0.05) is :doubted(:too_close(_, _))
+  expect judge([control(0, 0)], [control(0, 0)], 3, 0.05) is :doubted(:too_close(_, _))
+  expect judge([control(-0.002, 1)], [control(0.9, 1)], 3, 0.05) == :confirmed
+}
+
+test "every bright control has to reach the least reading, and the first that doesn't is named" {
+  (blank, enough) = (control(0, 1), control(0.05, 1))
+  (dim, dimmer) = (control(0.049999, 1), control(0.001, 1))
+  expect judge([blank], [enough], 3, 0.05) == :confirmed
+  expect judge([blank], [enough, dim, dimmer], 3, 0.05) == :doubted(:too_dim(dim, 0.05))
+  expect judge([blank], [enough, dim, dimmer], 3, 0.001) == :confirmed
+}
+
+test "the least reading plays no part in ruling out a turn, and hides no other doubt" {
+  expect judge([control(0, 0)], [control(each<Reading?>(1, 0.001), 0.001)], 3, 0.05)
+    == :doubted(:ambiguous)
+  expect judge([control(1, 0)], [control(1, 0.001)], 3, 0.05) == :doubted(:reversed)
 }
 
 test "both kinds of control are needed" {
-  expect judge([], [control(1, 0)], 3) == :doubted(:too_few_controls)
-  expect judge([control(0, 1)], [], 3) == :doubted(:too_few_controls)
+  expect judge([], [control(1, 0)], 3, 0.05) == :doubted(:too_few_controls)
+  expect judge([control(0, 1)], [], 3, 0.05) == :doubted(:too_few_controls)
 }
 
 test "a confirmed plate would be held if it had gone in the other way" {
@@ -48,8 +62,8 @@ test "a confirmed plate would be held if it had gone in the other way" {
   controls = levels.flat_map(expected => levels.map(turned => control(expected, turned)))
   for blank in controls {
     for bright in controls {
-      if judge([blank], [bright], 3) is not :confirmed { continue }
-      expect judge([turn(blank)], [turn(bright)], 3) == :doubted(:reversed)
+      if judge([blank], [bright], 3, 0.05) is not :confirmed { continue }
+      expect judge([turn(blank)], [turn(bright)], 3, 0.05) == :doubted(:reversed)
     }
   }
 }
@@ -65,10 +79,10 @@ fn controls_in(row: Int, expected: Reading, turned: [Reading?]) -> List<Control>
 
 test "a lone control is enough for its kind, but not for the other" {
   (blank, bright) = (controls_in(0, 0.05, [0.05]), controls_in(1, 1, [1]))
-  expect judge(blank, controls_in(1, 1, [0.05, 1, 0.05]), 3) == :confirmed
-  expect judge(blank, controls_in(1, 1, [0.05, 1]), 3) == :doubted(:ambiguous)
-  expect judge(controls_in(0, 0.05, [1, 0.05, 1]), bright, 3) == :confirmed
-  expect judge(controls_in(0, 0.05, [1, none]), bright, 3) == :doubted(:ambiguous)
+  expect judge(blank, controls_in(1, 1, [0.05, 1, 0.05]), 3, 0.05) == :confirmed
+  expect judge(blank, controls_in(1, 1, [0.05, 1]), 3, 0.05) == :doubted(:ambiguous)
+  expect judge(controls_in(0, 0.05, [1, 0.05, 1]), bright, 3, 0.05) == :confirmed
+  expect judge(controls_in(0, 0.05, [1, none]), bright, 3, 0.05) == :doubted(:ambiguous)
 }
 
 test "a reversed plate with two or more of each control is held, whatever one of them reads" {
@@ -84,6 +98,6 @@ test "a reversed plate with two or more of each control is held, whatever one of
     real_brights[failed - real_blanks.size] = value
   }
 
-  expect judge(controls_in(0, 0.05, real_blanks), controls_in(1, 1, real_brights), 3)
+  expect judge(controls_in(0, 0.05, real_blanks), controls_in(1, 1, real_brights), 3, 0.05)
     == :doubted(:ambiguous)
 }

@@ -53,7 +53,7 @@ pub spec fn was_confirmed(run: Records, found: PlateFiles, criteria: Criteria) -
   any measuring.measure(_, column, _) returned measured {
     column == criteria.column
       and controls.is_complete(run, found, measured)
-      and controls.confirm(run, found.name, measured, criteria.ratio)
+      and controls.confirm(run, found.name, measured, criteria)
   }
 }
 
@@ -199,7 +199,7 @@ fn for_plate<E>(
       :doubted(_) => any measuring.measure(_, column, _) returned measured {
         column == criteria.column
           and controls.is_complete(run, found, measured)
-          and not controls.confirm(run, found.name, measured, criteria.ratio)
+          and not controls.confirm(run, found.name, measured, criteria)
       }
       :name_too_long(_) => is_too_long returned true
     }

@@ -1,6 +1,7 @@
 import random
 import ./inventory { Inventory }
 import ./model { Lab }
+import ./reading { Reading }
 
 const layout = """
   plate,wells,role,name
@@ -32,7 +33,7 @@ fn outcome(
 ) -> Outcome {
   run = Records.parse("plate,wells\nlib,6\np,6\n", layout_text, transfers + more_transfers)
   disk = Map.of(good_read + changed, ((name, text)) => ("results/p/{name}", text))
-  criteria = Criteria { column: "reading", ratio: 3 }
+  criteria = Criteria { column: "reading", ratio: 3, min_bright: 0.05 }
   for_plate(run, Inventory.of(disk.keys(), []).plates[0], criteria, path => copy disk[path].bytes)
 }
 
@@ -135,7 +136,7 @@ fn check_interleaved(
   }
 
   run = interleaved_records(spills, if is_recorded_turned { "backward" } else { "forward" })
-  criteria = Criteria { column: "reading", ratio: 3 }
+  criteria = Criteria { column: "reading", ratio: 3, min_bright: 0.05 }
   planned = make(run, Inventory.of(disk.keys(), []), criteria, path => copy disk[path].bytes)
   if is_turned != is_recorded_turned {
     expect planned.held_count() == 1 and planned.moves().is_empty()
@@ -167,7 +168,12 @@ test "a plate is held if the samples opposite its controls look like them" {
 fn check_against_model(lab: Lab) -> Plan {
   run = Records.parse(lab.plates_text(), lab.layout_text(), lab.transfers_text())
   var disk = lab.original_files()
-  criteria = Criteria { column: "od", ratio: if lab.ratio == 2 { 2 } else { 3 } }
+  criteria = Criteria {
+    column: "od",
+    ratio: if lab.ratio == 2 { 2 } else { 3 },
+    min_bright: Reading.units(lab.min_bright * 1_000_000),
+  }
+
   planned = make(run, Inventory.of(disk.keys(), []), criteria, path => copy disk[path].bytes)
   held = planned.plates.filter(entry => entry.outcome is :held(_)).map(entry => entry.found.name)
   expect held == lab.held_names()

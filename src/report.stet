@@ -4,6 +4,7 @@ import ./names
 import ./orientation { Control, Doubt }
 import ./plan { Hold, Placement, Plan, Undo }
 import ./plate { Spot, Well }
+import ./reading { Reading }
 import ./records { Plate, Records }
 
 // Names come from files and sheets, so they mustn't be able to steer the terminal.
@@ -134,13 +135,16 @@ fn describe_doubt(doubt: Doubt) -> Text {
     :ambiguous => "Its controls fit, but the opposite wells don't rule out a reversed plate."
     :unread(well) => "There's no clear reading for the control at {well}."
     :too_close(blank, bright) => "Its controls fit neither way: blank {describe_control(blank)}, bright {describe_control(bright)}."
+    :too_dim(bright, needed) => "Its bright control at {describe_control(bright)}, and needs at least {describe_reading(needed)}."
   }
 }
 
 fn describe_control(control: Control) -> Text {
   value = control.expected else panic("only controls that were read are compared")
-  "{control.position} reads {value.text().without_trailing_zeros()}"
+  "{control.position} reads {describe_reading(value)}"
 }
+
+fn describe_reading(value: Reading) -> Text { value.text().without_trailing_zeros() }
 
 pub fn preview_summary(planned: Plan) -> Text {
   "{tally(planned.moves().size, "to rename", planned.held_count())} Nothing was changed.\n"
