@@ -449,6 +449,80 @@ test "a plate that was read twice is told of the labels that a correction has ma
   })
 }
 
+// A plate that was renamed, and whose records now show that its B01 was a mixture.
+fn with_corrected_plate(b01_path: Str, scene: fn()) {
+  corrected = no_transfers + "p,B3,p,B1\n"
+  with_records("plate,wells\np,6\n", small_layout + "p,B1,variant,G7S\n", corrected, () => {
+    write_file("run/renamed/controls/blank@p@A01.csv", "0.05\n")
+    write_file("run/renamed/controls/bright@p@A02.csv", "1\n")
+    write_file("run/renamed/variants/K9R/K9R@p@B02.csv", "0.1\n")
+    write_file("run/renamed/variants/WT/WT@p@B03.csv", "0.9\n")
+    write_file("run/{b01_path}", "0.7\n")
+    scene()
+  })
+}
+
+const wrong_path = "renamed/variants/G7S/G7S@p@B01.csv"
+const held_path = "renamed/held/held@p@B01.csv"
+
+fn write_second_read() {
+  write_read("p", "A01=0.06 A02=1.1 B01=0.8 B02=0.12 B03=0.95")
+}
+
+test "on a plate that was read twice, a file with a wrong label is held" with scenarios {
+  with_corrected_plate(wrong_path, () => {
+    write_second_read()
+    before = results_on_disk()
+    expect run_command("rename run") == CommandResult {
+      exit_code: 1,
+      stdout: """
+        renamed/held/
+          held@p@B01.csv <- renamed/variants/G7S/G7S@p@B01.csv
+
+        Plates:
+          p: HELD FOR REVIEW. renamed/controls/blank@p@A01.csv and results/p/A01.csv are for the same well. Was it read twice?
+
+        1 file renamed, 1 plate held.
+
+        """,
+    }
+
+    expected = Map.of(before.keys(), path => (path.replace(wrong_path, held_path), before[path]))
+    expect results_on_disk() == expected
+    again = run_command("rename run")
+    expect again.stdout.starts_with("renamed/held/\n  held@p@B01.csv\n\nPlates:")
+    expect again.exit_code == 1 and again.stdout.ends_with("\n0 files renamed, 1 plate held.\n")
+    expect run_command("undo run").exit_code == 1 and results_on_disk() == expected
+  })
+}
+
+test "once only one read is left, a held file is like any other" with scenarios {
+  with_corrected_plate(held_path, () => {
+    expect run_command("rename run") == CommandResult {
+      stdout: """
+        renamed/controls/
+          blank@p@A01.csv (from p A01)
+          bright@p@A02.csv (from p A02)
+
+        renamed/mixtures/
+          mixture@p@B01.csv <- renamed/held/held@p@B01.csv (includes G7S from p B01 and WT from p B03)
+
+        renamed/variants/K9R/
+          K9R@p@B02.csv (from p B02)
+
+        renamed/variants/WT/
+          WT@p@B03.csv (from p B03)
+
+        Plates:
+          p: confirmed as loaded forward
+
+        1 file renamed, 0 plates held.
+
+        """,
+    }
+  })
+}
+
 test "a plate that was read twice but never renamed doesn't trouble undo" with scenarios {
   with_experiment(() => {
     write_file("run/results/assay/A3.csv", "0.8")
