@@ -99,6 +99,12 @@ fn preview(folder: Path, options: Options) -> Answer {
 }
 
 fn rename(folder: Path, options: Options) -> Answer {
+  // The harm: a result is left under a label that the records don't support.
+  claim before Experiment.apply(_, _, moves) {
+    last make_plan(_, run, _) returned planned
+      and every entry in planned.plates { plan.moves_wrong_labels(run, entry.found, moves) }
+  }
+
   opened = Experiment.open_to_edit(folder)
   run = opened.records()
   planned = make_plan(opened, run, options.criteria())

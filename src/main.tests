@@ -793,8 +793,7 @@ test "on generated experiments with fixed seeds, the same holds" with scenarios 
   check_generated_experiment(seed, seed % 2 == 0)
 }
 
-test "after a rename, every label is true or is reported as wrong, even with second reads"
-    with scenarios {
+test "after a rename, every label is true, even with second reads" with scenarios {
   set_time_limit(120s)
   var rng = random.new(each(0..20))
   var lab = Lab.generate(edit rng, model.shapes.first_items(3))
@@ -807,12 +806,13 @@ test "after a rename, every label is true or is reported as wrong, even with sec
     for correction in model.Correction.all {
       lab.correct(edit rng, correction)
       write_records(lab)
-      shown = run_command("rename run {lab.options()}").stdout
-      warning = (shown.cut_text("WRONGLY LABELED").1 else "").cut_text("\n\n").0
-      reported = warning.lines().filter_map(line => Text(try line.strip_prefix("  ")))
+      expect run_command("rename run {lab.options()}").exit_code <= 1
       true_paths = lab.true_paths()
-      expect reported.sorted()
-        == result_paths().filter(path => path.starts_with("renamed/") and not true_paths.has(path))
+      labeled = result_paths().filter(path => {
+        not path.starts_with("results/") and not path.starts_with("renamed/held/held@")
+      })
+
+      expect labeled.filter(path => not true_paths.has(path)) == []
     }
   })
 }

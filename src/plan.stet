@@ -40,6 +40,15 @@ pub spec fn is_rightly_labeled(run: Records, path: Str) -> Bool {
     }
 }
 
+// Whether the path says nothing about its well, or else the truth.
+pub spec fn is_supported(run: Records, path: Str) -> Bool {
+  names.bears(path, none) or is_rightly_labeled(run, path)
+}
+
+pub spec fn moves_wrong_labels(run: Records, found: PlateFiles, moves: [Move]) -> Bool {
+  every file in found.files { is_supported(run, file.path) or is_moved(file, moves) }
+}
+
 // Whether each file has one placement, with its well's label.
 spec fn places_all(run: Records, found: PlateFiles, placed: [Placement]) -> Bool {
   placed.size == found.files.size and every at, file in found.files {
