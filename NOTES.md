@@ -1,9 +1,6 @@
 # Notes
 
 ## Open questions about the spec
-- **What should become of a wrong label on a plate that was read twice?** Here it's reported and
-  stays, against rules 1 to 3, as the second read has the reader's names. It could go to a new
-  folder for held files.
 - **Can one plate's folder hold two separate reads?** Here files with different extensions are one
   read. If a backward read's controls give no reading, as with pictures or another column, its files
   get the other read's labels. Each extension could need controls of its own.
@@ -36,6 +33,8 @@
 6. A preview changes nothing, and a rename does what the preview showed.
 7. On a plate with two or more controls of each kind, no single opposite well decides that it wasn't
    turned.
+8. After a `rename` that exits with 0 or 1, no result bears a label that the records don't support,
+   even on a plate that was read twice.
 
 ## Other rules that a user would notice
 - A transfer adds to its target and never empties its source. Volumes and other extra columns are
@@ -61,9 +60,10 @@
 - A plate is also held if it isn't in plates.csv, has a result for a well that it lacks, or would
   need a file name of over 255 bytes.
 - When a plate that was renamed becomes held, `rename` gives its files their original names back.
-- Two files with one position and extension mean that the plate was read twice. It's held, and no
-  command moves its files until one read is taken away. Meanwhile `preview` and `rename` list any of
-  its labels that the records no longer support.
+- Two files with one position and extension mean that the plate was read twice. The line that holds
+  it names two such files by the paths that they had when the command began.
+- A file in renamed/held/ stays there while its plate has two reads, even if the records are changed
+  back. Such a plate's controls aren't checked, so the labels that the records support stay.
 - Two hard links to one result aren't a second read. `rename` and `undo` drop the extra name, which
   is what an interrupted rename leaves on some disks.
 - In a variant's file name, `/ \ : * ? " < > | @`, control characters and a dot at either end become

@@ -69,6 +69,12 @@ a column named `reading` (or as `--column` says), whose last row counts. Nothing
 If a plate is held because it really did go in backward, write `backward` in its `loaded` column.
 The controls then have to confirm that, and the files get the names of the wells that were read.
 
+## A plate that was read twice
+
+It's held until you take one read away, and `undo` moves none of its files. Meanwhile, `rename` moves
+each file whose label the records no longer support to `renamed/held/held@PLATE@FILE`, and leaves the
+plate's other files where they are. Once one read is left, a held file is like any other result.
+
 ## What's proved, and what's only tested
 
 Proved:
@@ -80,17 +86,17 @@ Proved:
   layout.csv and transfers.csv name.
 - **Labels.** A well is a mixture exactly when two or more samples reached it. It's labeled as a
   variant, a blank or a bright control exactly when its one sample is that.
-- **Renames.** Every path that any command moves a file to is either in results/, with no label, or
-  bears the label of the well that the reader saw, and no other. It keeps the plate and the reader's
-  file name readable.
+- **Renames.** Every path that any command moves a file to is either in results/ or renamed/held/,
+  with no label, or bears the label of the well that the reader saw, and no other. It keeps the plate
+  and the reader's file name readable.
 - **Controls.** No file is moved to a label until its plate meets the three conditions above. They're
   judged on every control that the records put on the plate, each with the reading from its own
   files, and from those of the opposite well, rounded to six places. A plate that meets them isn't
   held for its controls. With two or more controls of a kind, the turn is still ruled out when any
   one of their opposite wells is ignored.
 - **The plan** has a move for each file of a confirmed plate that lacks its label, and for each
-  labeled file of a held plate, unless that was read twice. Such a plate keeps its labels, even
-  wrong ones. The check that finds those misses none.
+  labeled file of a held plate, unless that was read twice. On any plate, even one that was read
+  twice, `rename` has a move for each result whose label the records don't support.
 - **Files.** No command writes a file or asks the disk to replace one, and `preview` changes nothing.
   Apart from empty folders, a name is only removed in favor of another with the same plate and
   reader's name. That the two are one file is checked on every removal.
@@ -106,7 +112,7 @@ Where those proofs stop, and there are only tests:
 - Noticing a second read, a second link, a name that's too long or a file that's in the way.
 - That `rename` makes all of the plan's moves, that those are what `preview` showed, that `undo`
   restores every file, and all that's printed, including by `trace`.
-- That a wrong label on a plate that was read twice is reported, and a right one isn't.
+- That a right label on a plate that was read twice stays.
 - That a kill, a power cut, a failing disk or a second run at the same time loses nothing.
 
 src/model.tests generates experiments, with drawn layouts and transfers and with missing or

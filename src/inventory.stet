@@ -41,10 +41,11 @@ pub fn ResultFile.move(self, label: Label?) -> Move? {
 }
 
 // A disk that ignores case takes the folder wt for WT, and keeps the old spelling. So the files in
-// such a folder go back to the reader's names first, and it's removed before they move on. Returns
-// those first moves, and then the rest.
+// such a folder go back to the reader's names first, and it's removed before they move on. One
+// that's to be held goes straight there, since a second read may have its name. Returns those first
+// moves, and then the rest.
 pub fn split_respellings(moves: [Move]) -> (List<Move>, List<Move>) {
-  claim every move in result.0 { names.bears(move.to, none) }
+  claim every move in result.0 { names.bears(move.to, none) or moves.has(move) }
   claim every onward in result.1 {
     any move in moves { move.to == onward.to }
   }
@@ -55,7 +56,9 @@ pub fn split_respellings(moves: [Move]) -> (List<Move>, List<Move>) {
     is_respelled = move.from.starts_with(names.renamed_folder)
       and targets.get(folder_key(move.from)) is some(target)
       and target != names.parent_of(move.from)
-    if is_respelled {
+    if is_respelled and names.parent_of(move.to) == names.held_folder {
+      first.push(move)
+    } else if is_respelled {
       origin = names.origin_of(move.from) else panic("only results are moved")
       original = origin.original_path()
       first.push(Move { from: move.from, to: original })

@@ -56,14 +56,15 @@ claim before io.Folder.rename_new(_, from, to, _, _) {
   names.origin_of(from) is not none and names.origin_of(to) == names.origin_of(from)
 }
 
-// A file is only ever moved to its own well's label, or back to the reader's name for it.
+// A file is only ever moved to its own well's label, to the held folder, or back to the reader's
+// name for it.
 claim before io.Folder.rename_new(_, _, to, _, _) {
-  names.bears(to, none) or any Experiment.records returned run { plan.is_rightly_labeled(run, to) }
+  names.is_neutral(to) or any Experiment.records returned run { plan.is_rightly_labeled(run, to) }
 }
 
 // No file gets a label until its own plate's controls have been read, and have confirmed it.
 claim before io.Folder.rename_new(_, _, to, _, _) {
-  names.bears(to, none) or is_of_confirmed_plate(to)
+  names.is_neutral(to) or is_of_confirmed_plate(to)
 }
 
 spec fn is_of_confirmed_plate(path: Str) -> Bool {
@@ -113,21 +114,21 @@ fn rename(folder: Path, options: Options) -> Answer {
   // These steps carry the plan's claims over to the rules on rename_new, above.
   prove last Experiment.records returned parsed and identical(parsed, run)
   prove every move in moves {
-    names.bears(move.to, none) or plan.is_rightly_labeled(run, move.to)
+    names.is_neutral(move.to) or plan.is_rightly_labeled(run, move.to)
   }
 
   prove every move in moves {
-    names.bears(move.to, none)
+    names.is_neutral(move.to)
       or any Experiment.records returned parsed { plan.is_rightly_labeled(parsed, move.to) }
   }
 
   prove every move in moves {
-    names.bears(move.to, none) or any entry in planned.plates {
+    names.is_neutral(move.to) or any entry in planned.plates {
       entry.found.has_result(move.to) and entry.outcome is :confirmed(_)
     }
   }
 
-  prove every move in moves { names.bears(move.to, none) or is_of_confirmed_plate(move.to) }
+  prove every move in moves { names.is_neutral(move.to) or is_of_confirmed_plate(move.to) }
 
   opened.apply(planned.leftovers, moves)
   Answer {

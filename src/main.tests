@@ -431,20 +431,22 @@ test "a second read of a plate neither replaces nor joins the first" with scenar
   })
 }
 
-test "a plate that was read twice is told of the labels that a correction has made wrong"
-    with scenarios {
+test "the held folder is shown among the others, by the preview too" with scenarios {
   with_experiment(() => {
+    write_file("run/plates.csv", plates + "other,6\n")
+    write_file("run/transfers.csv", transfers + "lib,all,other,all\n")
+    write_read("other", "A01=0.05 A02=1 A03=0.7 B02=0.05 B03=0.05")
     _ = run_command("rename run")
     write_file("run/results/assay/A01.csv", "0.04")
-    write_file("run/transfers.csv", transfers + "lib,B1,assay,A3\n")
-    before = result_paths()
+    write_file("run/transfers.csv", transfers + "lib,all,other,all\nlib,B1,assay,A3\n")
     held = run_command("{each("preview", "rename")} run")
-    expect held.exit_code == 1 and result_paths() == before
-    expect held.stdout.starts_with("""
-      WRONGLY LABELED, and left so until one read of the plate is taken away:
-        renamed/variants/WT/WT@assay@A03.csv
+    expect held.exit_code == 1 and held.stdout.contains("""
+        bright@other@A02.csv (from lib A02)
 
-      Plates:
+      renamed/held/
+        held@assay@A03.csv <- renamed/variants/WT/WT@assay@A03.csv
+
+      renamed/variants/G7S/
       """)
   })
 }
@@ -493,6 +495,20 @@ test "on a plate that was read twice, a file with a wrong label is held" with sc
     expect again.stdout.starts_with("renamed/held/\n  held@p@B01.csv\n\nPlates:")
     expect again.exit_code == 1 and again.stdout.ends_with("\n0 files renamed, 1 plate held.\n")
     expect run_command("undo run").exit_code == 1 and results_on_disk() == expected
+  })
+}
+
+test "a file is held even while its folder is spelled anew for another plate" with scenarios {
+  with_records("plate,wells\np,6\nq,6\n", small_layout, no_transfers + "p,all,q,all\n", () => {
+    main_host().edit_disk(disk => { disk.ignores_case = each(false, true) })
+    for name in ["p", "q"] { write_read(name, "A01=0.05 A02=1 B02=0.1 B03=0.9") }
+    _ = run_command("rename run")
+    write_read("p", "B03=0.95")
+    write_file("run/layout.csv", small_layout.replace("WT", "wt"))
+    expect run_command("rename run").stdout.ends_with("\n2 files renamed, 1 plate held.\n")
+    expect result_paths().filter(path => path.ends_with("B03.csv"))
+      == ["renamed/held/held@p@B03.csv", "renamed/variants/wt/wt@q@B03.csv", "results/p/B03.csv"]
+    expect read_file("run/results/p/B03.csv") == "0.95\n"
   })
 }
 
@@ -600,13 +616,16 @@ test "two commands at once act as if one ran after the other" with scenarios {
   with_experiment(() => check_concurrent(first, second))
 }
 
+fn origin_at(path: Str) -> names.Origin {
+  names.origin_of(path) else panic("{path} has lost its origin")
+}
+
 // The original path and the contents of every result. A power cut during a rename may leave a file
 // under both of its names, and then it's listed once.
 fn results_by_origin() -> List<(Text, Text?)> {
   var found = List<(Text, Text?)>()
   for path in result_paths() {
-    origin = names.origin_of(path) else panic("{path} has lost its origin")
-    found.push_unique((origin.original_path(), read_file("run/{path}")))
+    found.push_unique((origin_at(path).original_path(), read_file("run/{path}")))
   }
 
   found.sorted_by(result => result.0[..])
@@ -793,19 +812,47 @@ test "on generated experiments with fixed seeds, the same holds" with scenarios 
   check_generated_experiment(seed, seed % 2 == 0)
 }
 
-test "after a rename, every label is true, even with second reads" with scenarios {
+// Where each file belongs after a rename, if these plates were read twice.
+fn files_after_second_reads(
+  lab: Lab,
+  read_twice: Set<Text>,
+  before: Map<Text, Text>,
+) -> Map<Text, Text> {
+  var files = lab.renamed_files()
+  files.retain((path, _) => not read_twice.has(origin_at(path).plate))
+  true_paths = lab.true_paths()
+  for path, contents in before {
+    origin = origin_at(path)
+    if not read_twice.has(origin.plate) { continue }
+    stays = path.starts_with("results/") or true_paths.has(path)
+    files[if stays { path } else { "renamed/held/held@{origin.plate}@{origin.file}" }] = contents
+  }
+
+  files
+}
+
+test "after a rename, every label is true, and a second read has only the wrong ones held"
+    with scenarios {
   set_time_limit(120s)
-  var rng = random.new(each(0..20))
+  seed = each(0..30)
+  var rng = random.new(seed)
   var lab = Lab.generate(edit rng, model.shapes.first_items(3))
   scenarios.run(main, autostart: false, () => {
+    main_host().edit_disk(disk => { disk.ignores_case = seed % 2 == 0 })
     for path, contents in lab.renamed_files() { write_file("run/{path}", contents) }
+    var read_twice = Set<Text>()
     for path, _ in lab.original_files() {
-      if rng.chance(0.1) and read_file("run/{path}") is none { write_file("run/{path}", "1") }
+      if rng.chance(0.1) and read_file("run/{path}") is none {
+        write_file("run/{path}", "1")
+        read_twice.add(origin_at(path).plate)
+      }
     }
 
     for correction in model.Correction.all {
       lab.correct(edit rng, correction)
       write_records(lab)
+      before = results_on_disk()
+      shown = run_command("preview run {lab.options()}").stdout
       expect run_command("rename run {lab.options()}").exit_code <= 1
       true_paths = lab.true_paths()
       labeled = result_paths().filter(path => {
@@ -813,6 +860,9 @@ test "after a rename, every label is true, even with second reads" with scenario
       })
 
       expect labeled.filter(path => not true_paths.has(path)) == []
+      after = results_on_disk()
+      expect after == files_after_second_reads(lab, read_twice, before)
+      expect after == follow_preview(shown, before)
     }
   })
 }

@@ -9,6 +9,7 @@ import ./plate { Well }
 
 pub const results_folder = "results"
 pub const renamed_folder = "renamed"
+pub const held_folder = "renamed/held"
 
 // Text that fits between the separators of a path.
 pub type Part = Text where not it.has('@') and not it.has('/')
@@ -16,7 +17,9 @@ pub type Part = Text where not it.has('@') and not it.has('/')
 // The plate that the reader read, and the name that it gave the file.
 pub data Origin { plate: Part, file: Part }
 
-pub type Label = variant(Part) | blank | bright | mixture
+// `held` says nothing about the well. It takes the place of a wrong label on a plate that was read
+// twice, where the other read may have the reader's name.
+pub type Label = variant(Part) | blank | bright | mixture | held
 
 // Whether someone who reads this path sees that label on it.
 pub spec fn bears(path: Str, label: Label?) -> Bool {
@@ -27,8 +30,12 @@ pub spec fn bears(path: Str, label: Label?) -> Bool {
     some(:blank) => shown == "renamed/controls/blank"
     some(:bright) => shown == "renamed/controls/bright"
     some(:mixture) => shown == "renamed/mixtures/mixture"
+    some(:held) => shown == "renamed/held/held"
   }
 }
+
+// Whether the path says nothing about what was in its well.
+pub spec fn is_neutral(path: Str) -> Bool { bears(path, none) or bears(path, :held) }
 
 // No variant's name, however odd, makes a path look like another variant's, or like a control's.
 pub proof fn bears_one_label(path: Str, a: Label?, b: Label?) {
@@ -53,6 +60,7 @@ pub fn Origin.labeled_path(self, label: Label) -> Text {
     :blank => "controls/blank"
     :bright => "controls/bright"
     :mixture => "mixtures/mixture"
+    :held => "held/held"
   }
 
   "{renamed_folder}/{prefix}@{@plate}@{@file}"

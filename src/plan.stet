@@ -25,7 +25,11 @@ pub data Placement { file: ResultFile, content: Content, label: Label? }
 
 pub type Outcome = confirmed(List<Placement>) | held(Hold)
 
-pub data PlatePlan { found: PlateFiles, outcome: Outcome }
+pub data PlatePlan {
+  found: PlateFiles,
+  outcome: Outcome,
+  set_aside: List<ResultFile>,  // those that belong in the held folder, if it was read twice
+}
 
 pub data Plan { plates: List<PlatePlan>, strays: List<Text>, leftovers: List<Leftover> }
 
@@ -42,7 +46,7 @@ pub spec fn is_rightly_labeled(run: Records, path: Str) -> Bool {
 
 // Whether the path says nothing about its well, or else the truth.
 pub spec fn is_supported(run: Records, path: Str) -> Bool {
-  names.bears(path, none) or is_rightly_labeled(run, path)
+  names.is_neutral(path) or is_rightly_labeled(run, path)
 }
 
 pub spec fn moves_wrong_labels(run: Records, found: PlateFiles, moves: [Move]) -> Bool {
@@ -85,16 +89,21 @@ pub fn make<E>(
   claim if succeeds {
     every planned in result.plates {
       every move: Move {
-        if planned.allows(move) and not names.bears(move.to, none) {
-          is_rightly_labeled(run, move.to)
-        }
+        if planned.allows(move) { is_supported(run, move.to) }
       }
     }
   }
 
+  claim if succeeds {
+    every planned in result.plates { planned.leaves_only_supported(run) }
+  }
+
   var plates = List<PlatePlan>()
   for found in files.plates {
-    plates.push(PlatePlan { found, outcome: for_plate(run, found, criteria, read_file) })
+    outcome = for_plate(run, found, criteria, read_file)
+    is_read_twice = outcome is :held(:read_twice(_, _))
+    set_aside = found.files.filter(file => is_read_twice and is_mislabeled(run, file))
+    plates.push(PlatePlan { found, outcome, set_aside })
   }
 
   Plan { plates, strays: files.strays, leftovers: files.leftovers }
@@ -106,17 +115,28 @@ spec fn PlatePlan.allows(self, move: Move) -> Bool {
     :confirmed(placements) => any placed in placements {
       move.from == placed.file.path and names.bears(move.to, placed.label)
     }
+    :held(:read_twice(_, _)) => names.bears(move.to, :held)
+      and any file in @set_aside { move.from == file.path }
     :held(_) => names.bears(move.to, none)
   }
 }
 
-// Whether these moves leave no file under the wrong label. A plate that was read twice needs none.
+// Whether the files that the plan has no place for are right where they are.
+spec fn PlatePlan.leaves_only_supported(self, run: Records) -> Bool {
+  if @outcome is :held(:read_twice(_, _)) {
+    every file in @found.files { @set_aside.has(file) or is_supported(run, file.path) }
+  }
+}
+
+// Whether these moves leave no file under the wrong label.
 spec fn PlatePlan.is_carried_out_by(self, moves: [Move]) -> Bool {
   match @outcome {
     :confirmed(placements) => every placed in placements {
       names.bears(placed.file.path, placed.label) or is_moved(placed.file, moves)
     }
-    :held(:read_twice(_, _)) => true
+    :held(:read_twice(_, _)) => every file in @set_aside {
+      names.bears(file.path, :held) or is_moved(file, moves)
+    }
     :held(_) => every file in @found.files { names.bears(file.path, none) or is_moved(file, moves) }
   }
 }
@@ -137,9 +157,10 @@ pub fn Plan.moves(self) -> List<Move> {
 
 pub fn Plan.held_count(self) -> Int { @plates.count(planned => planned.outcome is :held(_)) }
 
-// A held plate's files lose any labels that they were given before.
+// A held plate's files lose any labels that they were given before. If it was read twice, only the
+// wrong ones do.
 pub fn PlatePlan.moves(self) -> List<Move> {
-  claim if @outcome is :held(_) {
+  claim if @outcome is :held(hold) and hold is not :read_twice(_, _) {
     every move in result {
       names.origin_of(move.from) is some(origin) and move.to == origin.original_path()
     }
@@ -151,13 +172,13 @@ pub fn PlatePlan.moves(self) -> List<Move> {
 
   match @outcome {
     :confirmed(placements) => placements.filter_map(placed => placed.file.move(placed.label))
-    :held(:read_twice(_, _)) => []
+    :held(:read_twice(_, _)) => @set_aside.filter_map(file => file.move(:held))
     :held(_) => @found.files.filter_map(file => file.move(none))
   }
 }
 
 // Whether the file has a label that the records don't give its well.
-pub fn is_mislabeled(run: Records, file: ResultFile) -> Bool {
+fn is_mislabeled(run: Records, file: ResultFile) -> Bool {
   claim result or names.bears(file.path, none) or is_rightly_labeled(run, file.path)
 
   if file.move(none) is none { return false }

@@ -1,6 +1,7 @@
 // What the commands print.
 import printf
-import ./names
+import ./inventory { ResultFile }
+import ./names { Label }
 import ./orientation { Control, Doubt }
 import ./plan { Hold, Placement, Plan, Undo }
 import ./plate { Spot, Well }
@@ -46,7 +47,7 @@ pub fn trail(run: Records, plate_name: Str, listed: Plate, position: Well) -> Te
 // where they won't scroll out of sight.
 pub fn overview(run: Records, planned: Plan) -> Text {
   var folders = Map<Text, List<Text>>(), restored = List<Text>(), left = List<Text>()
-  var mislabeled = List<Text>(), verdicts = List<Text>()
+  var verdicts = List<Text>()
   for entry in planned.plates {
     for move in entry.moves() {
       if move.to.starts_with("{names.results_folder}/") {
@@ -54,10 +55,8 @@ pub fn overview(run: Records, planned: Plan) -> Text {
       }
     }
 
-    if entry.outcome is :held(:read_twice(_, _)) {
-      for file in entry.found.files {
-        if plan.is_mislabeled(run, file) { mislabeled.push(file.path) }
-      }
+    for file in entry.set_aside {
+      folders.get_or_insert(names.held_folder, []).push(describe_move(file, :held))
     }
 
     match entry.outcome {
@@ -70,8 +69,7 @@ pub fn overview(run: Records, planned: Plan) -> Text {
           if placed.label is none {
             left.push("{target} (no recorded sample)")
           } else {
-            (folder, some(name)) = target.cut_last('/') else panic("a target is in a folder")
-            folders.get_or_insert(folder, []).push(describe_placement(run, placed, name))
+            folders.get_or_insert(names.parent_of(target), []).push(describe_placement(run, placed))
           }
         }
       }
@@ -88,10 +86,6 @@ pub fn overview(run: Records, planned: Plan) -> Text {
     planned.leftovers.map(leftover => "{leftover.path} (the same file as {leftover.kept})"),
   )
   lines += section("Not labeled:", left)
-  lines += section(
-    "WRONGLY LABELED, and left so until one read of the plate is taken away:",
-    mislabeled,
-  )
   lines += section("Plates:", verdicts)
   printable(lines)
 }
@@ -103,15 +97,21 @@ fn section(title: Str, items: [Text]) -> List<Text> {
   lines + [""]
 }
 
-fn describe_placement(run: Records, placed: Placement, name: Str) -> Text {
+fn describe_placement(run: Records, placed: Placement) -> Text {
   source = match placed.content {
     :single(origin) => "from {origin}"
     :mixture(a, b) => "includes {describe_sample(run, a)} and {describe_sample(run, b)}"
     :empty | :reagent => panic("a well with no sample has no label")
   }
 
-  is_in_place = placed.file.move(placed.label) is none
-  if is_in_place { "{name} ({source})" } else { "{name} <- {placed.file.path} ({source})" }
+  "{describe_move(placed.file, placed.label)} ({source})"
+}
+
+// The file's name under this label, and where it's moved from, unless it's there already.
+fn describe_move(file: ResultFile, label: Label?) -> Text {
+  target = file.target(label)
+  name = target.cut_last('/').1 else panic("a target is in a folder")
+  if target == file.path { name } else { "{name} <- {file.path}" }
 }
 
 fn held_line(plate_name: Str, hold: Hold) -> Text {
