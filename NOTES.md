@@ -64,6 +64,8 @@
   it names two such files by the paths that they had when the command began.
 - A file in renamed/held/ stays there while its plate has two reads, even if the records are changed
   back. Such a plate's controls aren't checked, so the labels that the records support stay.
+- If a held name would be over 255 bytes, `preview` and `rename` exit with 2, before anything is moved.
+  On a disk that ignores case, two held names that differ only by case are one name.
 - Two hard links to one result aren't a second read. `rename` and `undo` drop the extra name, which
   is what an interrupted rename leaves on some disks.
 - In a variant's file name, `/ \ : * ? " < > | @`, control characters and a dot at either end become

@@ -74,6 +74,7 @@ The controls then have to confirm that, and the files get the names of the wells
 It's held until you take one read away, and `undo` moves none of its files. Meanwhile, `rename` moves
 each file whose label the records no longer support to `renamed/held/held@PLATE@FILE`, and leaves the
 plate's other files where they are. Once one read is left, a held file is like any other result.
+If two files need one held name, the command exits with 2 before it moves anything.
 
 ## What's proved, and what's only tested
 
@@ -109,7 +110,8 @@ Where those proofs stop, and there are only tests:
 - That valid records are accepted, and mistaken ones refused.
 - Listing the results, telling which are text, fetching one's bytes and finding the number in them,
   and passing on `--column`, `--min-ratio` and `--min-bright`.
-- Noticing a second read, a second link, a name that's too long or a file that's in the way.
+- Noticing a second read, a second link, a name that's too long or that two files need, or a file
+  that's in the way.
 - That `rename` makes all of the plan's moves, that those are what `preview` showed, that `undo`
   restores every file, and all that's printed, including by `trace`.
 - That a right label on a plate that was read twice stays.

@@ -178,9 +178,41 @@ pub Blocked is Shown {
   fn text(self) -> Text { "{@file} can't be renamed, since {@obstacle} is in the way" }
 }
 
+pub data Contested { name: Text, first: Text, second: Text }
+
+pub Contested is Shown {
+  fn text(self) -> Text { "{@first} and {@second} can't both be renamed to {@name}" }
+}
+
+pub data NameTooLong { file: Text }
+
+pub NameTooLong is Shown {
+  fn text(self) -> Text {
+    "{@file} can't be renamed, since its new name would be too long"
+  }
+}
+
+// Fails unless each move has a name of its own, which the disk can take.
+fn check_names<E>(moves: [Move], exists: fn(Str) -> Bool fails E) {
+  var earlier = Map<Text, List<Move>>()
+  for move in moves {
+    if names.is_too_long(move.to) { fail NameTooLong { file: move.from } }
+    edit alike = earlier.get_or_insert(unicode.name_key(move.to), [])
+    for other in alike {
+      // Only a disk that ignores case finds a file by its path in capitals.
+      if other.to == move.to or exists(move.from.upper_ascii()) {
+        fail Contested { name: move.to, first: other.from, second: move.from }
+      }
+    }
+
+    alike.push(move)
+  }
+}
+
 // Fails if something else has a name that these moves need, so that they don't stop halfway.
 // `exists` asks the disk, which may take a name in another case for the same one.
 pub fn Inventory.check_room<E>(self, moves: [Move], exists: fn(Str) -> Bool fails E) {
+  check_names(moves, path => exists(path))
   strays = Set.of(@strays)
   folders = Set.of(@folders)
   folders_by_key = Map.of(@folders, folder => (unicode.name_key(folder), folder))
@@ -201,7 +233,8 @@ pub fn Inventory.check_room<E>(self, moves: [Move], exists: fn(Str) -> Bool fail
 }
 
 // What keeps each name taken during these moves. A file keeps its own, and in renamed/ it also
-// keeps its folders from being removed and spelled anew.
+// keeps its folders from being removed and spelled anew. One that's leaving the held folder may do
+// so only after another has come.
 fn Inventory.holders_by_key(self, moves: [Move]) -> Map<Text, Text> {
   moved = Set.of(moves.map(move => move.from))
   results = @plates.flat_map(found => found.files.map(file => file.path))
@@ -209,7 +242,7 @@ fn Inventory.holders_by_key(self, moves: [Move]) -> Map<Text, Text> {
   for path in @strays + @hidden + results {
     if not path.starts_with(names.renamed_folder) {
       holders[unicode.name_key(path)] = path
-    } else if not moved.has(path) {
+    } else if not moved.has(path) or folder_key(path) == names.held_folder {
       for step in steps_to(path) { holders[unicode.name_key(step)] = path }
     }
   }

@@ -498,6 +498,65 @@ test "on a plate that was read twice, a file with a wrong label is held" with sc
   })
 }
 
+fn expect_refusal(message: Str) {
+  before = results_on_disk()
+  expect run_command("preview run") == failure(message)
+  expect run_command("rename run") == failure(message) and results_on_disk() == before
+}
+
+test "if two files need one held name, nothing is moved" with scenarios {
+  other = "renamed/variants/WT/WT@p@B01.csv"
+  (second, message) = each(
+    (other, Text("{wrong_path} and {other} can't both be renamed to {held_path}")),
+    (held_path, Text("{wrong_path} can't be renamed, since {held_path} is in the way")),
+  )
+  with_corrected_plate(wrong_path, () => {
+    write_file("run/renamed/variants/G7S/G7S@p@A03.csv", "0.3")  // This one's held name is free.
+    write_file("run/{second}", "0.8")
+    expect_refusal(message)
+  })
+}
+
+test "held names that differ only by case are one name, just on a disk that ignores case"
+    with scenarios {
+  ignores_case = each(false, true)
+  other = "renamed/variants/WT/WT@p@b01.csv"
+  with_corrected_plate(wrong_path, () => {
+    main_host().edit_disk(disk => { disk.ignores_case = ignores_case })
+    write_file("run/{other}", "0.8")
+    if ignores_case {
+      expect_refusal(
+        "{wrong_path} and {other} can't both be renamed to renamed/held/held@p@b01.csv"
+      )
+    } else {
+      expect run_command("rename run").stdout.ends_with("\n2 files renamed, 1 plate held.\n")
+    }
+  })
+}
+
+test "on a disk that ignores case, a held folder in another case is in the way" with scenarios {
+  misspelled = held_path.replace("held/", "HELD/")
+  with_corrected_plate(misspelled, () => {
+    main_host().edit_disk(disk => { disk.ignores_case = true })
+    write_second_read()
+    expect_refusal("{misspelled} can't be renamed, since {misspelled} is in the way")
+  })
+}
+
+test "a held name may take up to 255 bytes" with scenarios {
+  size = each(255, 256)
+  long_path = "renamed/variants/WT/WT@p@B01.{"x".repeat(size - "held@p@B01.".size)}"
+  with_corrected_plate(wrong_path, () => {
+    write_second_read()
+    write_file("run/{long_path}", "")
+    if size == 255 {
+      expect run_command("rename run").stdout.ends_with("\n2 files renamed, 1 plate held.\n")
+    } else {
+      expect_refusal("{long_path} can't be renamed, since its new name would be too long")
+    }
+  })
+}
+
 test "a file is held even while its folder is spelled anew for another plate" with scenarios {
   with_records("plate,wells\np,6\nq,6\n", small_layout, no_transfers + "p,all,q,all\n", () => {
     main_host().edit_disk(disk => { disk.ignores_case = each(false, true) })

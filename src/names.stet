@@ -11,6 +11,9 @@ pub const results_folder = "results"
 pub const renamed_folder = "renamed"
 pub const held_folder = "renamed/held"
 
+// The longest file name that common file systems take.
+const max_name_bytes = 255
+
 // Text that fits between the separators of a path.
 pub type Part = Text where not it.has('@') and not it.has('/')
 
@@ -81,6 +84,10 @@ pub fn origin_of(path: Str) -> Origin? {
 }
 
 pub fn parent_of(path: Str) -> Text { path.cut_last('/').0 }
+
+pub fn is_too_long(path: Str) -> Bool {
+  path.cut_last('/').1 is some(name) and name.size > max_name_bytes
+}
 
 // The position that the reader named the file for, which is all that comes before the first dot.
 pub fn Origin.position(self) -> Well? { Well.parse(@file.cut('.').0) }

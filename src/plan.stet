@@ -10,9 +10,6 @@ import ./plate { Spot, Well }
 import ./records { Plate, Records }
 import ./tracing { Content }
 
-// The longest file name that common file systems take.
-const max_name_bytes = 255
-
 // Why a plate is held for review.
 pub type Hold =
   | read_twice(Text, Text)
@@ -231,7 +228,7 @@ fn for_plate<E>(
           and controls.is_complete(run, found, measured)
           and not controls.confirm(run, found.name, measured, criteria)
       }
-      :name_too_long(_) => is_too_long returned true
+      :name_too_long(_) => names.is_too_long returned true
     }
   }
 
@@ -258,14 +255,10 @@ fn place(run: Records, listed: Plate, found: PlateFiles) -> Outcome {
   })
 
   for placed in placements {
-    if is_too_long(placed.file.target(placed.label)) {
+    if names.is_too_long(placed.file.target(placed.label)) {
       return :held(:name_too_long(placed.file.position))
     }
   }
 
   :confirmed(placements)
-}
-
-fn is_too_long(path: Str) -> Bool {
-  path.cut_last('/').1 is some(name) and name.size > max_name_bytes
 }
