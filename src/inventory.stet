@@ -152,18 +152,25 @@ pub fn Inventory.of(files: [Text], others: [Text]) -> Inventory {
 // Sets the leftovers apart, so that they aren't taken for a second read of the plate.
 pub fn Inventory.separate_leftovers<E>(edit self, is_one_file: fn(Str, Str) -> Bool fails E) {
   for edit found in @plates {
-    var kept_paths = Map<Text, Text>(), files = List<ResultFile>()
+    var kept_paths = Map<Text, List<Text>>(), files = List<ResultFile>()
 
     // Backward, so that the reader's own name is the one that's kept.
     for file in reverse found.files {
-      invariant every name, path in kept_paths {
-        names.origin_of(path) is some(origin) and origin.plate == found.name and origin.file == name
+      invariant every name, paths in kept_paths {
+        every path in paths {
+          names.origin_of(path) is some(origin)
+            and origin.plate == found.name
+            and origin.file == name
+        }
       }
 
-      kept = kept_paths.get_or_insert(file.origin.file, file.path)
-      if kept != file.path and is_one_file(file.path, kept) {
+      // A plate that was read twice has several files with one origin, and any may have two names.
+      edit alike = kept_paths.get_or_insert(file.origin.file, [])
+      if alike.first_where(kept => kept != file.path and is_one_file(file.path, kept))
+          is some(kept) {
         @leftovers.push(Leftover { path: file.path, kept })
       } else {
+        alike.push(file.path)
         files.push(file)
       }
     }

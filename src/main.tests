@@ -731,6 +731,19 @@ test "a correction that's cut off is finished too, on a network disk that ignore
   })
 }
 
+test "a move to the held folder that's cut off is finished too, on a network disk" with scenarios {
+  set_time_limit(120s)
+  with_corrected_plate(wrong_path, () => {
+    main_host().edit_disk(disk => { disk.supports_new_renames = false })
+    write_second_read()
+    before = results_on_disk()
+    _ = simulate(() => run_command("rename run"))
+    expect run_command("rename run").exit_code == 1
+    expect results_on_disk()
+      == Map.of(before.keys(), path => (path.replace(wrong_path, held_path), before[path]))
+  })
+}
+
 test "a copy with the same bytes isn't taken for a leftover" with scenarios {
   with_experiment(() => {
     _ = run_command("rename run")

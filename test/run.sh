@@ -59,3 +59,15 @@ ln -s nowhere demo/results/assay1/C01.csv
 expect_exit 2 undo demo
 expect_text err 'results/assay1/C01.csv is in the way'
 test ! -e demo/results/assay1/A01.csv
+
+# A move to the held folder that was cut off leaves two links as well, beside a second read.
+cp -R "$example" twice
+expect_exit 1 rename twice
+echo 0.9 > twice/results/assay1/C01.csv
+echo lib1,A3,assay1,C1 >> twice/transfers.csv
+mkdir twice/renamed/held
+ln twice/renamed/variants/A12V/A12V@assay1@C01.csv twice/renamed/held/held@assay1@C01.csv
+expect_exit 1 rename twice
+cmp "$example/results/assay1/C01.csv" twice/renamed/held/held@assay1@C01.csv
+test ! -e twice/renamed/variants/A12V/A12V@assay1@C01.csv
+expect_text twice/results/assay1/C01.csv 0.9
