@@ -419,6 +419,59 @@ test "the dim control that's named is the first by the reader's row, and then co
   })
 }
 
+test "a transfer of nothing gives no well a name, and isn't traced" with scenarios {
+  contents = """
+    plate,wells,role,name
+    p,A1,blank,
+    p,A2,bright,
+    lib,A1,variant,G7S
+    lib,A2,variant,K9R
+    lib,A3,variant,WT
+
+    """
+  logged = """
+    from_plate,from_wells,to_plate,to_wells,volume
+    lib,A1,mid,A1,0
+    mid,A1,p,B1,5
+    lib,A2,p,B2,0.5 µl
+    lib,A1,p,B3,0.0 µl
+    lib,A3,p,B3,
+
+    """
+  with_records("plate,wells\nlib,6\nmid,6\np,6\n", contents, logged, () => {
+    write_read("p", "A01=0.05 A02=1 B01=0.04 B02=0.1 B03=0.9")
+    expect run_command("preview run") == CommandResult {
+      stdout: """
+        renamed/controls/
+          blank@p@A01.csv <- results/p/A01.csv (from p A01)
+          bright@p@A02.csv <- results/p/A02.csv (from p A02)
+
+        renamed/variants/K9R/
+          K9R@p@B02.csv <- results/p/B02.csv (from lib A02)
+
+        renamed/variants/WT/
+          WT@p@B03.csv <- results/p/B03.csv (from lib A03)
+
+        Not labeled:
+          results/p/B01.csv (no recorded sample)
+
+        Plates:
+          p: confirmed as loaded forward
+
+        4 files to rename, 0 plates held. Nothing was changed.
+
+        """,
+    }
+
+    expect run_command("trace run p B3") == CommandResult {
+      stdout: "p B03 holds WT from lib A03\ntransfers.csv, line 6: lib A03 -> p B03\n",
+    }
+
+    expect run_command("trace run p B1")
+      == CommandResult { stdout: "p B01 holds no recorded sample\n" }
+  })
+}
+
 test "a second read of a plate neither replaces nor joins the first" with scenarios {
   with_experiment(() => {
     _ = run_command("rename run")
