@@ -17,6 +17,11 @@ pub data Tray {
 // A region of a tray, as it's written and as the wells in each of its rows.
 data Area { tray: Int, text: Text, grid: List<List<Int>> }
 
+data Step { from: Area, to: Area, volume: Text }
+
+const zero_volumes: List<Text> = ["0", "0.0", "0,0", "0 µl", "0.00nL"]
+const other_volumes: List<Text> = ["", "5", "10", "0.5 µl", "0,05", "n/a"]
+
 type Role = variant(Text) | blank | bright | reagent
 data Material { tray: Int, well: Int, role: Role }
 data Output { tray: Int, position: Int, name: Text, contents: Text, value: Int? }
@@ -24,7 +29,7 @@ data Output { tray: Int, position: Int, name: Text, contents: Text, value: Int? 
 pub type Lab {
   pub readonly trays: List<Tray> = [],
   layout: List<(Area, Role)> = [],
-  transfers: List<(Area, Area)> = [],
+  transfers: List<Step> = [],
   outputs: List<Output> = [],
   pub readonly ratio: Int,
   pub readonly min_bright: Int,
@@ -43,8 +48,8 @@ fn Area.wells(self) -> List<Int> { @grid.flat_map(row => row) }
 
 fn Area.shape(self) -> (Int, Int) { (@grid.size, @grid[0].size) }
 
-// What's in each well of each tray, after all the transfers.
-fn Lab.materials(self) -> List<List<List<Material>>> {
+// What's in each well of each tray, after these transfers.
+fn Lab.materials(self, steps: [Step]) -> List<List<List<Material>>> {
   var held = @trays.map(tray => List.filled(tray.size(), List<Material>()))
   for (area, role) in @layout {
     for well in area.wells() {
@@ -52,7 +57,8 @@ fn Lab.materials(self) -> List<List<List<Material>>> {
     }
   }
 
-  for (from, to) in @transfers {
+  for step in steps {
+    (from, to) = (step.from, step.to)
     sources = from.wells()
     for at, well in to.wells() {
       source = if sources is [only] { only } else { sources[at] }
@@ -68,7 +74,8 @@ const bright_label = "controls/bright"
 
 // The label for each position in which the reader sees this tray.
 fn Lab.labels(self, tray: Int, is_turned: Bool) -> List<Text?> {
-  labels = @materials()[tray].map(materials => label_of(materials))
+  worked = @transfers.filter(step => not zero_volumes.has(step.volume))
+  labels = @materials(worked)[tray].map(materials => label_of(materials))
   if is_turned { labels.reversed() } else { labels }
 }
 
@@ -176,8 +183,8 @@ pub fn Lab.layout_text(self) -> Text {
 }
 
 pub fn Lab.transfers_text(self) -> Text {
-  rows = @transfers.map(((from, to)) => "{@cells(from)},{@cells(to)}\n")
-  "from_plate,from_wells,to_plate,to_wells\n" + rows.join("")
+  rows = @transfers.map(step => "{@cells(step.from)},{@cells(step.to)},\"{step.volume}\"\n")
+  "from_plate,from_wells,to_plate,to_wells,volume\n" + rows.join("")
 }
 
 fn Lab.cells(self, area: Area) -> Text { "{@trays[area.tray].name},{area.text}" }
@@ -264,9 +271,9 @@ fn Lab.lay_out(edit self, edit rng: Rng, index: Int) {
   }
 }
 
-// Draws rows until it finds one that the records allow.
+// Draws rows until it finds one that the records allow, which doesn't depend on any volume.
 fn Lab.add_transfer(edit self, edit rng: Rng) {
-  held = @materials()
+  held = @materials(@transfers)
   is_from_one_well = rng.chance(0.2)
   for _ in 0..30 {
     (source, target) = (rng.below(@trays.size), rng.below(@trays.size))
@@ -276,7 +283,8 @@ fn Lab.add_transfer(edit self, edit rng: Rng) {
     if not is_from_one_well and from.shape() != to.shape() { continue }
     if source == target and to.wells().any(well => drawn.has(well)) { continue }
     if drawn.all(well => held[source][well].is_empty()) { continue }
-    @transfers.push((from, to))
+    volume = pick(edit rng, if rng.chance(0.25) { zero_volumes } else { other_volumes })
+    @transfers.push(Step { from, to, volume })
     return
   }
 }
