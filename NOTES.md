@@ -7,8 +7,6 @@
 - **How does the reader write numbers?** Here a point is always a decimal point, even in `12.345`
   between semicolons, and readings are rounded to six places. Grouped thousands, or readings near
   0.000001, can then confirm a backward plate. Refusing them would also hold some good plates.
-- **Is a transfer of 0 µl a transfer?** Here it is, so an empty well gets the variant's name. Skipping
-  it needs the name of the volume column.
 - **Is a mixed well's file renamed?** The spec says both that every renamed file traces to exactly
   one sample and that mixed wells are labeled. Here a mixture is labeled `mixture` in a folder of
   its own, and never gets a variant's name.
@@ -37,10 +35,13 @@
    even on a plate that was read twice.
 
 ## Other rules that a user would notice
-- A transfer adds to its target and never empties its source. Volumes and other extra columns are
-  ignored, so even a transfer of 0 µl counts.
+- A transfer adds to its target and never empties its source. A volume matters only if it's zero, and
+  other extra columns are ignored.
+- A zero volume may have a sign or an exponent, as in `0.00E+00`. Its unit is any one word that starts
+  with a letter and has no digits. So `0 µl (failed)` and `0-5` are transfers.
 - The layout is in place before the first transfer. A well that it doesn't list starts empty.
-- A row of transfers is refused if all its source wells are empty, or if it fills one of them.
+- A row of transfers is refused if all its source wells are empty, or if it fills one of them. For
+  this, every row counts as having worked, so no volume changes which records are accepted.
 - Any mistake in the records stops the command before it renames anything.
 - A control that another sample or control went into is a mixture, and isn't used in the check.
 - A blank counts by its distance from zero. Readings are rounded to six places. One beyond about

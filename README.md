@@ -27,7 +27,7 @@ interruption, or after you correct the records. It moves whatever isn't in its r
 |-|-|-|
 | plates.csv | plate, wells, loaded | A plate has 6, 12, 24, 48, 96, 384 or 1536 wells. `loaded` is optional, and is `forward` or `backward`. |
 | layout.csv | plate, wells, role, name | What the wells start with. The role is `variant`, `blank`, `bright` or `reagent`. Only a variant needs a name. |
-| transfers.csv | from_plate, from_wells, to_plate, to_wells | In the order that they happened. |
+| transfers.csv | from_plate, from_wells, to_plate, to_wells, volume | In the order that they happened. `volume` is optional. A row whose volume is zero (`0`, `0.0`, `0,0`, `0 µl`) moves nothing, and `trace` leaves it out. With any other cell, even an empty one, it's a transfer. |
 | results/PLATE/WELL.csv | | One read of each plate, with a file for each well. Other extensions, such as .png, are renamed too. |
 
 Wells are written as `B3`, `A1:H1`, `all`, or `quadrant A1` (or `A2`, `B1`, `B2`), which is every
@@ -84,7 +84,7 @@ Proved:
   of plate. A transfer pairs the wells that have the same place in its two regions, or one well with
   all of its target, and leaves none out.
 - **Records.** The samples and transfers that are traced are exactly those that the rows of
-  layout.csv and transfers.csv name.
+  layout.csv and transfers.csv name, leaving out the rows whose volume is zero.
 - **Labels.** A well is a mixture exactly when two or more samples reached it. It's labeled as a
   variant, a blank or a bright control exactly when its one sample is that.
 - **Renames.** Every path that any command moves a file to is either in results/ or renamed/held/,
@@ -105,8 +105,8 @@ Proved:
 Where those proofs stop, and there are only tests:
 
 - Splitting the sheets into rows and cells, and taking the transfers in the order of their rows.
-- Reading a well's name, a role, and a plate's size and `loaded` column, and spelling a variant for
-  a file name. The proofs take these as the program has them.
+- Reading a well's name, a role, a volume, and a plate's size and `loaded` column, and spelling a
+  variant for a file name. The proofs take these as the program has them.
 - That valid records are accepted, and mistaken ones refused.
 - Listing the results, telling which are text, fetching one's bytes and finding the number in them,
   and passing on `--column`, `--min-ratio` and `--min-bright`.

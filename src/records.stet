@@ -5,6 +5,7 @@ import ./plate { Format, Spot, Well }
 import ./region { Region }
 import ./sheet { Row }
 import ./tracing { Bench, Transfer }
+import ./volume
 
 pub const plates_file = "plates.csv"
 pub const layout_file = "layout.csv"
@@ -54,7 +55,8 @@ pub fn Records.parse(plates_text: Str, layout_text: Str, transfers_text: Str) ->
     lists_samples(result.samples, rows, result.plates)
   }
 
-  // The transfers that are traced are exactly those that the rows ask for.
+  // The transfers that are traced are exactly those that the rows ask for, apart from any of
+  // nothing.
   claim if succeeds and sheet.rows(transfers_file, transfers_text, transfer_columns) returns rows {
     lists_transfers(result.bench.transfers, rows, result.plates)
   }
@@ -64,12 +66,15 @@ pub fn Records.parse(plates_text: Str, layout_text: Str, transfers_text: Str) ->
   bench = Bench.new(Set.of(layout.samples.keys()), layout.reagents)
   var records = Records { plates, samples: layout.samples, bench }
   rows = sheet.rows(transfers_file, transfers_text, transfer_columns)
+  var supplied = records.bench.samples.union(layout.reagents)
   spec start = records
   for at, row in rows {
     invariant identical(records.plates, start.plates) and identical(records.samples, start.samples)
     invariant lists_transfers(records.bench.transfers, rows[..at], start.plates)
 
-    records.add_transfers(row)
+    transfers = parse_transfers(row, records.plates)
+    check_sources(row, transfers, edit supplied)
+    if not moves_nothing(row) { records.add_transfers(transfers, row.line) }
   }
 
   records
@@ -104,7 +109,8 @@ spec fn asks_for(row: Row, plates: Map<Text, Plate>, transfer: Transfer) -> Bool
 
 spec fn lists_transfers(transfers: [Transfer], rows: [Row], plates: Map<Text, Plate>) -> Bool {
   every transfer: Transfer {
-    transfers.has(transfer) == any row in rows { asks_for(row, plates, transfer) }
+    transfers.has(transfer)
+      == any row in rows { not moves_nothing(row) and asks_for(row, plates, transfer) }
   }
 }
 
@@ -242,19 +248,12 @@ fn parse_transfers(row: Row, plates: Map<Text, Plate>) -> List<Transfer> {
   })
 }
 
-fn Records.add_transfers(edit self, row: Row) {
-  claim identical(@plates, old @plates) and identical(@samples, old @samples)
+// A dispenser logs a transfer that failed with a volume of zero.
+fn moves_nothing(row: Row) -> Bool { volume.is_zero(row.cell("volume")) }
 
-  // A row's transfers come after all the earlier ones.
-  claim if succeeds {
-    (old @bench.transfers).is_prefix_of(@bench.transfers) and every transfer: Transfer {
-      @bench.transfers[(old @bench.transfers).size..].has(transfer)
-        == asks_for(row, @plates, transfer)
-    }
-  }
-
-  transfers = parse_transfers(row, @plates)
-
+// `supplied` has the wells that would hold liquid by now if every transfer had worked, and gains
+// this row's. So a transfer that failed doesn't make a mistake of the rows after it.
+fn check_sources(row: Row, transfers: [Transfer], edit supplied: Set<Spot>) {
   // What such a well passes on would depend on an order that the row doesn't give.
   sources = Set.of(transfers.map(transfer => transfer.from))
   if transfers.first_where(transfer => sources.has(transfer.to)) is some(overlap) {
@@ -262,15 +261,26 @@ fn Records.add_transfers(edit self, row: Row) {
   }
 
   // Nobody pipettes from nothing, so some liquid is unrecorded, and it could hide a mixture.
-  if sources.all(spot => @bench.content(spot) is :empty) {
+  if not supplied.has_any(sources) {
     place = "{row.cell("from_plate")} {row.cell("from_wells")}"
     fail row.mistake("nothing is recorded in {place} yet. Are the transfers in order?")
   }
+
+  for transfer in transfers {
+    if supplied.has(transfer.from) { supplied.add(transfer.to) }
+  }
+}
+
+fn Records.add_transfers(edit self, transfers: [Transfer], line: Int) {
+  claim identical(@plates, old @plates) and identical(@samples, old @samples)
+
+  // A row's transfers come after all the earlier ones.
+  claim @bench.transfers == old @bench.transfers + transfers
 
   for at, transfer in transfers {
     invariant @bench.transfers == old @bench.transfers + transfers[..at]
 
     @bench.pour(transfer)
-    @transfer_lines.push(row.line)
+    @transfer_lines.push(line)
   }
 }

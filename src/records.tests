@@ -92,3 +92,36 @@ test "mistakes in the transfers" {
     expect mistake(transfer_row: row) == "transfers.csv, line 2: {message}"
   }
 }
+
+// What's said of these rows, each of which ends with a volume.
+fn verdict_on(rows: [Text]) -> Text {
+  _ = Records.parse(
+    plates,
+    layout,
+    transfers.replace("\n", ",Volume\n") + rows.join("\n"),
+  ) catch e {
+    return "{e}"
+  }
+
+  "accepted"
+}
+
+test "a zero row is checked like any other, and supplies only the wells that it would have filled" {
+  expect verdict_on(["lib,A1:A2,assay,A1:A2,0", "assay,A1,assay,B1,5", "assay,B1,assay,C1,5"])
+    == "accepted"
+  expect verdict_on(["lib,A1:A2,assay,A1:A2,0", "assay,A2,assay,B1,5"])
+    .contains("line 3: nothing is")
+  expect verdict_on(["lib,C5,assay,A1,0"]).contains("line 2: nothing is recorded")
+}
+
+test "no volume changes whether the records are accepted" (drawn: List<(u8, u8, Bool)>) {
+  regions: List<Text> = ["A1", "A2", "A3", "A1:A2", "A2:A3", "H12", "I1"]
+  var logged = List<Text>(), plain = List<Text>()
+  for (from, to, has_failed) in drawn {
+    cells = "lib,{regions[Int(from) % regions.size]},lib,{regions[Int(to) % regions.size]}"
+    logged.push("{cells},{if has_failed { 0 } else { 5 }}")
+    plain.push("{cells},")
+  }
+
+  expect verdict_on(logged) == verdict_on(plain)
+}
