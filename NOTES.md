@@ -1,26 +1,7 @@
 # Notes
 
 ## Open questions about the spec
-- **Can one plate's folder hold two separate reads?** Here files with different extensions are one
-  read. If a backward read's controls give no reading, as with pictures or another column, its files
-  get the other read's labels. Each extension could need controls of its own.
-- **How does the reader write numbers?** Here a point is always a decimal point, even in `12.345`
-  between semicolons, and readings are rounded to six places. Grouped thousands, or readings near
-  0.000001, can then confirm a backward plate. Refusing them would also hold some good plates.
-- **Is a mixed well's file renamed?** The spec says both that every renamed file traces to exactly
-  one sample and that mixed wells are labeled. Here a mixture is labeled `mixture` in a folder of
-  its own, and never gets a variant's name.
-- **What is one original sample?** Here it's one starting well. Two wells of the same variant that
-  are pooled make a mixture, and so do a sample and a control. Reagents don't count.
-- **What do the reader's files look like?** No instrument is named. Here each plate has a folder
-  with a file for each well, such as `A01.csv`, and a control's reading comes from that file. A reader
-  that adds a footer or writes UTF-16 has all its plates held. A footer that looks like one more row
-  of the table is taken for one. A real export would settle this.
-- **How far apart must blank and bright be?** No figure is given. The default is a factor of 3.
-- **What ends a review?** Here only better evidence or corrected records do. Nothing forces a plate
-  past its controls.
-- **Should a plate with an odd number of rows or columns have quadrants?** Here it does, so those
-  of a 6-well or 12-well plate differ in shape.
+None.
 
 ## Rules that must always hold
 1. A file that bears a variant's name came from exactly one original sample, of that variant.
@@ -35,6 +16,9 @@
    even on a plate that was read twice.
 
 ## Other rules that a user would notice
+- A sample is one starting well. So two wells of one variant that are pooled make a mixture, and so do
+  a sample and a control. Reagents don't count.
+- Every size of plate has quadrants. Those of a 6-well or 12-well plate differ in shape.
 - A transfer adds to its target and never empties its source. A volume matters only if it's zero, and
   other extra columns are ignored.
 - A zero volume may have a sign or an exponent, as in `0.00E+00`. Its unit is any one word that starts

@@ -68,6 +68,14 @@ a column named `reading` (or as `--column` says), whose last row counts. Nothing
 
 If a plate is held because it really did go in backward, write `backward` in its `loaded` column.
 The controls then have to confirm that, and the files get the names of the wells that were read.
+Nothing forces a plate past its controls.
+
+Two limits can let a backward plate through:
+
+- A point is always a decimal point, even in `12.345` between semicolons. Export readings without
+  grouped thousands.
+- All extensions in a plate's folder count as one read. Pictures from another read get this one's
+  labels, whichever way the plate went in for them.
 
 ## A plate that was read twice
 
