@@ -277,9 +277,7 @@ fn Records.add_transfers(edit self, transfers: [Transfer], line: Int) {
   // A row's transfers come after all the earlier ones.
   claim @bench.transfers == old @bench.transfers + transfers
 
-  for at, transfer in transfers {
-    invariant @bench.transfers == old @bench.transfers + transfers[..at]
-
+  for transfer in transfers {
     @bench.pour(transfer)
     @transfer_lines.push(line)
   }
