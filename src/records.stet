@@ -66,14 +66,14 @@ pub fn Records.parse(plates_text: Str, layout_text: Str, transfers_text: Str) ->
   bench = Bench.new(Set.of(layout.samples.keys()), layout.reagents)
   var records = Records { plates, samples: layout.samples, bench }
   rows = sheet.rows(transfers_file, transfers_text, transfer_columns)
-  var supplied = records.bench.samples.union(layout.reagents)
+  var missed = Set<Spot>()
   spec start = records
   for at, row in rows {
     invariant identical(records.plates, start.plates) and identical(records.samples, start.samples)
     invariant lists_transfers(records.bench.transfers, rows[..at], start.plates)
 
     transfers = parse_transfers(row, records.plates)
-    check_sources(row, transfers, edit supplied)
+    records.check_sources(row, transfers, edit missed)
     if not moves_nothing(row) { records.add_transfers(transfers, row.line) }
   }
 
@@ -251,9 +251,10 @@ fn parse_transfers(row: Row, plates: Map<Text, Plate>) -> List<Transfer> {
 // A dispenser logs a transfer that failed with a volume of zero.
 fn moves_nothing(row: Row) -> Bool { volume.is_zero(row.cell("volume")) }
 
-// `supplied` has the wells that would hold liquid by now if every transfer had worked, and gains
-// this row's. So a transfer that failed doesn't make a mistake of the rows after it.
-fn check_sources(row: Row, transfers: [Transfer], edit supplied: Set<Spot>) {
+// `missed` has the wells that would have had liquid from a transfer that failed, directly or not,
+// and gains this row's. They don't count as empty, so a failure doesn't make a mistake of later
+// rows.
+fn Records.check_sources(self, row: Row, transfers: [Transfer], edit missed: Set<Spot>) {
   // What such a well passes on would depend on an order that the row doesn't give.
   sources = Set.of(transfers.map(transfer => transfer.from))
   if transfers.first_where(transfer => sources.has(transfer.to)) is some(overlap) {
@@ -261,13 +262,15 @@ fn check_sources(row: Row, transfers: [Transfer], edit supplied: Set<Spot>) {
   }
 
   // Nobody pipettes from nothing, so some liquid is unrecorded, and it could hide a mixture.
-  if not supplied.has_any(sources) {
+  if sources.all(spot => @bench.content(spot) is :empty and not missed.has(spot)) {
     place = "{row.cell("from_plate")} {row.cell("from_wells")}"
     fail row.mistake("nothing is recorded in {place} yet. Are the transfers in order?")
   }
 
+  has_failed = moves_nothing(row)
   for transfer in transfers {
-    if supplied.has(transfer.from) { supplied.add(transfer.to) }
+    is_lost = has_failed and @bench.content(transfer.from) is not :empty
+    if is_lost or missed.has(transfer.from) { missed.add(transfer.to) }
   }
 }
 
