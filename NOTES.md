@@ -1,7 +1,9 @@
 # Notes
 
 ## Open questions about the spec
-None.
+- A control that's opposite an excluded result still has to meet the ratio. If only such controls
+  fail, and the wells that remain fit both ways, should the plate be called "turned 180 degrees"?
+  It isn't, since those controls say nothing for a turn. It's held, and its line names the control.
 
 ## Rules that must always hold
 1. A file that bears a variant's name came from exactly one original sample, of that variant.
@@ -14,6 +16,11 @@ None.
    turned.
 8. After a `rename` that exits with 0 or 1, no result bears a label that the records don't support,
    even on a plate that was read twice.
+9. After a `rename` that exits with 0 or 1, no excluded result is in the variant, control or mixture
+   folders, however many transfers lie between it and the bad well, and no other result is in
+   renamed/excluded/.
+10. No exclusion ever helps to rule out a turn. A plate that went in the other way from its record,
+    and whose controls all worked, is held whatever I exclude.
 
 ## Other rules that a user would notice
 - A sample is one starting well. So two wells of one variant that are pooled make a mixture, and so do
@@ -62,3 +69,8 @@ None.
   name it and exit with 2, before anything is moved. On a disk that ignores case, that includes the
   name in another case, and any file, even a hidden one, that would keep the folder WT from becoming wt.
 - `trace` takes the position in the file's name. It follows the records, and doesn't check controls.
+- An exclusion's kind may be in any case, as a role may. An excluded.csv with only its header
+  excludes nothing. One with no header, or that can't be read, exits with 2.
+- A bad well that's empty still makes its targets bad. An excluded position silences the opposite
+  one even if it has no sample or no file, and `trace` gives its rows all the same.
+- An excluded result's files aren't opened for a reading.
