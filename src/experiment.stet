@@ -24,7 +24,12 @@ pub fn Experiment.records(self) -> Records {
     @folder.read_text(records.plates_file),
     @folder.read_text(records.layout_file),
     @folder.read_text(records.transfers_file),
+    @read_optional_text(records.excluded_file),
   )
+}
+
+fn Experiment.read_optional_text(self, path: Str) -> Text? {
+  @folder.read_text(path) catch io.Error { reason: :missing, .. } { return none }
 }
 
 pub fn Experiment.read(self, path: Str) -> List<u8> { @folder.read(path) }

@@ -991,3 +991,99 @@ test "after a rename, every label is true, and a second read has only the wrong 
     }
   })
 }
+
+fn write_exclusions(rows: Str) {
+  write_file("run/excluded.csv", "plate,wells,kind,reason\n{rows}")
+}
+
+// A plate that was loaded backward, and filled from a library with a bad culture and a bad buffer.
+fn with_bad_library(scene: fn()) {
+  contents = """
+    plate,wells,role,name
+    p,A1:A3,blank,
+    p,C2:C4,bright,
+    lib,A1,variant,K9R
+    lib,A2,variant,WT
+    lib,B1,reagent,
+
+    """
+  logged = """
+    from_plate,from_wells,to_plate,to_wells,volume
+    lib,A1,p,B1,5
+    lib,A2,p,B2,5
+    lib,A1,p,B2,0
+    lib,B1,lib,A2,5
+    lib,A2,p,B3,5
+    lib,A1,p,A4,5
+    lib,A2,p,A4,5
+    lib,B1,p,C1,5
+
+    """
+  with_records("plate,wells,loaded\nlib,6,\np,12,backward\n", contents, logged, () => {
+    write_exclusions("""
+      lib,B1,liquid,old buffer
+      p,A1,reading,overflow
+      lib,A1,liquid,no growth
+      lib,A2,reading,bubble
+
+      """)
+    write_read("p", "A01=OVRFLW A02=1 A03=1 A04=0.05 B02=0.3 B03=0.6 B04=0.05")
+    write_read("p", "C01=0.2 C02=0.05 C03=0.05 C04=0.05")
+    scene()
+  })
+}
+
+fn traced_exclusions(place: Str) -> List<Text> {
+  traced = run_command("trace run {place}")
+  expect traced.exit_code == 0
+  traced.stdout.lines().filter_map(line => Text(try line.strip_prefix("excluded.csv, ")))
+}
+
+test "trace ends with the rows that exclude a result" with scenarios {
+  with_bad_library(() => {
+    expect run_command("trace run p C01") == CommandResult {
+      stdout: """
+        p is recorded as loaded backward, so the reader's C01 is its A04
+        p A04 holds a mixture of 2 samples
+          K9R from lib A01
+          WT from lib A02
+        transfers.csv, line 7: lib A01 -> p A04
+        transfers.csv, line 8: lib A02 -> p A04
+        excluded.csv, line 2: old buffer
+        excluded.csv, line 4: no growth
+
+        """,
+    }
+
+    expect traced_exclusions("p A01") == ["line 3: overflow"]
+    expect traced_exclusions("p C04") == []
+    expect traced_exclusions("p A04") == ["line 2: old buffer"]  // It has no sample.
+    expect traced_exclusions("p B03") == []  // It was drawn before the buffer went in.
+  })
+}
+
+test "trace gives overlapping rows once each, and a reason can't steer the terminal"
+    with scenarios {
+  with_bad_library(() => {
+    write_exclusions("p,all,reading,lamp\n\nlib,all,liquid,warm\nlib,A1,liquid,warm\n")
+    expect traced_exclusions("p C01") == ["line 2: lamp", "line 4: warm", "line 5: warm"]
+    write_exclusions("p,C1,reading,\"a\u{1b}[2J\nb\"\n")
+    [line] = traced_exclusions("p C01") else panic("one row applies")
+    expect line.ends_with("b") and not line.contains("\u{1b}")
+  })
+}
+
+test "an excluded.csv that can't be read stops every command but undo" with scenarios {
+  with_experiment(() => {
+    before = result_paths()
+    _ = run_command("rename run")
+    write_file(each("run/excluded.csv", "run/excluded.csv/.inside"), [u8(0xff)])
+    for command in ["preview run", "rename run", "trace run assay A1"] {
+      refused = run_command(command)
+      expect refused.exit_code == 2 and refused.stderr.contains("excluded.csv")
+    }
+
+    expect run_command("undo run").exit_code == 0
+    expect before.all(path => read_file("run/{path}") is not none)
+  })
+}

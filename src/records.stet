@@ -1,5 +1,6 @@
 // The lab's records of an experiment: its plates, what they started with, and the transfers.
 import unicode
+import ./exclusion { Exclusion, Kind }
 import ./names
 import ./plate { Format, Spot, Well }
 import ./region { Region }
@@ -10,9 +11,11 @@ import ./volume
 pub const plates_file = "plates.csv"
 pub const layout_file = "layout.csv"
 pub const transfers_file = "transfers.csv"
+pub const excluded_file = "excluded.csv"
 
 const layout_columns: [Str] = ["plate", "wells", "role", "name"]
 const transfer_columns: [Str] = ["from_plate", "from_wells", "to_plate", "to_wells"]
+const excluded_columns: [Str] = ["plate", "wells", "kind", "reason"]
 
 // Which way the plate went into the reader. The controls have to confirm either.
 pub type Loading = forward | backward
@@ -45,11 +48,17 @@ pub type Records {
   pub readonly bench: Bench,
   // The line of transfers.csv for each of the bench's transfers.
   pub readonly transfer_lines: List<Int> = [],
+  pub readonly exclusions: List<Exclusion>,
 }
   claim every spot: Spot { @bench.samples.has(spot) == @samples.has(spot) }
 
-// Takes the text of each of the three files.
-pub fn Records.parse(plates_text: Str, layout_text: Str, transfers_text: Str) -> Records {
+// Takes the text of each file. An experiment needn't have the last.
+pub fn Records.parse(
+  plates_text: Str,
+  layout_text: Str,
+  transfers_text: Str,
+  excluded_text: Str? = none,
+) -> Records {
   // The samples are exactly those that the layout's rows place.
   claim if succeeds and sheet.rows(layout_file, layout_text, layout_columns) returns rows {
     lists_samples(result.samples, rows, result.plates)
@@ -63,8 +72,9 @@ pub fn Records.parse(plates_text: Str, layout_text: Str, transfers_text: Str) ->
 
   plates = parse_plates(plates_text)
   layout = parse_layout(sheet.rows(layout_file, layout_text, layout_columns), plates)
+  exclusions = parse_exclusions(excluded_text, plates)
   bench = Bench.new(Set.of(layout.samples.keys()), layout.reagents)
-  var records = Records { plates, samples: layout.samples, bench }
+  var records = Records { plates, samples: layout.samples, bench, exclusions }
   rows = sheet.rows(transfers_file, transfers_text, transfer_columns)
   var missed = Set<Spot>()
   spec start = records
@@ -246,6 +256,20 @@ fn parse_transfers(row: Row, plates: Map<Text, Plate>) -> List<Transfer> {
     from: Spot { plate: row.cell("from_plate"), well: from },
     to: Spot { plate: row.cell("to_plate"), well: to },
   })
+}
+
+fn parse_exclusions(text: Str?, plates: Map<Text, Plate>) -> List<Exclusion> {
+  given = text else return []
+  sheet.rows(excluded_file, given, excluded_columns).map(row => parse_exclusion(row, plates))
+}
+
+fn parse_exclusion(row: Row, plates: Map<Text, Plate>) -> Exclusion {
+  wells = parse_region(row, "plate", "wells", plates)
+  kind = Kind.from_name(row.cell("kind").lower_ascii())
+    else fail row.mistake("the kind must be liquid or reading")
+  reason = row.cell("reason")
+  if reason.is_empty() { fail row.mistake("an exclusion needs a reason") }
+  Exclusion { plate: row.cell("plate"), wells, kind, reason, line: row.line }
 }
 
 // A dispenser logs a transfer that failed with a volume of zero.

@@ -125,3 +125,30 @@ test "no volume changes whether the records are accepted" (drawn: List<(u8, u8, 
 
   expect verdict_on(logged) == verdict_on(plain)
 }
+
+test "mistakes in the exclusions" {
+  (row, message) = each(
+    ("lob,A1,liquid,x", "plate \"lob\" isn't in plates.csv"),
+    ("lib,I1,reading,x", "the 96-well plate lib has no wells \"I1\""),
+    ("lib,,liquid,x", "the 96-well plate lib has no wells \"\""),
+    ("lib,A1,bubble,x", "the kind must be liquid or reading"),
+    ("lib,A1,,x", "the kind must be liquid or reading"),
+    ("lib,A1,liquid, ", "an exclusion needs a reason"),
+  )
+  excluded = "plate,wells,kind,reason\nlib,all,Liquid,old\nlib,A1,READING,bubble\n{row}\n"
+  _ = Records.parse(plates, layout, transfers, excluded) catch e {
+    expect "{e}" == "excluded.csv, line 4: {message}"
+    return
+  }
+
+  panic("the row was accepted")
+}
+
+test "a sheet of exclusions needs its header, but no rows" {
+  expect Records.parse(plates, layout, transfers, "Reason;Kind;Wells;Plate\n").exclusions.is_empty()
+  expect Records.parse(plates, layout, transfers, each("", "plate,wells,kind\n")) fails Mistake {
+    file: "excluded.csv",
+    line: 1,
+    ..,
+  }
+}

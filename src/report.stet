@@ -40,6 +40,12 @@ pub fn trail(run: Records, plate_name: Str, listed: Plate, position: Well) -> Te
     lines.push("{records.transfers_file}, line {run.transfer_lines[at]}: {step.from} -> {step.to}")
   }
 
+  for row in run.exclusions {
+    if row.applies_to(Spot { plate: plate_name, well: position }, found.upstream) {
+      lines.push("{records.excluded_file}, line {row.line}: {row.reason}")
+    }
+  }
+
   printable(lines)
 }
 

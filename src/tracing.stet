@@ -78,8 +78,9 @@ fn combine(held: Content, added: Content) -> Content {
 }
 
 // Where a well's liquid came from: the starting wells of its samples, and the positions in
-// `transfers` of those that carried them, earliest first.
-pub data Trail { samples: List<Spot>, steps: List<Int> }
+// `transfers` of those that carried them, earliest first. `upstream` has the well itself and all
+// that fed it, whatever they held.
+pub data Trail { samples: List<Spot>, steps: List<Int>, upstream: Set<Spot> }
 
 pub fn Bench.trail(self, spot: Spot) -> Trail {
   var upstream = Set.of([spot]), feeding = List<Int>()
@@ -100,5 +101,5 @@ pub fn Bench.trail(self, spot: Spot) -> Trail {
     }
   }
 
-  Trail { samples, steps }
+  Trail { samples, steps, upstream }
 }

@@ -15,7 +15,8 @@ fn bench_after(transfers: [(Int, Int)]) -> Bench {
 test "a reagent, or more of the same sample, doesn't make a mixture" {
   bench = bench_after([(3, 4), (0, 4), (0, 5), (5, 4), (3, 4)])
   expect bench.content(spot(4)) == :single(spot(0))
-  expect bench.trail(spot(4)) == Trail { samples: [spot(0)], steps: [1, 2, 3] }
+  expect bench.trail(spot(4))
+    == Trail { samples: [spot(0)], steps: [1, 2, 3], upstream: Set.of([0, 3, 4, 5].map(spot)) }
 }
 
 test "only what was drawn after a well was mixed is a mixture" {
