@@ -1,7 +1,7 @@
-// Says what each well is labeled, from the samples that reached it.
+// Says what each well is labeled, from the samples that reached it and from the exclusions.
 import ./names { Label }
 import ./plate { Spot, Well }
-import ./records { Records, Sample }
+import ./records { Plate, Records, Sample }
 import ./tracing
 
 spec fn holds(run: Records, spot: Spot, sample: Spot) -> Bool {
@@ -45,6 +45,32 @@ pub spec fn fits_position(run: Records, plate_name: Text, position: Well, label:
   if not listed.format.has(position) { return false }
   well = if listed.loaded is :backward { listed.format.opposite(position) } else { position }
   fits(run, Spot { plate: plate_name, well }, label)
+}
+
+// The same, for the result at this position, which may be excluded.
+pub spec fn fits_result(run: Records, plate_name: Text, position: Well, label: Label?) -> Bool {
+  opaque
+
+  is_excluded = run.excludes(plate_name, position)
+  is_empty = fits_position(run, plate_name, position, none)
+  is_mixed = fits_position(run, plate_name, position, :mixture)
+  match label {
+    none => is_empty
+    some(:excluded) => is_excluded and not is_empty and not is_mixed
+    some(:excluded_mixture) => is_excluded and is_mixed
+    else => not is_excluded and fits_position(run, plate_name, position, label)
+  }
+}
+
+// `position` is the reader's name for the well.
+pub fn label_result(run: Records, plate_name: Text, listed: Plate, position: Well) -> Label? {
+  proved require run.plates.get(plate_name) == listed and listed.format.has(position)
+
+  claim fits_result(run, plate_name, position, result)
+
+  label = try label_for(run, Spot { plate: plate_name, well: listed.well_at(position) })
+  if run.first_exclusion(plate_name, listed, position) is none { return label }
+  if label is :mixture { :excluded_mixture } else { :excluded }
 }
 
 // Returns none for a well with no sample in it.

@@ -878,6 +878,7 @@ fn write_records(lab: Lab) {
   write_file("run/plates.csv", lab.plates_text())
   write_file("run/layout.csv", lab.layout_text())
   write_file("run/transfers.csv", lab.transfers_text())
+  write_file("run/excluded.csv", lab.excluded_text())
 }
 
 fn preview_and_rename(lab: Lab) {
@@ -894,6 +895,15 @@ fn preview_and_rename(lab: Lab) {
   expect lines[lines.size - 1].starts_with(
     "{expected.count((path, _) => not before.has(path))} file"
   )
+
+  rows = lab.excluding_rows_by_path()
+  for path, _ in expected {
+    name = path.strip_prefix("renamed/excluded/") else continue
+    first = rows[origin_at(path).original_path()][0]
+    expect lines.any(
+      line => line.starts_with("  {name} ") and line.ends_with("; excluded: reason {first})")
+    )
+  }
 
   expect run_command("rename {arguments}") == CommandResult {
     exit_code: shown.exit_code,
@@ -1085,5 +1095,64 @@ test "an excluded.csv that can't be read stops every command but undo" with scen
 
     expect run_command("undo run").exit_code == 0
     expect before.all(path => read_file("run/{path}") is not none)
+  })
+}
+
+test "on generated experiments, trace gives each row that excludes a result" with scenarios {
+  set_time_limit(120s)
+  var rng = random.new(each(0..20))
+  lab = Lab.generate(edit rng, model.shapes.first_items(2))
+  scenarios.run(main, autostart: false, () => {
+    write_records(lab)
+    for path, rows in lab.excluding_rows_by_path() {
+      origin = origin_at(path)
+      expect traced_exclusions("{origin.plate} {origin.file.cut('.').0}")
+        == rows.map(at => Text("line {at + 2}: reason {at}"))
+    }
+  })
+}
+
+test "a bad well spoils all that's downstream, even if it was empty" with scenarios {
+  with_experiment(() => {
+    write_file("run/transfers.csv", transfers + "assay,B2:B3,lib,A1:A2\nlib,A2,assay,B1\n")
+    write_exclusions("lib,B3,liquid,mold\n")
+    expect run_command("rename run").exit_code == 0
+    expect result_paths().filter(path => path.starts_with("renamed/excluded/"))
+      == ["renamed/excluded/mixture@assay@B01.csv"]
+  })
+}
+
+const spare_layout = """
+  plate,wells,role,name
+  p,A1:A3,blank,
+  p,C2:C4,bright,
+  p,B1,variant,WT
+  p,B2,variant,K9R
+
+  """
+
+test "on a plate that was read twice, a file whose place an exclusion changes is held"
+    with scenarios {
+  with_records("plate,wells\np,12\n", spare_layout, no_transfers, () => {
+    write_exclusions("p,C3,liquid,no enzyme\np,B1,liquid,wrong sequence\n")
+    write_read("p", "A01=0.06")
+    write_file("run/renamed/controls/blank@p@A01.csv", "0.05\n")
+    write_file("run/renamed/variants/WT/WT@p@B01.csv", "0.6\n")
+    write_file("run/renamed/excluded/excluded@p@B02.csv", "2.9\n")
+    write_file("run/renamed/excluded/excluded@p@C03.csv", "0.05\n")
+    expect run_command("rename run") == CommandResult {
+      exit_code: 1,
+      stdout: """
+        renamed/held/
+          held@p@B01.csv <- renamed/variants/WT/WT@p@B01.csv
+          held@p@B02.csv <- renamed/excluded/excluded@p@B02.csv
+
+        Plates:
+          p: HELD FOR REVIEW. renamed/controls/blank@p@A01.csv and results/p/A01.csv are for the same well. Was it read twice?
+
+        2 files renamed, 1 plate held.
+
+        """,
+    }
   })
 }

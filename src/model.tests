@@ -19,6 +19,8 @@ data Area { tray: Int, text: Text, grid: List<List<Int>> }
 
 data Step { from: Area, to: Area, volume: Text }
 
+data Exclusion { area: Area, is_liquid: Bool }
+
 const zero_volumes: List<Text> = ["0", "0.0", "0,0", "0 µl", "0.00nL"]
 const other_volumes: List<Text> = ["", "5", "10", "0.5 µl", "0,05", "n/a"]
 
@@ -30,6 +32,7 @@ pub type Lab {
   pub readonly trays: List<Tray> = [],
   layout: List<(Area, Role)> = [],
   transfers: List<Step> = [],
+  exclusions: List<Exclusion> = [],
   outputs: List<Output> = [],
   pub readonly ratio: Int,
   pub readonly min_bright: Int,
@@ -57,6 +60,12 @@ fn Lab.materials(self, steps: [Step]) -> List<List<List<Material>>> {
     }
   }
 
+  carry(edit held, steps)
+  held
+}
+
+// Adds all that's in each step's sources to its targets.
+fn carry<T: Equal + Copy>(edit held: List<List<List<T>>>, steps: [Step]) {
   for step in steps {
     (from, to) = (step.from, step.to)
     sources = from.wells()
@@ -65,18 +74,50 @@ fn Lab.materials(self, steps: [Step]) -> List<List<List<Material>>> {
       for material in copy held[from.tray][source] { held[to.tray][well].push_unique(material) }
     }
   }
+}
 
-  held
+fn Lab.working_transfers(self) -> List<Step> {
+  @transfers.filter(step => not zero_volumes.has(step.volume))
+}
+
+// The indexes of the rows that exclude each of the reader's positions on this tray.
+fn Lab.excluding_rows(self, tray: Int) -> List<List<Int>> {
+  var bad = @trays.map(each => List.filled(each.size(), List<Int>()))
+  for at, row in @exclusions {
+    if not row.is_liquid { continue }
+    for well in row.area.wells() { bad[row.area.tray][well].push(at) }
+  }
+
+  carry(edit bad, @working_transfers())
+  var rows = if @trays[tray].is_recorded_turned { bad[tray].reversed() } else { copy bad[tray] }
+  for at, row in @exclusions {
+    if row.is_liquid or row.area.tray != tray { continue }
+    for position in row.area.wells() { rows[position].push(at) }
+  }
+
+  rows.map(found => found.sorted())
 }
 
 const blank_label = "controls/blank"
 const bright_label = "controls/bright"
+const mixture_label = "mixtures/mixture"
 
 // The label for each position in which the reader sees this tray.
 fn Lab.labels(self, tray: Int, is_turned: Bool) -> List<Text?> {
-  worked = @transfers.filter(step => not zero_volumes.has(step.volume))
-  labels = @materials(worked)[tray].map(materials => label_of(materials))
+  labels = @materials(@working_transfers())[tray].map(materials => label_of(materials))
   if is_turned { labels.reversed() } else { labels }
+}
+
+// The labels that the records give this tray's results.
+fn Lab.result_labels(self, tray: Int) -> List<Text?> {
+  var labels = @labels(tray, @trays[tray].is_recorded_turned)
+  for position, rows in @excluding_rows(tray) {
+    if rows.is_empty() or labels[position] is none { continue }
+    is_mixed = labels[position] == mixture_label
+    labels[position] = if is_mixed { "excluded/mixture" } else { "excluded/excluded" }
+  }
+
+  labels
 }
 
 fn label_of(materials: [Material]) -> Text? {
@@ -85,7 +126,7 @@ fn label_of(materials: [Material]) -> Text? {
     [:blank] => blank_label
     [:bright] => bright_label
     [:variant(name)] => "variants/{name.replace("/", "_")}/{name.replace("/", "_")}"
-    else => "mixtures/mixture"
+    else => mixture_label
   }
 }
 
@@ -134,7 +175,7 @@ pub fn Lab.original_files(self) -> Map<Text, Text> {
 pub fn Lab.renamed_files(self) -> Map<Text, Text> {
   var files = Map<Text, Text>()
   for index, tray in @trays {
-    (labels, is_confirmed) = (@labels(index, tray.is_recorded_turned), @is_confirmed(index))
+    (labels, is_confirmed) = (@result_labels(index), @is_confirmed(index))
     for output in @outputs.filter(each => each.tray == index) {
       files[@path(output, if is_confirmed { labels[output.position] } else { none })] =
         output.contents
@@ -146,8 +187,14 @@ pub fn Lab.renamed_files(self) -> Map<Text, Text> {
 
 // The path that each result would have if every plate were confirmed.
 pub fn Lab.true_paths(self) -> Set<Text> {
-  labels = List.filled_by(@trays.size, index => @labels(index, @trays[index].is_recorded_turned))
+  labels = List.filled_by(@trays.size, index => @result_labels(index))
   Set.of(@outputs.map(output => @path(output, labels[output.tray][output.position])))
+}
+
+// The indexes of the rows that exclude each result, by the path that the reader gave it.
+pub fn Lab.excluding_rows_by_path(self) -> Map<Text, List<Int>> {
+  rows = List.filled_by(@trays.size, index => @excluding_rows(index))
+  Map.of(@outputs, output => (@path(output, none), rows[output.tray][output.position]))
 }
 
 fn Lab.path(self, output: Output, label: Text?) -> Text {
@@ -187,9 +234,19 @@ pub fn Lab.transfers_text(self) -> Text {
   "from_plate,from_wells,to_plate,to_wells,volume\n" + rows.join("")
 }
 
+// Each row's reason has its index.
+pub fn Lab.excluded_text(self) -> Text {
+  var text = "plate,wells,kind,reason\n"
+  for at, row in @exclusions {
+    text += "{@cells(row.area)},{if row.is_liquid { "liquid" } else { "reading" }},reason {at}\n"
+  }
+
+  text
+}
+
 fn Lab.cells(self, area: Area) -> Text { "{@trays[area.tray].name},{area.text}" }
 
-const variants: List<Text> = ["WT", "A12V/L45P", "G7S", "blank", "mixture"]
+const variants: List<Text> = ["WT", "A12V/L45P", "G7S", "blank", "mixture", "excluded"]
 
 // These fall on both sides of the limits that a blank of 10 sets.
 const levels = [-10, 0, 10, 14, 15, 19, 20, 29, 30, 200]
@@ -216,6 +273,7 @@ pub fn Lab.generate(edit rng: Rng, allowed: [(Int, Int)]) -> Lab {
 
   for _ in 0..rng.below(7) { lab.add_transfer(edit rng) }
   for index in 0..lab.trays.size { lab.read(edit rng, index) }
+  for _ in 0..rng.below(6) { lab.add_exclusion(edit rng) }
   lab
 }
 
@@ -274,11 +332,12 @@ fn Lab.lay_out(edit self, edit rng: Rng, index: Int) {
 // Draws rows until it finds one that the records allow, which doesn't depend on any volume.
 fn Lab.add_transfer(edit self, edit rng: Rng) {
   held = @materials(@transfers)
-  is_from_one_well = rng.chance(0.2)
+  is_to_one_well = rng.chance(0.2)  // This can make a mixture and leave the controls alone.
+  is_from_one_well = is_to_one_well or rng.chance(0.2)
   for _ in 0..30 {
     (source, target) = (rng.below(@trays.size), rng.below(@trays.size))
     from = @draw_area(edit rng, source, is_from_one_well)
-    to = @draw_area(edit rng, target, false)
+    to = @draw_area(edit rng, target, is_to_one_well)
     drawn = Set.of(from.wells())
     if not is_from_one_well and from.shape() != to.shape() { continue }
     if source == target and to.wells().any(well => drawn.has(well)) { continue }
@@ -287,6 +346,22 @@ fn Lab.add_transfer(edit self, edit rng: Rng) {
     @transfers.push(Step { from, to, volume })
     return
   }
+}
+
+// Most of these go by label, so that a large plate's few controls and mixtures are hit too, as are
+// the wells opposite them.
+fn Lab.add_exclusion(edit self, edit rng: Rng) {
+  index = rng.below(@trays.size)
+  var area = @draw_area(edit rng, index, false)
+  if rng.chance(0.8) {
+    labels = @labels(index, rng.chance(0.3))
+    groups = List.filled_by(labels.size, well => well).group_by(well => labels[well]).values()
+    group = pick(edit rng, groups)
+    well = pick(edit rng, group)
+    area = Area { tray: index, text: @trays[index].well_name(well), grid: [[well]] }
+  }
+
+  @exclusions.push(Exclusion { area, is_liquid: rng.chance(0.6) })
 }
 
 // Some wells get no file, some a second one, and some a file that has no reading.
@@ -320,13 +395,21 @@ fn Lab.write(edit self, tray: Int, position: Int, extension: Str, level: Int?) {
   })
 }
 
-pub type Correction = extra_transfer | missing_transfer | misspelled_variants | wrong_way_around
+pub type Correction =
+  | extra_transfer
+  | missing_transfer
+  | misspelled_variants
+  | wrong_way_around
+  | missing_exclusion
+  | extra_exclusion
 
 // Changes the records, as someone who found this mistake in them would.
 pub fn Lab.correct(edit self, edit rng: Rng, correction: Correction) {
   match correction {
     :extra_transfer => _ = @transfers.pop()
     :missing_transfer => @add_transfer(edit rng)
+    :missing_exclusion => @add_exclusion(edit rng)
+    :extra_exclusion => if not @exclusions.is_empty() { _ = @exclusions.remove(0) }
     :misspelled_variants => for edit row in @layout {
       if row.1 is :variant(name) { row.1 = :variant(name.lower_ascii()) }
     }

@@ -22,7 +22,7 @@ pub data Origin { plate: Part, file: Part }
 
 // `held` says nothing about the well. It takes the place of a wrong label on a plate that was read
 // twice, where the other read may have the reader's name.
-pub type Label = variant(Part) | blank | bright | mixture | held
+pub type Label = variant(Part) | blank | bright | mixture | excluded | excluded_mixture | held
 
 // Whether someone who reads this path sees that label on it.
 pub spec fn bears(path: Str, label: Label?) -> Bool {
@@ -33,6 +33,8 @@ pub spec fn bears(path: Str, label: Label?) -> Bool {
     some(:blank) => shown == "renamed/controls/blank"
     some(:bright) => shown == "renamed/controls/bright"
     some(:mixture) => shown == "renamed/mixtures/mixture"
+    some(:excluded) => shown == "renamed/excluded/excluded"
+    some(:excluded_mixture) => shown == "renamed/excluded/mixture"
     some(:held) => shown == "renamed/held/held"
   }
 }
@@ -63,6 +65,8 @@ pub fn Origin.labeled_path(self, label: Label) -> Text {
     :blank => "controls/blank"
     :bright => "controls/bright"
     :mixture => "mixtures/mixture"
+    :excluded => "excluded/excluded"
+    :excluded_mixture => "excluded/mixture"
     :held => "held/held"
   }
 

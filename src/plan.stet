@@ -18,7 +18,12 @@ pub type Hold =
   | doubted(Doubt)
   | name_too_long(Well)
 
-pub data Placement { file: ResultFile, content: Content, label: Label? }
+pub data Placement {
+  file: ResultFile,
+  content: Content,
+  label: Label?,
+  excluded_by: Int?,  // the index of the first exclusion that applies
+}
 
 pub type Outcome = confirmed(List<Placement>) | held(Hold)
 
@@ -37,7 +42,7 @@ pub spec fn is_rightly_labeled(run: Records, path: Str) -> Bool {
   names.origin_of(path) is some(origin)
     and origin.position() is some(position)
     and any label: Label? {
-      labels.fits_position(run, origin.plate, position, label) and names.bears(path, label)
+      labels.fits_result(run, origin.plate, position, label) and names.bears(path, label)
     }
 }
 
@@ -53,8 +58,7 @@ pub spec fn moves_wrong_labels(run: Records, found: PlateFiles, moves: [Move]) -
 // Whether each file has one placement, with its well's label.
 spec fn places_all(run: Records, found: PlateFiles, placed: [Placement]) -> Bool {
   placed.size == found.files.size and every at, file in found.files {
-    placed[at].file == file
-      and labels.fits_position(run, found.name, file.position, placed[at].label)
+    placed[at].file == file and labels.fits_result(run, found.name, file.position, placed[at].label)
   }
 }
 
@@ -181,8 +185,7 @@ fn is_mislabeled(run: Records, file: ResultFile) -> Bool {
   if file.move(none) is none { return false }
   listed = run.plates.get(file.origin.plate) else return true
   if not listed.format.has(file.position) { return true }
-  spot = Spot { plate: file.origin.plate, well: listed.well_at(file.position) }
-  file.move(labels.label_for(run, spot)) is not none
+  file.move(labels.label_result(run, file.origin.plate, listed, file.position)) is not none
 }
 
 // Gives every file its original name back, which needs no records. It skips the renamed plates that
@@ -251,7 +254,12 @@ fn place(run: Records, listed: Plate, found: PlateFiles) -> Outcome {
 
   placements = found.files.map(file => {
     spot = Spot { plate: found.name, well: listed.well_at(file.position) }
-    Placement { file, content: run.bench.content(spot), label: labels.label_for(run, spot) }
+    Placement {
+      file,
+      content: run.bench.content(spot),
+      label: labels.label_result(run, found.name, listed, file.position),
+      excluded_by: run.first_exclusion(found.name, listed, file.position),
+    }
   })
 
   for placed in placements {

@@ -166,7 +166,12 @@ test "a plate is held if the samples opposite its controls look like them" {
 }
 
 fn check_against_model(lab: Lab) -> Plan {
-  run = Records.parse(lab.plates_text(), lab.layout_text(), lab.transfers_text())
+  run = Records.parse(
+    lab.plates_text(),
+    lab.layout_text(),
+    lab.transfers_text(),
+    lab.excluded_text(),
+  )
   var disk = lab.original_files()
   criteria = Criteria {
     column: "od",
@@ -215,10 +220,11 @@ test "generated experiments reach each label, and a hold, on every size of plate
   set_time_limit(120s)
   shape = each(model.shapes)
   wanted: List<Text> = [
-    "backward", "blank", "bright", "forward", "held", "mixture", "unlabeled", "variant",
+    "backward", "blank", "bright", "excluded", "excluded_mixture", "forward", "held", "mixture",
+    "unlabeled", "variant",
   ]
   var seen = Set<Text>()
-  for seed in 0..100 {
+  for seed in 0..300 {
     if seen.size == wanted.size { break }
     lab = lab_around(shape, seed)
     for entry in check_against_model(lab).plates {

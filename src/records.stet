@@ -49,8 +49,12 @@ pub type Records {
   // The line of transfers.csv for each of the bench's transfers.
   pub readonly transfer_lines: List<Int> = [],
   pub readonly exclusions: List<Exclusion>,
+  // The reader's positions whose readings are bad, each with the index of its first exclusion.
+  bad_readings: Map<Spot, Int>,
 }
   claim every spot: Spot { @bench.samples.has(spot) == @samples.has(spot) }
+  claim exclusion.is_index(@bench.bad_origins, @exclusions, :liquid)
+  claim exclusion.is_index(@bad_readings, @exclusions, :reading)
 
 // Takes the text of each file. An experiment needn't have the last.
 pub fn Records.parse(
@@ -73,8 +77,10 @@ pub fn Records.parse(
   plates = parse_plates(plates_text)
   layout = parse_layout(sheet.rows(layout_file, layout_text, layout_columns), plates)
   exclusions = parse_exclusions(excluded_text, plates)
-  bench = Bench.new(Set.of(layout.samples.keys()), layout.reagents)
-  var records = Records { plates, samples: layout.samples, bench, exclusions }
+  bad_origins = exclusion.first_rows(exclusions, :liquid)
+  bad_readings = exclusion.first_rows(exclusions, :reading)
+  bench = Bench.new(Set.of(layout.samples.keys()), layout.reagents, bad_origins)
+  var records = Records { plates, samples: layout.samples, bench, exclusions, bad_readings }
   rows = sheet.rows(transfers_file, transfers_text, transfer_columns)
   var missed = Set<Spot>()
   spec start = records
@@ -126,6 +132,33 @@ spec fn lists_transfers(transfers: [Transfer], rows: [Row], plates: Map<Text, Pl
 
 pub fn Records.sample(self, origin: Spot) -> Sample {
   @samples.get(origin) else panic("the bench only has the layout's samples")
+}
+
+// Whether a row lists this position's reading, or a well whose liquid reached the one that the
+// reader saw there.
+pub spec fn Records.excludes(self, plate_name: Text, position: Well) -> Bool {
+  opaque
+
+  listed = @plates.get(plate_name) else return false
+  if not listed.format.has(position) { return false }
+  well = if listed.loaded is :backward { listed.format.opposite(position) } else { position }
+  any row in @exclusions {
+    row.lists(:reading, Spot { plate: plate_name, well: position }) or any origin: Spot {
+      row.lists(:liquid, origin)
+        and tracing.reaches(@bench.transfers, origin, Spot { plate: plate_name, well })
+    }
+  }
+}
+
+// Returns the index of the first row that excludes the result at the reader's `position`.
+pub fn Records.first_exclusion(self, plate_name: Text, listed: Plate, position: Well) -> Int? {
+  proved require @plates.get(plate_name) == listed and listed.format.has(position)
+
+  claim (result is not none) == @excludes(plate_name, position)
+
+  by_reading = @bad_readings.get(Spot { plate: plate_name, well: position })
+  by_liquid = @bench.first_exclusion(Spot { plate: plate_name, well: listed.well_at(position) })
+  if (by_reading, by_liquid) is (some(a), some(b)) { min(a, b) } else { by_reading else by_liquid }
 }
 
 fn parse_plates(text: Str) -> Map<Text, Plate> {

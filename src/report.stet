@@ -110,7 +110,13 @@ fn describe_placement(run: Records, placed: Placement) -> Text {
     :empty | :reagent => panic("a well with no sample has no label")
   }
 
-  "{describe_move(placed.file, placed.label)} ({source})"
+  reason = if placed.excluded_by is some(at) {
+    "; excluded: {run.exclusions[at].reason}"
+  } else {
+    ""
+  }
+
+  "{describe_move(placed.file, placed.label)} ({source}{reason})"
 }
 
 // The file's name under this label, and where it's moved from, unless it's there already.

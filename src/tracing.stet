@@ -37,23 +37,35 @@ pub spec fn describes(
   }
 }
 
+pub spec fn is_bad(bad_origins: Map<Spot, Int>, transfers: [Transfer], spot: Spot) -> Bool {
+  any origin: Spot { bad_origins.has(origin) and reaches(transfers, origin, spot) }
+}
+
 // All the plates of an experiment, after the transfers so far.
 pub type Bench {
   pub readonly samples: Set<Spot>,
   pub readonly transfers: List<Transfer> = [],
   contents: Map<Spot, Content>,
+  // The wells that were bad from the start, and those that are now. Each has the index of the first
+  // exclusion that makes it so.
+  pub readonly bad_origins: Map<Spot, Int>,
+  bad_wells: Map<Spot, Int>,
 }
   claim every spot: Spot {
     describes(@contents.get(spot) else :empty, @samples, @transfers, spot)
   }
+  claim every spot: Spot {
+    @bad_wells.has(spot) == is_bad(@bad_origins, @transfers, spot)
+  }
 
-pub fn Bench.new(samples: Set<Spot>, reagents: Set<Spot>) -> Bench {
+pub fn Bench.new(samples: Set<Spot>, reagents: Set<Spot>, bad_origins: Map<Spot, Int>) -> Bench {
   claim result.samples == samples and result.transfers.is_empty()
+  claim identical(result.bad_origins, bad_origins)
 
   var contents = Map<Spot, Content>()
   for spot in reagents { contents[spot] = :reagent }
   for spot in samples { contents[spot] = :single(spot) }
-  Bench { samples, contents }
+  Bench { samples, contents, bad_origins, bad_wells: bad_origins }
 }
 
 pub fn Bench.content(self, spot: Spot) -> Content {
@@ -62,10 +74,23 @@ pub fn Bench.content(self, spot: Spot) -> Content {
   @contents.get(spot) else :empty
 }
 
+// Returns the index of the first exclusion that makes this well bad.
+pub fn Bench.first_exclusion(self, spot: Spot) -> Int? {
+  claim (result is not none) == is_bad(@bad_origins, @transfers, spot)
+
+  @bad_wells.get(spot)
+}
+
 pub fn Bench.pour(edit self, transfer: Transfer) {
   claim @transfers == old @transfers + [transfer] and @samples == old @samples
+  claim identical(@bad_origins, old @bad_origins)
 
   @contents[transfer.to] = combine(@content(transfer.to), @content(transfer.from))
+  if @first_exclusion(transfer.from) is some(added) {
+    edit first = @bad_wells.get_or_insert(transfer.to, added)
+    first = min(first, added)
+  }
+
   @transfers.push(transfer)
 }
 

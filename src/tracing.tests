@@ -6,8 +6,8 @@ type Place = Int where 0 <= it < 6
 fn spot(place: Int) -> Spot { Spot { plate: "p", well: Well { row: 0, column: place } } }
 
 // Wells 0 to 2 start with samples, 3 has a reagent, and the others are empty.
-fn bench_after(transfers: [(Int, Int)]) -> Bench {
-  var bench = Bench.new(Set.of([spot(0), spot(1), spot(2)]), Set.of([spot(3)]))
+fn bench_after(transfers: [(Int, Int)], bad: Map<Spot, Int> = Map()) -> Bench {
+  var bench = Bench.new(Set.of([spot(0), spot(1), spot(2)]), Set.of([spot(3)]), bad)
   for (from, to) in transfers { bench.pour(Transfer { from: spot(from), to: spot(to) }) }
   bench
 }
@@ -43,5 +43,19 @@ test "tracing agrees with carrying every well's whole list along" (
       :single(only) => expect samples == [only]
       :mixture(a, b) => expect a != b and samples.has(a) and samples.has(b)
     }
+  }
+}
+
+test "a well's first exclusion is the first of those upstream" (
+  transfers: List<(Place, Place)>,
+  first: Place,
+  second: Place,
+) {
+  bad = Map.of_pairs([(spot(second), 1), (spot(first), 0)])
+  bench = bench_after(transfers.map(((from, to)) => (Int(from), Int(to))), bad)
+  for place in 0..6 {
+    upstream = bench.trail(spot(place)).upstream
+    expect bench.first_exclusion(spot(place))
+      == [first, second].find_where(origin => upstream.has(spot(origin)))
   }
 }
