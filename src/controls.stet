@@ -11,8 +11,11 @@ import ./region { Region }
 
 pub data Criteria { column: Text, ratio: Ratio, min_bright: MinBright }
 
-spec fn are_controls(run: Records, plate_name: Text, blank: Well, bright: Well) -> Bool {
-  fits_position(run, plate_name, blank, :blank) and fits_position(run, plate_name, bright, :bright)
+spec fn are_kept_controls(run: Records, plate_name: Text, blank: Well, bright: Well) -> Bool {
+  fits_position(run, plate_name, blank, :blank)
+    and fits_position(run, plate_name, bright, :bright)
+    and not run.excludes(plate_name, blank)
+    and not run.excludes(plate_name, bright)
 }
 
 spec fn pair_passes(blank: Well, bright: Well, measured: [Measurement], ratio: Ratio) -> Bool {
@@ -22,6 +25,8 @@ spec fn pair_passes(blank: Well, bright: Well, measured: [Measurement], ratio: R
 }
 
 spec fn rules_out_turn(
+  run: Records,
+  plate_name: Text,
   format: Format,
   blank: Well,
   bright: Well,
@@ -32,12 +37,14 @@ spec fn rules_out_turn(
 
   format.has(blank)
     and format.has(bright)
+    and not (run.excludes(plate_name, blank) or run.excludes(plate_name, format.opposite(blank)))
+    and not (run.excludes(plate_name, bright) or run.excludes(plate_name, format.opposite(bright)))
     and reading_at(measured, format.opposite(blank)) is some(low)
     and reading_at(measured, format.opposite(bright)) is some(high)
     and not is_brighter(high, low, ratio.units + 100, 200)
 }
 
-// README.md's three conditions, over all the wells that the records make this plate's controls.
+// README.md's four conditions, over all the wells that the records make this plate's controls.
 pub spec fn confirm(
   run: Records,
   plate_name: Text,
@@ -49,14 +56,14 @@ pub spec fn confirm(
   listed = run.plates.get(plate_name) else return false
   ratio = criteria.ratio
   all_lit = every bright: Well {
-    if fits_position(run, plate_name, bright, :bright) {
+    if fits_position(run, plate_name, bright, :bright) and not run.excludes(plate_name, bright) {
       is_lit(reading_at(measured, bright), criteria.min_bright)
     }
   }
 
   all_pass = every blank: Well {
     every bright: Well {
-      if are_controls(run, plate_name, blank, bright) {
+      if are_kept_controls(run, plate_name, blank, bright) {
         pair_passes(blank, bright, measured, ratio)
       }
     }
@@ -64,14 +71,26 @@ pub spec fn confirm(
 
   all_lit
     and all_pass
+    and keeps_two_thirds(run, plate_name, listed.format, :blank)
+    and keeps_two_thirds(run, plate_name, listed.format, :bright)
     and are_enough(run, plate_name, :blank, blank => any bright: Well {
       fits_position(run, plate_name, bright, :bright)
-        and rules_out_turn(listed.format, blank, bright, measured, ratio)
+        and rules_out_turn(run, plate_name, listed.format, blank, bright, measured, ratio)
     })
     and are_enough(run, plate_name, :bright, bright => any blank: Well {
       fits_position(run, plate_name, blank, :blank)
-        and rules_out_turn(listed.format, blank, bright, measured, ratio)
+        and rules_out_turn(run, plate_name, listed.format, blank, bright, measured, ratio)
     })
+}
+
+spec fn keeps_two_thirds(run: Records, plate_name: Text, format: Format, kind: Label) -> Bool {
+  opaque
+
+  if Region.whole(format).wells() returns wells {
+    3 * wells.count(
+      well => fits_position(run, plate_name, well, kind) and not run.excludes(plate_name, well)
+    ) >= 2 * wells.count(well => fits_position(run, plate_name, well, kind))
+  }
 }
 
 // Whether two of the plate's controls of this kind count, or else its only one does.
@@ -102,13 +121,14 @@ spec fn is_control(run: Records, plate_name: Text, position: Well) -> Bool {
     or fits_position(run, plate_name, position, :bright)
 }
 
-// Whether this is a text file of a control, or of the well opposite one.
+// Whether this is a text file of a control, or of the well opposite one, and isn't excluded.
 spec fn is_evidence(run: Records, plate_name: Text, file: ResultFile) -> Bool {
   run.plates.get(plate_name) is some(listed)
     and listed.format.has(file.position)
     and (is_control(run, plate_name, file.position)
       or is_control(run, plate_name, listed.format.opposite(file.position)))
     and is_text(file)
+    and not run.excludes(plate_name, file.position)
 }
 
 // Whether all of this plate's evidence was measured, and no other plate's.
@@ -145,12 +165,13 @@ pub fn check<E>(
   evidence = found.files.filter(file => {
     (positions.has(file.position) or positions.has(listed.format.opposite(file.position)))
       and is_text(file)
+      and run.first_exclusion(found.name, listed, file.position) is none
   })
 
   measured = measuring.measure(evidence, criteria.column, read_file)
   prove is_complete(run, found, measured)
-  blank_controls = blanks.map(position => control_at(listed.format, position, measured))
-  bright_controls = brights.map(position => control_at(listed.format, position, measured))
+  blank_controls = blanks.map(position => control_at(run, found.name, listed, position, measured))
+  bright_controls = brights.map(position => control_at(run, found.name, listed, position, measured))
   proof verdicts_agree(run, found.name, listed, blank_controls, bright_controls, measured, criteria)
   orientation.judge(blank_controls, bright_controls, criteria.ratio, criteria.min_bright)
 }
@@ -188,11 +209,22 @@ fn locate(run: Records, plate_name: Text, listed: Plate) -> (List<Well>, List<We
   (blanks, brights)
 }
 
-fn control_at(format: Format, position: Well, measured: [Measurement]) -> Control {
+fn control_at(
+  run: Records,
+  plate_name: Text,
+  listed: Plate,
+  position: Well,
+  measured: [Measurement],
+) -> Control {
+  proved require run.plates.get(plate_name) == listed and listed.format.has(position)
+
+  opposite = listed.format.opposite(position)
   Control {
     position,
     expected: reading_at(measured, position),
-    turned: reading_at(measured, format.opposite(position)),
+    turned: reading_at(measured, opposite),
+    is_excluded: run.first_exclusion(plate_name, listed, position) is not none,
+    is_opposite_excluded: run.first_exclusion(plate_name, listed, opposite) is not none,
   }
 }
 
@@ -206,11 +238,20 @@ spec fn are_all(run: Records, plate_name: Text, kind: Label, controls: [Control]
     }
 }
 
-spec fn were_measured(format: Format, controls: [Control], measured: [Measurement]) -> Bool {
+spec fn were_measured(
+  run: Records,
+  plate_name: Text,
+  format: Format,
+  controls: [Control],
+  measured: [Measurement],
+) -> Bool {
   every control in controls {
     format.has(control.position)
       and control.expected == reading_at(measured, control.position)
       and control.turned == reading_at(measured, format.opposite(control.position))
+      and control.is_excluded == run.excludes(plate_name, control.position)
+      and control.is_opposite_excluded
+        == run.excludes(plate_name, format.opposite(control.position))
   }
 }
 
@@ -226,18 +267,27 @@ proof fn verdicts_agree(
 ) {
   require run.plates.get(plate_name) == listed
   require are_all(run, plate_name, :blank, blanks), are_all(run, plate_name, :bright, brights)
-  require were_measured(listed.format, blanks, measured),
-    were_measured(listed.format, brights, measured)
+  require were_measured(run, plate_name, listed.format, blanks, measured),
+    were_measured(run, plate_name, listed.format, brights, measured)
+  require orientation.keeps_two_thirds(blanks)
+    == keeps_two_thirds(run, plate_name, listed.format, :blank)
+  require orientation.keeps_two_thirds(brights)
+    == keeps_two_thirds(run, plate_name, listed.format, :bright)
 
   claim confirm(run, plate_name, measured, criteria)
-    == (orientation.controls_pass(blanks, brights, criteria.ratio)
+    == (orientation.keeps_two_thirds(blanks)
+      and orientation.keeps_two_thirds(brights)
+      and orientation.controls_pass(blanks, brights, criteria.ratio)
       and orientation.is_turn_ruled_out(blanks, brights, criteria.ratio)
-      and every bright in brights { is_lit(bright.expected, criteria.min_bright) })
+      and every bright in brights {
+        bright.is_excluded or is_lit(bright.expected, criteria.min_bright)
+      })
 
   prove every blank in blanks {
     every bright in brights {
-      orientation.tells_against_turn(blank, bright, criteria.ratio)
-        == rules_out_turn(listed.format, blank.position, bright.position, measured, criteria.ratio)
+      orientation.tells_against_turn(blank, bright, criteria.ratio) == rules_out_turn(
+        run, plate_name, listed.format, blank.position, bright.position, measured, criteria.ratio,
+      )
     }
   }
 
@@ -258,7 +308,7 @@ proof fn verdicts_agree(
     },
     blank => any bright: Well {
       fits_position(run, plate_name, bright, :bright)
-        and rules_out_turn(listed.format, blank, bright, measured, criteria.ratio)
+        and rules_out_turn(run, plate_name, listed.format, blank, bright, measured, criteria.ratio)
     },
   )
   counts_agree(
@@ -271,7 +321,7 @@ proof fn verdicts_agree(
     },
     bright => any blank: Well {
       fits_position(run, plate_name, blank, :blank)
-        and rules_out_turn(listed.format, blank, bright, measured, criteria.ratio)
+        and rules_out_turn(run, plate_name, listed.format, blank, bright, measured, criteria.ratio)
     },
   )
   prove if orientation.is_turn_ruled_out(blanks, brights, criteria.ratio) {

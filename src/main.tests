@@ -1114,8 +1114,12 @@ test "on generated experiments, trace gives each row that excludes a result" wit
 
 test "a bad well spoils all that's downstream, even if it was empty" with scenarios {
   with_experiment(() => {
-    write_file("run/transfers.csv", transfers + "assay,B2:B3,lib,A1:A2\nlib,A2,assay,B1\n")
-    write_exclusions("lib,B3,liquid,mold\n")
+    write_file("run/plates.csv", plates + "mid,6\n")
+    write_file(
+      "run/transfers.csv",
+      transfers + "lib,A3,mid,A1\nmid,A1:A2,lib,A1:A2\nlib,A2,assay,B1\n",
+    )
+    write_exclusions("mid,A2,liquid,mold\n")
     expect run_command("rename run").exit_code == 0
     expect result_paths().filter(path => path.starts_with("renamed/excluded/"))
       == ["renamed/excluded/mixture@assay@B01.csv"]
@@ -1151,6 +1155,38 @@ test "on a plate that was read twice, a file whose place an exclusion changes is
           p: HELD FOR REVIEW. renamed/controls/blank@p@A01.csv and results/p/A01.csv are for the same well. Was it read twice?
 
         2 files renamed, 1 plate held.
+
+        """,
+    }
+  })
+}
+
+test "exclusions neither hide a turn nor settle one, and too many hold a plate" with scenarios {
+  contents = """
+    plate,wells,role,name
+    p,A1:A3,blank,
+    p,C2:C4,bright,
+    q,A1:A2,blank,
+    q,C3:C4,bright,
+    r,A1:A2,blank,
+    r,A3:A4,bright,
+    r,C1:C4,variant,WT
+
+    """
+  with_records("plate,wells\np,12\nq,12\nr,12\n", contents, no_transfers, () => {
+    write_exclusions("p,C3,liquid,no enzyme\nq,C3,liquid,no enzyme\nr,C1,reading,bubble\n")
+    write_read("p", "A01=1 A02=0.05 A03=1 C02=0.05 C03=0.05 C04=0.05")
+    write_read("q", "A01=0.05 A02=0.05 C03=0.05 C04=1")
+    write_read("r", "A01=0.05 A02=0.05 A03=1 A04=1 C01=0.5 C02=0.5 C03=0.5 C04=0.5")
+    expect run_command("rename run") == CommandResult {
+      exit_code: 1,
+      stdout: """
+        Plates:
+          p: HELD FOR REVIEW. Its controls show it turned 180 degrees from what plates.csv says.
+          q: HELD FOR REVIEW. Too many of its bright controls are excluded: 1 of 2.
+          r: HELD FOR REVIEW. Its controls fit, but the opposite wells don't rule out a reversed plate.
+
+        0 files renamed, 3 plates held.
 
         """,
     }

@@ -143,11 +143,18 @@ pub fn Lab.is_confirmed(self, index: Int) -> Bool {
   positions = List.filled_by(tray.size(), position => position)
   brights = positions.filter(position => labels[position] == bright_label)
   blanks = positions.filter(position => labels[position] == blank_label)
+  is_excluded = @excluding_rows(index).map(rows => not rows.is_empty())
+  for kind in [blanks, brights] {
+    if kind.count(position => is_excluded[position]) > kind.size / 3 { return false }
+  }
+
   var used_blanks = Set<Int>(), used_brights = Set<Int>()
   for blank in blanks {
     for bright in brights {
+      if is_excluded[blank] or is_excluded[bright] { continue }
       ([low], [high]) = (values[blank], values[bright]) else return false
       if high < @min_bright or high < @ratio * low.abs() { return false }
+      if is_excluded[tray.opposite(blank)] or is_excluded[tray.opposite(bright)] { continue }
       ([far_low], [far_high]) =
         (values[tray.opposite(blank)], values[tray.opposite(bright)]) else continue
       if far_high <= 0 or 2 * far_high < (@ratio + 1) * far_low.abs() {
@@ -313,9 +320,9 @@ fn Lab.area(self, index: Int, text: Str, has: fn(Int, Int) -> Bool) -> Area {
 
 // Places a few controls, and then whichever samples and reagents find their wells free.
 fn Lab.lay_out(edit self, edit rng: Rng, index: Int) {
-  var roles: List<Role> = [:blank, :bright, :blank, :bright], used = Set<Int>()
-  roles.truncate(rng.between(2, 4))
-  control_count = roles.size
+  control_count = rng.between(2, 8)
+  var roles = List<Role>.filled_by(control_count, at => if at % 2 == 0 { :blank } else { :bright })
+  var used = Set<Int>()
   for _ in 0..8 {
     roles.push(if rng.chance(0.2) { :reagent } else { :variant(pick(edit rng, variants)) })
   }

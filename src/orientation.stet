@@ -12,9 +12,14 @@ pub data Control {
   position: Well,      // where the reader should have seen it
   expected: Reading?,  // what it read there
   turned: Reading?,    // what it read in the opposite position
+  is_excluded: Bool = false,
+  is_opposite_excluded: Bool = false,
 }
 
+pub type Kind = blank | bright
+
 pub type Doubt =
+  | too_many_excluded(kind: Kind, excluded: Int, total: Int)
   | too_few_controls
   | reversed   // the controls fit only the other way around
   | ambiguous  // they fit, but the other way around isn't ruled out
@@ -35,10 +40,16 @@ pub spec fn is_brighter(bright: Reading?, blank: Reading?, times: Int, per: Int)
 
 // Whether the wells opposite these two can't have held controls that worked. Those would only need
 // half the usual margin, so that a little noise can't settle a close call.
-pub spec fn tells_against_turn(blank: Control, bright: Control, ratio: Ratio) -> Bool {
+spec fn fails_when_turned(blank: Control, bright: Control, ratio: Ratio) -> Bool {
   blank.turned is not none
     and bright.turned is not none
     and not is_brighter(bright.turned, blank.turned, ratio.units + 100, 200)
+}
+
+pub spec fn tells_against_turn(blank: Control, bright: Control, ratio: Ratio) -> Bool {
+  not (blank.is_excluded or blank.is_opposite_excluded)
+    and not (bright.is_excluded or bright.is_opposite_excluded)
+    and fails_when_turned(blank, bright, ratio)
 }
 
 pub spec fn has_several(controls: [Control]) -> Bool {
@@ -68,13 +79,19 @@ pub spec fn are_enough(controls: [Control], counts: fn(Control) -> Bool) -> Bool
 pub spec fn controls_pass(blanks: [Control], brights: [Control], ratio: Ratio) -> Bool {
   blanks.size > 0 and brights.size > 0 and every blank in blanks {
     every bright in brights {
-      is_brighter(bright.expected, blank.expected, ratio.units, 100)
+      blank.is_excluded
+        or bright.is_excluded
+        or is_brighter(bright.expected, blank.expected, ratio.units, 100)
     }
   }
 }
 
 pub spec fn is_lit(bright: Reading?, min_bright: MinBright) -> Bool {
   bright is some(value) and value >= min_bright
+}
+
+pub spec fn keeps_two_thirds(controls: [Control]) -> Bool {
+  3 * controls.count(control => not control.is_excluded) >= 2 * controls.size
 }
 
 // `brights` is in order of position, and the first that's too dim is the one that's named.
@@ -85,15 +102,25 @@ pub fn judge(
   min_bright: MinBright,
 ) -> Verdict {
   claim (result is :confirmed)
-    == (controls_pass(blanks, brights, ratio)
+    == (keeps_two_thirds(blanks)
+      and keeps_two_thirds(brights)
+      and controls_pass(blanks, brights, ratio)
       and is_turn_ruled_out(blanks, brights, ratio)
-      and every bright in brights { is_lit(bright.expected, min_bright) })
+      and every bright in brights { bright.is_excluded or is_lit(bright.expected, min_bright) })
 
   // The harm: a plate is confirmed although its controls show up in the opposite wells.
   claim if result is :confirmed {
     not every blank in blanks {
       every bright in brights { is_brighter(bright.turned, blank.turned, ratio.units, 100) }
     }
+  }
+
+  // The harm: a turn is ruled out that wouldn't be if nothing were excluded.
+  claim if result is :confirmed {
+    are_enough(blanks, blank => any bright in brights { fails_when_turned(blank, bright, ratio) })
+      and are_enough(brights, bright => any blank in blanks {
+        fails_when_turned(blank, bright, ratio)
+      })
   }
 
   // The harm: one control that failed is all that tells against a turn, though it had a spare.
@@ -117,26 +144,52 @@ pub fn judge(
 
   // The harm: a plate is confirmed by a bright control that didn't light up.
   claim if result is :confirmed {
-    every bright in brights { bright.expected is some(value) and value >= min_bright }
+    every bright in brights {
+      bright.is_excluded or (bright.expected is some(value) and value >= min_bright)
+    }
+  }
+
+  if (too_many_excluded(:blank, blanks) else too_many_excluded(:bright, brights)) is some(doubt) {
+    return :doubted(doubt)
   }
 
   if blanks.is_empty() or brights.is_empty() { return :doubted(:too_few_controls) }
-  if blanks.all(blank => brights.all(bright => passes(bright.expected, blank.expected, ratio))) {
-    is_settled = has_enough(
-      blanks,
-      blank => brights.any(bright => refutes(bright.turned, blank.turned, ratio)),
-    )
-      and has_enough(
-        brights,
-        bright => blanks.any(blank => refutes(bright.turned, blank.turned, ratio)),
-      )
-    if not is_settled { return :doubted(:ambiguous) }
-    dim = brights.first_where(bright => bright.expected is some(value) and value < min_bright)
-      else return :confirmed
-    return :doubted(:too_dim(dim, min_bright))
+  kept_blanks = blanks.filter(blank => not blank.is_excluded)
+  kept_brights = brights.filter(bright => not bright.is_excluded)
+  if not fit_as_recorded(kept_blanks, kept_brights, ratio) {
+    return :doubted(explain_failure(kept_blanks, kept_brights, ratio))
   }
 
-  :doubted(explain_failure(blanks, brights, ratio))
+  // Excluded controls stay in these lists, so that no exclusion lowers the number that's needed.
+  is_settled = has_enough(
+    blanks,
+    blank => brights.any(bright => refutes_turn(blank, bright, ratio)),
+  ) and has_enough(brights, bright => blanks.any(blank => refutes_turn(blank, bright, ratio)))
+  if not is_settled { return :doubted(:ambiguous) }
+  dim = kept_brights.first_where(bright => bright.expected is some(value) and value < min_bright)
+    else return :confirmed
+  :doubted(:too_dim(dim, min_bright))
+}
+
+fn too_many_excluded(kind: Kind, controls: [Control]) -> Doubt? {
+  excluded = controls.count(control => control.is_excluded)
+  if 3 * excluded > controls.size {
+    :too_many_excluded(kind, excluded, controls.size)
+  } else {
+    none
+  }
+}
+
+fn fit_as_recorded(blanks: [Control], brights: [Control], ratio: Ratio) -> Bool {
+  blanks.all(blank => brights.all(bright => passes(bright.expected, blank.expected, ratio)))
+}
+
+// If the plate was turned, an excluded well is really in the opposite position. So neither of the
+// two says anything for or against a turn.
+fn Control.has_say(self) -> Bool { not @is_excluded and not @is_opposite_excluded }
+
+fn refutes_turn(blank: Control, bright: Control, ratio: Ratio) -> Bool {
+  blank.has_say() and bright.has_say() and refutes(bright.turned, blank.turned, ratio)
 }
 
 // Whether two of these controls count, or else the only one does.
@@ -171,11 +224,17 @@ fn outshines(bright: Reading, blank: Reading, times: i128, per: u8) -> Bool {
 
 fn magnitude(value: Reading) -> i128 { max(i128(value.units), -i128(value.units)) }
 
-fn explain_failure(blanks: [Control], brights: [Control], ratio: Ratio) -> Doubt {
-  if blanks.all(blank => brights.all(bright => passes(bright.turned, blank.turned, ratio))) {
-    return :reversed
-  }
+// Whether the controls that have a say fit only the other way around. With none of one kind, they
+// fit both ways.
+fn show_turn(all_blanks: [Control], all_brights: [Control], ratio: Ratio) -> Bool {
+  blanks = all_blanks.filter(blank => blank.has_say())
+  brights = all_brights.filter(bright => bright.has_say())
+  not fit_as_recorded(blanks, brights, ratio)
+    and blanks.all(blank => brights.all(bright => passes(bright.turned, blank.turned, ratio)))
+}
 
+fn explain_failure(blanks: [Control], brights: [Control], ratio: Ratio) -> Doubt {
+  if show_turn(blanks, brights, ratio) { return :reversed }
   for control in blanks + brights {
     if control.expected is none { return :unread(control.position) }
   }

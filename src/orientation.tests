@@ -101,3 +101,56 @@ test "a reversed plate with two or more of each control is held, whatever one of
   expect judge(controls_in(0, 0.05, real_blanks), controls_in(1, 1, real_brights), 3, 0.05)
     == :doubted(:ambiguous)
 }
+
+// Marks the first `count` as excluded.
+fn excluding(count: Int, take controls: List<Control>) -> List<Control> {
+  for at in 0..count { controls[at].is_excluded = true }
+  controls
+}
+
+fn good_blanks(count: Int) -> List<Control> {
+  controls_in(0, 0.05, List<Reading?>.filled(count, 1))
+}
+
+fn good_brights(count: Int) -> List<Control> {
+  controls_in(1, 1, List<Reading?>.filled(count, 0.05))
+}
+
+test "an excluded control may read anything, or nothing" {
+  var blanks = excluding(1, good_blanks(3)), brights = excluding(2, good_brights(6))
+  blanks[0].expected = each<Reading?>(none, 5)
+  brights[0].expected = each<Reading?>(none, 0)
+  expect judge(blanks, brights, 3, 0.05) == :confirmed
+
+  // Nor is it ever the one that's blamed.
+  expect judge(blanks, brights, 3, 2) == :doubted(:too_dim(brights[2], 2))
+  expect judge(blanks, brights, 30, 0.05) == :doubted(:too_close(blanks[1], brights[2]))
+}
+
+test "excluding over a third comes before any other doubt, and the blanks come first" {
+  brights = excluding(2, good_brights(5))
+  expect judge(good_blanks(each(0, 3)), brights, 3, 0.05)
+    == :doubted(:too_many_excluded(:bright, 2, 5))
+  expect judge(excluding(1, good_blanks(1)), brights, 3, 0.05)
+    == :doubted(:too_many_excluded(:blank, 1, 1))
+}
+
+test "a control opposite an exclusion has to pass, but can't help to rule out a turn" {
+  var blanks = good_blanks(2)
+  blanks[0].is_opposite_excluded = true
+  expect judge(blanks, good_brights(2), 3, 0.05) == :doubted(:ambiguous)
+  blanks[0].expected = 1
+  expect judge(blanks, good_brights(2), 3, 0.05) is :doubted(:too_close(_, _))
+}
+
+test "a turn is shown only by the controls that remain, and takes one of each kind" {
+  var blanks = controls_in(0, 1, [1, 0.05])
+  brights = controls_in(1, 1, [1])
+  blanks[0].is_opposite_excluded = true
+  expect judge(blanks, brights, 3, 0.05) == :doubted(:reversed)
+  expect judge(blanks[..1], brights, 3, 0.05) is :doubted(:too_close(_, _))
+
+  // Those that remain now fit both ways.
+  blanks[1].expected = 0.05
+  expect judge(blanks, brights, 3, 0.05) == :doubted(:too_close(blanks[0], brights[0]))
+}

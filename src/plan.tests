@@ -249,3 +249,29 @@ test "generated experiments reach each label, and a hold, on every size of plate
 
   expect seen.keys().sorted() == wanted
 }
+
+test "a reversed plate whose controls worked is held, whichever wells are excluded" {
+  set_time_limit(120s)
+  kind = each("liquid", "reading")
+
+  // The wells opposite the controls look just like them.
+  contents =
+    "plate,wells,role,name\np,A1:A3,blank,\np,A4,bright,\np,B1:B2,bright,\np,C1:C4,variant,WT\n"
+  values = "0.05 0.05 0.05 1 1 1 1 1 1 0.05 0.05 0.05".words().list()
+  wells = "A1 A2 A3 A4 B1 B2 B3 B4 C1 C2 C3 C4".words().list()
+  disk = Map.of(
+    List.filled_by(12, at => at),
+    at => (Text("results/p/{wells[at]}.csv"), Text(values[at])),
+  )
+  files = Inventory.of(disk.keys(), [])
+  criteria = Criteria { column: "reading", ratio: 3, min_bright: 0.05 }
+  for chosen in 0..4096 {
+    var excluded = "plate,wells,kind,reason\n"
+    for at, well in wells {
+      if ((chosen >> at) & 1) == 1 { excluded += "p,{well},{kind},bad\n" }
+    }
+
+    run = Records.parse("plate,wells\np,12\n", contents, transfers.lines()[0], excluded)
+    expect make(run, files, criteria, path => copy disk[path].bytes).held_count() == 1
+  }
+}

@@ -142,6 +142,8 @@ fn describe_hold(hold: Hold) -> Text {
 
 fn describe_doubt(doubt: Doubt) -> Text {
   match doubt {
+    :too_many_excluded(kind, excluded, total) =>
+      "Too many of its {kind.name} controls are excluded: {excluded} of {total}."
     :too_few_controls => "It needs at least one blank and one bright control that aren't mixed."
     :reversed => "Its controls show it turned 180 degrees from what {records.plates_file} says."
     :ambiguous => "Its controls fit, but the opposite wells don't rule out a reversed plate."
