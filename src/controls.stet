@@ -176,6 +176,16 @@ pub fn check<E>(
   orientation.judge(blank_controls, bright_controls, criteria.ratio, criteria.min_bright)
 }
 
+// Counts the plate's excluded controls, whether or not they have files.
+pub fn excluded_count(run: Records, plate_name: Text) -> Int {
+  listed = run.plates[plate_name]
+  Region.whole(listed.format).wells().count(position => {
+    run.first_exclusion(plate_name, listed, position) is not none
+      and labels.label_for(run, Spot { plate: plate_name, well: listed.well_at(position) })
+        is some(:blank | :bright)
+  })
+}
+
 fn is_text(file: ResultFile) -> Bool { reading.is_text_extension(file.origin.extension()) }
 
 // Returns where the reader should have seen the blank controls, and the bright ones.

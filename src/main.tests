@@ -1192,3 +1192,118 @@ test "exclusions neither hide a turn nor settle one, and too many hold a plate" 
     }
   })
 }
+
+fn with_spare_controls(scene: fn()) {
+  with_records("plate,wells\np,12\n", spare_layout, no_transfers, () => {
+    write_read("p", "A01=0.05 A02=0.05 A03=0.05 B01=0.6 B02=2.9 C02=1 C03=0.05 C04=1")
+    scene()
+  })
+}
+
+test "as exclusions come and go, rename puts every file right" with scenarios {
+  with_spare_controls(() => {
+    before = results_on_disk()
+    write_exclusions("p,C3,liquid,no enzyme\np,B2,reading,bubble\n")
+    expect run_command("rename run") == CommandResult {
+      stdout: """
+        renamed/controls/
+          blank@p@A01.csv <- results/p/A01.csv (from p A01)
+          blank@p@A02.csv <- results/p/A02.csv (from p A02)
+          blank@p@A03.csv <- results/p/A03.csv (from p A03)
+          bright@p@C02.csv <- results/p/C02.csv (from p C02)
+          bright@p@C04.csv <- results/p/C04.csv (from p C04)
+
+        renamed/excluded/
+          excluded@p@B02.csv <- results/p/B02.csv (from p B02; excluded: bubble)
+          excluded@p@C03.csv <- results/p/C03.csv (from p C03; excluded: no enzyme)
+
+        renamed/variants/WT/
+          WT@p@B01.csv <- results/p/B01.csv (from p B01)
+
+        Plates:
+          p: confirmed as loaded forward, with 1 control excluded
+
+        8 files renamed, 0 plates held.
+
+        """,
+    }
+
+    write_exclusions("p,C3,liquid,no enzyme\np,A2,reading,scratch\np,B1,liquid,wrong sequence\n")
+    expect run_command("rename run") == CommandResult {
+      stdout: """
+        renamed/controls/
+          blank@p@A01.csv (from p A01)
+          blank@p@A03.csv (from p A03)
+          bright@p@C02.csv (from p C02)
+          bright@p@C04.csv (from p C04)
+
+        renamed/excluded/
+          excluded@p@A02.csv <- renamed/controls/blank@p@A02.csv (from p A02; excluded: scratch)
+          excluded@p@B01.csv <- renamed/variants/WT/WT@p@B01.csv (from p B01; excluded: wrong sequence)
+          excluded@p@C03.csv (from p C03; excluded: no enzyme)
+
+        renamed/variants/K9R/
+          K9R@p@B02.csv <- renamed/excluded/excluded@p@B02.csv (from p B02)
+
+        Plates:
+          p: confirmed as loaded forward, with 2 controls excluded
+
+        3 files renamed, 0 plates held.
+
+        """,
+    }
+
+    write_exclusions("p,C3,liquid,no enzyme\np,B1,reading,\n")
+    expect_refusal("excluded.csv, line 3: an exclusion needs a reason")
+    expect run_command("undo run") == CommandResult { stdout: "8 files restored, 0 plates held.\n" }
+    expect results_on_disk() == before
+  })
+}
+
+test "on a backward plate, liquid goes by its own wells and a reading by the reader's"
+    with scenarios {
+  with_bad_library(() => {
+    expect run_command("preview run") == CommandResult {
+      stdout: """
+        renamed/controls/
+          bright@p@A02.csv <- results/p/A02.csv (from p C03)
+          bright@p@A03.csv <- results/p/A03.csv (from p C02)
+          blank@p@C02.csv <- results/p/C02.csv (from p A03)
+          blank@p@C03.csv <- results/p/C03.csv (from p A02)
+          blank@p@C04.csv <- results/p/C04.csv (from p A01)
+
+        renamed/excluded/
+          excluded@p@A01.csv <- results/p/A01.csv (from p C04; excluded: overflow)
+          excluded@p@B02.csv <- results/p/B02.csv (from lib A02; excluded: old buffer)
+          excluded@p@B04.csv <- results/p/B04.csv (from lib A01; excluded: no growth)
+          mixture@p@C01.csv <- results/p/C01.csv (includes K9R from lib A01 and WT from lib A02; excluded: old buffer)
+
+        renamed/variants/WT/
+          WT@p@B03.csv <- results/p/B03.csv (from lib A02)
+
+        Not labeled:
+          results/p/A04.csv (no recorded sample)
+
+        Plates:
+          p: confirmed as loaded backward, with 1 control excluded
+
+        10 files to rename, 0 plates held. Nothing was changed.
+
+        """,
+    }
+  })
+}
+
+test "excluded controls are counted by well, and a mixed one isn't a control" with scenarios {
+  with_spare_controls(() => {
+    write_exclusions("p,C3,liquid,no enzyme\np,C3,reading,bubble\np,A2,reading,scratch\n")
+    remove_file("run/results/p/A02.csv")
+    for extension in ["png", "txt"] { write_file("run/results/p/C03.{extension}", "7") }
+    expect run_command("preview run").stdout.contains("forward, with 2 controls excluded\n")
+    write_file("run/transfers.csv", no_transfers + "p,B1,p,A2\n")
+    expect run_command("preview run").stdout.contains("forward, with 1 control excluded\n")
+    write_file("run/transfers.csv", no_transfers + "p,B1,p,A1\n")
+    expect run_command("preview run").stdout
+      .contains("Too many of its blank controls are excluded: 1 of 2.")
+  })
+}

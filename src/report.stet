@@ -1,5 +1,6 @@
 // What the commands print.
 import printf
+import ./controls
 import ./inventory { ResultFile }
 import ./names { Label }
 import ./orientation { Control, Doubt }
@@ -68,8 +69,7 @@ pub fn overview(run: Records, planned: Plan) -> Text {
     match entry.outcome {
       :held(hold) => verdicts.push(held_line(entry.found.name, hold))
       :confirmed(placements) => {
-        loaded = run.plates[entry.found.name].loaded
-        verdicts.push("{entry.found.name}: confirmed as loaded {loaded.name}")
+        verdicts.push(confirmed_line(run, entry.found.name))
         for placed in placements {
           target = placed.file.target(placed.label)
           if placed.label is none {
@@ -124,6 +124,13 @@ fn describe_move(file: ResultFile, label: Label?) -> Text {
   target = file.target(label)
   name = target.cut_last('/').1 else panic("a target is in a folder")
   if target == file.path { name } else { "{name} <- {file.path}" }
+}
+
+fn confirmed_line(run: Records, plate_name: Text) -> Text {
+  line = "{plate_name}: confirmed as loaded {run.plates[plate_name].loaded.name}"
+  excluded = controls.excluded_count(run, plate_name)
+  if excluded == 0 { return line }
+  "{line}, with {excluded.with_noun("control", "controls")} excluded"
 }
 
 fn held_line(plate_name: Str, hold: Hold) -> Text {
