@@ -83,13 +83,38 @@ pub spec fn confirm(
     })
 }
 
+// The harm: exclusions let a reversed plate through, though its real controls, which are in the
+// opposite wells, all worked. Any of those may have gone unread.
+pub proof fn reversed_plate_is_held(
+  run: Records,
+  plate_name: Text,
+  listed: Plate,
+  measured: [Measurement],
+  criteria: Criteria,
+) {
+  require run.plates.get(plate_name) == listed
+  require every blank: Well {
+    every bright: Well {
+      if listed.format.has(blank)
+          and listed.format.has(bright)
+          and fits_position(run, plate_name, blank, :blank)
+          and fits_position(run, plate_name, bright, :bright)
+          and reading_at(measured, listed.format.opposite(blank)) is some(low)
+          and reading_at(measured, listed.format.opposite(bright)) is some(high) {
+        is_brighter(high, low, criteria.ratio.units, 100)
+      }
+    }
+  }
+
+  claim not confirm(run, plate_name, measured, criteria)
+}
+
 spec fn keeps_two_thirds(run: Records, plate_name: Text, format: Format, kind: Label) -> Bool {
   opaque
 
   if Region.whole(format).wells() returns wells {
-    3 * wells.count(
-      well => fits_position(run, plate_name, well, kind) and not run.excludes(plate_name, well)
-    ) >= 2 * wells.count(well => fits_position(run, plate_name, well, kind))
+    controls = wells.filter(well => fits_position(run, plate_name, well, kind))
+    3 * controls.count(well => not run.excludes(plate_name, well)) >= 2 * controls.size
   }
 }
 
@@ -161,19 +186,38 @@ pub fn check<E>(
   }
 
   (blanks, brights) = locate(run, found.name, listed)
-  positions = Set.of(blanks + brights)
-  evidence = found.files.filter(file => {
-    (positions.has(file.position) or positions.has(listed.format.opposite(file.position)))
-      and is_text(file)
-      and run.first_exclusion(found.name, listed, file.position) is none
-  })
-
+  evidence = evidence_of(run, listed, found, Set.of(blanks + brights))
   measured = measuring.measure(evidence, criteria.column, read_file)
   prove is_complete(run, found, measured)
   blank_controls = blanks.map(position => control_at(run, found.name, listed, position, measured))
   bright_controls = brights.map(position => control_at(run, found.name, listed, position, measured))
+  proof thirds_agree(run, found.name, listed.format, :blank, blanks, blank_controls)
+  proof thirds_agree(run, found.name, listed.format, :bright, brights, bright_controls)
   proof verdicts_agree(run, found.name, listed, blank_controls, bright_controls, measured, criteria)
   orientation.judge(blank_controls, bright_controls, criteria.ratio, criteria.min_bright)
+}
+
+// `positions` has all of the plate's controls.
+fn evidence_of(
+  run: Records,
+  listed: Plate,
+  found: PlateFiles,
+  positions: Set<Well>,
+) -> List<ResultFile> {
+  proved require run.plates.get(found.name) == listed
+  proved require every file in found.files { listed.format.has(file.position) }
+  proved require every well: Well { positions.has(well) == is_control(run, found.name, well) }
+
+  claim every file in result { found.files.has(file) }
+  claim every file in found.files {
+    if is_evidence(run, found.name, file) { result.has(file) }
+  }
+
+  found.files.filter(file => {
+    (positions.has(file.position) or positions.has(listed.format.opposite(file.position)))
+      and is_text(file)
+      and run.first_exclusion(found.name, listed, file.position) is none
+  })
 }
 
 // Counts the plate's excluded controls, whether or not they have files.
@@ -188,6 +232,24 @@ pub fn excluded_count(run: Records, plate_name: Text) -> Int {
 
 fn is_text(file: ResultFile) -> Bool { reading.is_text_extension(file.origin.extension()) }
 
+// Whether `found` has each of the plate's controls of this kind just once, so that it can be
+// counted.
+spec fn lists_once(
+  run: Records,
+  plate_name: Text,
+  format: Format,
+  kind: Label,
+  found: [Well],
+) -> Bool {
+  opaque
+
+  if Region.whole(format).wells() returns wells {
+    return found == wells.filter(well => fits_position(run, plate_name, well, kind))
+  }
+
+  false
+}
+
 // Returns where the reader should have seen the blank controls, and the bright ones.
 fn locate(run: Records, plate_name: Text, listed: Plate) -> (List<Well>, List<Well>) {
   proved require run.plates.get(plate_name) == listed
@@ -200,18 +262,18 @@ fn locate(run: Records, plate_name: Text, listed: Plate) -> (List<Well>, List<We
     result.1.has(well) == fits_position(run, plate_name, well, :bright)
   }
 
+  claim lists_once(run, plate_name, listed.format, :blank, result.0)
+  claim lists_once(run, plate_name, listed.format, :bright, result.1)
+
   var blanks = List<Well>(), brights = List<Well>()
   wells = Region.whole(listed.format).wells()
   for at, position in wells {
-    invariant every well: Well {
-      blanks.has(well) == (wells[..at].has(well) and fits_position(run, plate_name, well, :blank))
-    }
-
-    invariant every well: Well {
-      brights.has(well) == (wells[..at].has(well) and fits_position(run, plate_name, well, :bright))
-    }
+    invariant blanks == wells[..at].filter(well => fits_position(run, plate_name, well, :blank))
+    invariant brights == wells[..at].filter(well => fits_position(run, plate_name, well, :bright))
 
     label = labels.label_for(run, Spot { plate: plate_name, well: listed.well_at(position) })
+    prove (label is some(:blank)) == fits_position(run, plate_name, position, :blank)
+    prove (label is some(:bright)) == fits_position(run, plate_name, position, :bright)
     if label is some(:blank) { blanks.push(position) }
     if label is some(:bright) { brights.push(position) }
   }
@@ -354,4 +416,23 @@ proof fn counts_agree(
     == are_enough(run, plate_name, kind, well_counts)
 
   prove orientation.has_several(controls) == has_several(run, plate_name, kind)
+}
+
+proof fn thirds_agree(
+  run: Records,
+  plate_name: Text,
+  format: Format,
+  kind: Label,
+  positions: [Well],
+  controls: [Control],
+) {
+  require lists_once(run, plate_name, format, kind, positions), controls.size == positions.size
+  require every at, control in controls {
+    control.is_excluded == run.excludes(plate_name, positions[at])
+  }
+
+  claim orientation.keeps_two_thirds(controls) == keeps_two_thirds(run, plate_name, format, kind)
+
+  prove controls.count(control => not control.is_excluded)
+    == positions.count(well => not run.excludes(plate_name, well))
 }

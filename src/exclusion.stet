@@ -11,7 +11,11 @@ pub spec fn Exclusion.lists(self, kind: Kind, spot: Spot) -> Bool {
   @kind == kind and @plate == spot.plate and @wells.has(spot.well)
 }
 
-fn Exclusion.spots(self) -> List<Spot> { @wells.wells().map(well => Spot { plate: @plate, well }) }
+fn Exclusion.spots(self) -> List<Spot> {
+  claim every spot: Spot { result.has(spot) == @lists(@kind, spot) }
+
+  @wells.wells().map(well => Spot { plate: @plate, well })
+}
 
 // Whether this excludes the result at the reader's `position`, whose liquid came from `upstream`.
 pub fn Exclusion.applies_to(self, position: Spot, upstream: Set<Spot>) -> Bool {
@@ -34,8 +38,18 @@ pub fn first_rows(rows: [Exclusion], kind: Kind) -> Map<Spot, Int> {
 
   var found = Map<Spot, Int>()
   for at, row in rows {
+    invariant is_index(found, rows[..at], kind)
+
     if row.kind != kind { continue }
-    for spot in row.spots() { _ = found.get_or_insert(spot, at) }
+    spots = row.spots()
+    spec earlier = found
+    for done, spot in spots {
+      invariant every other: Spot {
+        found.has(other) == (earlier.has(other) or spots[..done].has(other))
+      }
+
+      _ = found.get_or_insert(spot, at)
+    }
   }
 
   found

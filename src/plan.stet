@@ -51,6 +51,18 @@ pub spec fn is_supported(run: Records, path: Str) -> Bool {
   names.is_neutral(path) or is_rightly_labeled(run, path)
 }
 
+// The harm: an excluded result sits among the good ones, or a good one among the excluded.
+pub proof fn keeps_excluded_apart(run: Records, path: Str, origin: names.Origin, position: Well) {
+  require is_supported(run, path), names.origin_of(path) == origin, origin.position() == position
+
+  claim if path.starts_with("renamed/excluded/") { run.excludes(origin.plate, position) }
+  claim if run.excludes(origin.plate, position) {
+    not path.starts_with("renamed/variants/")
+      and not path.starts_with("renamed/controls/")
+      and not path.starts_with("renamed/mixtures/")
+  }
+}
+
 pub spec fn moves_wrong_labels(run: Records, found: PlateFiles, moves: [Move]) -> Bool {
   every file in found.files { is_supported(run, file.path) or is_moved(file, moves) }
 }

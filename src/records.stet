@@ -74,9 +74,22 @@ pub fn Records.parse(
     lists_transfers(result.bench.transfers, rows, result.plates)
   }
 
+  // The exclusions are those of the rows, in order. Without the file, there are none.
+  claim if succeeds and excluded_text is none { result.exclusions.is_empty() }
+  claim if succeeds
+      and excluded_text is some(text)
+      and sheet.rows(excluded_file, text, excluded_columns) returns rows {
+    lists_exclusions(result.exclusions, rows, result.plates)
+  }
+
   plates = parse_plates(plates_text)
   layout = parse_layout(sheet.rows(layout_file, layout_text, layout_columns), plates)
-  exclusions = parse_exclusions(excluded_text, plates)
+  exclusions: List<Exclusion> = if excluded_text is some(text) {
+    parse_exclusions(sheet.rows(excluded_file, text, excluded_columns), plates)
+  } else {
+    []
+  }
+
   bad_origins = exclusion.first_rows(exclusions, :liquid)
   bad_readings = exclusion.first_rows(exclusions, :reading)
   bench = Bench.new(Set.of(layout.samples.keys()), layout.reagents, bad_origins)
@@ -127,6 +140,15 @@ spec fn lists_transfers(transfers: [Transfer], rows: [Row], plates: Map<Text, Pl
   every transfer: Transfer {
     transfers.has(transfer)
       == any row in rows { not moves_nothing(row) and asks_for(row, plates, transfer) }
+  }
+}
+
+spec fn lists_exclusions(exclusions: [Exclusion], rows: [Row], plates: Map<Text, Plate>) -> Bool {
+  exclusions.size == rows.size and every at, row in rows {
+    exclusions[at].plate == row.cell("plate")
+      and Kind.from_name(row.cell("kind").lower_ascii()) == exclusions[at].kind
+      and parse_region(row, "plate", "wells", plates) returns wells
+      and exclusions[at].wells == wells
   }
 }
 
@@ -291,9 +313,10 @@ fn parse_transfers(row: Row, plates: Map<Text, Plate>) -> List<Transfer> {
   })
 }
 
-fn parse_exclusions(text: Str?, plates: Map<Text, Plate>) -> List<Exclusion> {
-  given = text else return []
-  sheet.rows(excluded_file, given, excluded_columns).map(row => parse_exclusion(row, plates))
+fn parse_exclusions(rows: [Row], plates: Map<Text, Plate>) -> List<Exclusion> {
+  claim if succeeds { lists_exclusions(result, rows, plates) }
+
+  rows.map(row => parse_exclusion(row, plates))
 }
 
 fn parse_exclusion(row: Row, plates: Map<Text, Plate>) -> Exclusion {

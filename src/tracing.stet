@@ -86,7 +86,7 @@ pub fn Bench.pour(edit self, transfer: Transfer) {
   claim identical(@bad_origins, old @bad_origins)
 
   @contents[transfer.to] = combine(@content(transfer.to), @content(transfer.from))
-  if @first_exclusion(transfer.from) is some(added) {
+  if @bad_wells.get(transfer.from) is some(added) {
     edit first = @bad_wells.get_or_insert(transfer.to, added)
     first = min(first, added)
   }
