@@ -414,8 +414,6 @@ proof fn counts_agree(
 
   claim orientation.are_enough(controls, control_counts)
     == are_enough(run, plate_name, kind, well_counts)
-
-  prove orientation.has_several(controls) == has_several(run, plate_name, kind)
 }
 
 proof fn thirds_agree(

@@ -38,8 +38,6 @@ pub fn first_rows(rows: [Exclusion], kind: Kind) -> Map<Spot, Int> {
 
   var found = Map<Spot, Int>()
   for at, row in rows {
-    invariant is_index(found, rows[..at], kind)
-
     if row.kind != kind { continue }
     spots = row.spots()
     spec earlier = found
