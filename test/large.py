@@ -13,11 +13,13 @@ ROWS = [chr(65 + row) if row < 26 else "A" + chr(39 + row) for row in range(32)]
 plates = ["plate,wells,loaded"]
 layout = ["plate,wells,role,name"]
 transfers = ["from_plate,from_wells,to_plate,to_wells"]
+excluded = ["plate,wells,kind,reason"]
 original, renamed = {}, {}
 
 
 def add_source(source, assay, is_backward, row_offset, column_offset):
     plates.append(f"{source},96,")
+    excluded.append(f"{source},D1:D12,liquid,dried out")
     for row in range(8):
         for column in range(12):
             variant = f"{source}-{row}-{column}"
@@ -26,6 +28,8 @@ def add_source(source, assay, is_backward, row_offset, column_offset):
                 (1, 0): ("bright", "controls/bright", 9000),
             }.get((row, column), ("variant", f"variants/{variant}/{variant}", 700))
             layout.append(f"{source},{ROWS[row]}{column + 1},{role},{variant}")
+            if ROWS[row] == "D":
+                prefix = "excluded/excluded"
             y, x = 4 * row + row_offset, 4 * column + column_offset
             if is_backward:
                 y, x = 31 - y, 47 - x
@@ -51,7 +55,8 @@ run = Path("run")
 for path, contents in original.items():
     (run / path).parent.mkdir(parents=True, exist_ok=True)
     (run / path).write_text(contents)
-for name, lines in [("plates", plates), ("layout", layout), ("transfers", transfers)]:
+for name, lines in [("plates", plates), ("layout", layout), ("transfers", transfers),
+                    ("excluded", excluded)]:
     (run / f"{name}.csv").write_text("\n".join(lines) + "\n")
 
 for command, expected in [("preview", original), ("rename", renamed), ("undo", original)]:
