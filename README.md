@@ -28,6 +28,7 @@ interruption, or after you correct the records. It moves whatever isn't in its r
 | plates.csv | plate, wells, loaded | A plate has 6, 12, 24, 48, 96, 384 or 1536 wells. `loaded` is optional, and is `forward` or `backward`. |
 | layout.csv | plate, wells, role, name | What the wells start with. The role is `variant`, `blank`, `bright` or `reagent`. Only a variant needs a name. |
 | transfers.csv | from_plate, from_wells, to_plate, to_wells, volume | In the order that they happened. `volume` is optional. A row whose volume is zero (`0`, `0.0`, `0,0`, `0 µl`) moves nothing, and `trace` leaves it out. With any other cell, even an empty one, it's a transfer. |
+| excluded.csv | plate, wells, kind, reason | Optional. See [Excluding bad wells](#excluding-bad-wells). |
 | results/PLATE/WELL.csv | | One read of each plate, with a file for each well. Other extensions, such as .png, are renamed too. |
 
 Wells are written as `B3`, `A1:H1`, `all`, or `quadrant A1` (or `A2`, `B1`, `B2`), which is every
@@ -44,10 +45,11 @@ from one well. So these rows interleave four 96-well plates into one of 384:
 
 Controls are traced like any sample. A plate is confirmed if all of these hold:
 
-- It has a blank and a bright control, and every bright one reads at least 3 times every blank.
-  `--min-ratio` changes the 3.
-- Every bright control reads at least 0.05, so that noise confirms nothing. `--min-bright` changes
-  that to any number above zero with at most six decimal places.
+- At most a third of its blanks are excluded, and at most a third of its bright controls.
+- It has a blank and a bright control, and every bright one reads at least 3 times every blank,
+  leaving out those that are excluded. `--min-ratio` changes the 3.
+- Every bright control that isn't excluded reads at least 0.05, so that noise confirms nothing.
+  `--min-bright` changes that to any number above zero with at most six decimal places.
 - It can't have been turned by 180 degrees. A pair of opposite wells rules that out if its would-be
   bright control reads less than 2 times its would-be blank (halfway from 1 to the ratio). Between
   them, such pairs must use at least two would-be blanks and two would-be bright controls. Where the
@@ -77,6 +79,37 @@ Two limits can let a backward plate through:
 - All extensions in a plate's folder count as one read. Pictures from another read get this one's
   labels, whichever way the plate went in for them.
 
+## Excluding bad wells
+
+List them in excluded.csv, and run `rename` again whenever you add or remove a row. Rows may overlap,
+and each needs a reason. `undo` never reads the file.
+
+    plate,wells,kind,reason
+    lib1,C3,liquid,no growth
+    assay1,B2,reading,bubble
+
+- `liquid` names the plate's own wells, as layout.csv does. Each is bad from before the first transfer,
+  whatever it holds. A transfer from a bad well makes its target bad from then on, unless its volume
+  is zero. A bad well's results are excluded.
+- `reading` names the reader's positions, as the files' names do, even on a plate that was loaded
+  backward. Only their results are excluded.
+
+On a confirmed plate, an excluded result goes to `renamed/excluded/excluded@PLATE@FILE`, or to
+`renamed/excluded/mixture@PLATE@FILE` if it's a mixture. One with no recorded sample keeps its name.
+The listing gives the reason from the first row that applies, and `trace` ends with all of them.
+
+An excluded control needs no file or reading, and a confirmed plate's line says how many it has.
+An excluded result, and the one opposite it, say nothing for or against a turn. A plate with two or
+more controls of a kind still needs two to rule one out, so excluding a sample that's opposite a
+control can hold a plate. To survive losing any one control, use three of each kind, with each blank
+opposite a bright control. On a plate of 96 wells:
+
+    plate,wells,role,name
+    assay1,A1:C1,blank,
+    assay1,F12:H12,bright,
+
+If you fill the controls by transfer, give each its own source well, or one bad source excludes them all.
+
 ## A plate that was read twice
 
 It's held until you take one read away, and `undo` moves none of its files. Meanwhile, `rename` moves
@@ -91,14 +124,20 @@ Proved:
 - **Regions.** A region that's accepted lists exactly the wells that its text names, on every size
   of plate. A transfer pairs the wells that have the same place in its two regions, or one well with
   all of its target, and leaves none out.
-- **Records.** The samples and transfers that are traced are exactly those that the rows of
-  layout.csv and transfers.csv name, leaving out the rows whose volume is zero.
+- **Records.** The samples, transfers and exclusions that are traced are exactly those that the rows
+  of layout.csv, transfers.csv and excluded.csv name, leaving out the rows whose volume is zero.
 - **Labels.** A well is a mixture exactly when two or more samples reached it. It's labeled as a
-  variant, a blank or a bright control exactly when its one sample is that.
+  variant, a blank or a bright control exactly when its one sample is that, unless it's excluded.
+- **Exclusions.** A result is excluded exactly when a row lists its reading, or a well whose liquid
+  reached it by any number of transfers. The records never support an excluded result in the variant,
+  control or mixture folders, or any other in renamed/excluded/. So no such file is moved there, and
+  `rename` has a move for each that's there. A turn is only ruled out by wells that would rule it out
+  with nothing excluded. Whatever is excluded, a plate isn't confirmed if the wells opposite its
+  controls meet the ratio, as those of a reversed plate with working controls do.
 - **Renames.** Every path that any command moves a file to is either in results/ or renamed/held/,
   with no label, or bears the label of the well that the reader saw, and no other. It keeps the plate
   and the reader's file name readable.
-- **Controls.** No file is moved to a label until its plate meets the three conditions above. They're
+- **Controls.** No file is moved to a label until its plate meets the four conditions above. They're
   judged on every control that the records put on the plate, each with the reading from its own
   files, and from those of the opposite well, rounded to six places. A plate that meets them isn't
   held for its controls. With two or more controls of a kind, the turn is still ruled out when any
@@ -112,21 +151,23 @@ Proved:
 
 Where those proofs stop, and there are only tests:
 
-- Splitting the sheets into rows and cells, and taking the transfers in the order of their rows.
-- Reading a well's name, a role, a volume, and a plate's size and `loaded` column, and spelling a
-  variant for a file name. The proofs take these as the program has them.
+- Finding the sheets, splitting them into rows and cells, and taking the transfers in the order of
+  their rows.
+- Reading a well's name, a role, a kind, a volume, and a plate's size and `loaded` column, and spelling
+  a variant for a file name. The proofs take these as the program has them.
 - That valid records are accepted, and mistaken ones refused.
 - Listing the results, telling which are text, fetching one's bytes and finding the number in them,
   and passing on `--column`, `--min-ratio` and `--min-bright`.
 - Noticing a second read, a second link, a name that's too long or that two files need, or a file
   that's in the way.
 - That `rename` makes all of the plan's moves, that those are what `preview` showed, that `undo`
-  restores every file, and all that's printed, including by `trace`.
+  restores every file, and all that's printed, including by `trace`. That covers which exclusions are
+  given, the count of excluded controls, and the reason for a hold.
 - That a right label on a plate that was read twice stays.
 - That a kill, a power cut, a failing disk or a second run at the same time loses nothing.
 
-src/model.tests generates experiments, with drawn layouts and transfers and with missing or
-unreadable files, and works out by itself where each file belongs. Plans are compared with it on all
+src/model.tests generates experiments, with drawn layouts, transfers and exclusions and with missing
+or unreadable files, and works out by itself where each file belongs. Plans are compared with it on all
 seven sizes of plate. On plates of up to 24 wells, so are the real `preview`, `rename` and `undo`,
 before and after the records are corrected.
 

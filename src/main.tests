@@ -1307,3 +1307,15 @@ test "excluded controls are counted by well, and a mixed one isn't a control" wi
       .contains("Too many of its blank controls are excluded: 1 of 2.")
   })
 }
+
+test "README.md's layout with spares survives losing any one control" with scenarios {
+  lost = each("A01", "B01", "C01", "F12", "G12", "H12")
+  controls = "plate,wells,role,name\np,A1:C1,blank,\np,F12:H12,bright,\n"
+  with_records("plate,wells\np,96\n", controls, no_transfers, () => {
+    write_exclusions("p,{lost},{each("liquid", "reading")},failed\n")
+    write_read("p", "A01=0.05 B01=0.05 C01=0.05 F12=1 G12=1 H12=1 {lost}=OVRFLW")
+    expect run_command("preview run").stdout.contains("loaded forward, with 1 control excluded")
+    write_read("p", "A01=1 B01=1 C01=1 F12=0.05 G12=0.05 H12=0.05 {lost}=OVRFLW")
+    expect run_command("preview run").stdout.contains("Its controls show it turned 180 degrees")
+  })
+}
