@@ -1,9 +1,7 @@
 # Notes
 
 ## Open questions about the spec
-- A control that's opposite an excluded result still has to meet the ratio. If only such controls
-  fail, and the wells that remain fit both ways, should the plate be called "turned 180 degrees"?
-  It isn't, since those controls say nothing for a turn. It's held, and its line names the control.
+None.
 
 ## Rules that must always hold
 1. A file that bears a variant's name came from exactly one original sample, of that variant.
@@ -21,6 +19,10 @@
    renamed/excluded/.
 10. No exclusion ever helps to rule out a turn. A plate that went in the other way from its record,
     and whose controls all worked, is held whatever I exclude.
+11. With `--plate`, no other plate's result is moved.
+12. `--plate` never moves a file to a name that it wouldn't get without the option.
+
+After a `rename --plate`, rules 8 and 9 are about that plate's results, because of rule 11.
 
 ## Other rules that a user would notice
 - A sample is one starting well. So two wells of one variant that are pooled make a mixture, and so do
@@ -74,3 +76,13 @@
 - A bad well that's empty still makes its targets bad. An excluded position silences the opposite
   one even if it has no sample or no file, and `trace` gives its rows all the same.
 - An excluded result's files aren't opened for a reading.
+- A control that's opposite an excluded result still has to meet the ratio. If only such controls
+  fail, and the wells that remain fit both ways, the plate is held and its line names the control.
+  It isn't called "turned 180 degrees".
+- With `--plate`, another plate's files aren't opened, its extra hard links aren't listed or dropped,
+  and a name that only its moves need stops nothing. Empty folders in renamed/ are still removed.
+- With `--plate`, any file can still be in the way, even one that isn't listed. So on a disk that
+  ignores case, a folder WT that has another plate's results only becomes wt without the option.
+- A mistake in the records is reported ahead of a plate with no results. With no results/ folder and
+  nothing renamed, `--plate` also says that the plate has no results.
+- If `--plate` is given twice, the last one counts, as with any option.
