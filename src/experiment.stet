@@ -36,10 +36,11 @@ pub fn Experiment.read(self, path: Str) -> List<u8> { @folder.read(path) }
 
 pub fn Experiment.exists(self, path: Str) -> Bool { @folder.exists(path) }
 
-pub fn Experiment.inventory(self) -> Inventory {
+// With no `plate_name`, it has every plate.
+pub fn Experiment.inventory(self, plate_name: Text?) -> Inventory {
   listed = @entries_below(names.results_folder) + @entries_below(names.renamed_folder)
   entries = listed.filter(entry => not is_hidden(entry.name))
-  if entries.is_empty() and not @folder.exists(names.results_folder) {
+  if plate_name is none and entries.is_empty() and not @folder.exists(names.results_folder) {
     fail @folder.error(names.results_folder, :missing)
   }
 
@@ -49,6 +50,7 @@ pub fn Experiment.inventory(self) -> Inventory {
   )
   found.folders = entries.filter(entry => entry.stat.kind is :folder).map(entry => entry.name)
   found.hidden = listed.map(entry => entry.name).filter(path => is_hidden(path))
+  if plate_name is some(name) { found.narrow(name) }
   found.separate_leftovers((a, b) => @is_one_file(a, b))
   found
 }

@@ -104,6 +104,7 @@ pub data Inventory {
   folders: List<Text> = [],
   hidden: List<Text> = [],
   leftovers: List<Leftover> = [],
+  bystanders: List<Text> = [],  // the files that `narrow` left out, which can still be in the way
 }
 
 // `others` are links and the like, which are never results.
@@ -147,6 +148,26 @@ pub fn Inventory.of(files: [Text], others: [Text]) -> Inventory {
   }
 
   Inventory { plates: plates.sorted_by(found => found.name[..]), strays: strays.sorted() }
+}
+
+pub data NoResults { plate: Text }
+
+pub NoResults is Shown {
+  fn text(self) -> Text { "there are no results for plate {@plate}" }
+}
+
+// Keeps one plate's results, and the strays in its folder.
+pub fn Inventory.narrow(edit self, plate_name: Str) {
+  if not @plates.any(found => found.name == plate_name) { fail NoResults { plate: plate_name } }
+  folder = "{names.results_folder}/{plate_name}/"
+  @bystanders += @strays.filter(path => not path.starts_with(folder))
+  @bystanders += paths_of(@plates.filter(found => found.name != plate_name))
+  @strays.retain(path => path.starts_with(folder))
+  @plates.retain(found => found.name == plate_name)
+}
+
+fn paths_of(plates: [PlateFiles]) -> List<Text> {
+  plates.flat_map(found => found.files.map(file => file.path))
 }
 
 // Sets the leftovers apart, so that they aren't taken for a second read of the plate.
@@ -220,7 +241,7 @@ fn check_names<E>(moves: [Move], exists: fn(Str) -> Bool fails E) {
 // `exists` asks the disk, which may take a name in another case for the same one.
 pub fn Inventory.check_room<E>(self, moves: [Move], exists: fn(Str) -> Bool fails E) {
   check_names(moves, path => exists(path))
-  strays = Set.of(@strays)
+  staying = Set.of(@strays + @bystanders)
   folders = Set.of(@folders)
   folders_by_key = Map.of(@folders, folder => (unicode.name_key(folder), folder))
   holders = @holders_by_key(moves)
@@ -230,7 +251,7 @@ pub fn Inventory.check_room<E>(self, moves: [Move], exists: fn(Str) -> Bool fail
     file = detours.get(move.from) else move.from
     if folders.has(move.to) { fail Blocked { obstacle: move.to, file } }
     for path in steps_to(move.to) {
-      if strays.has(path) { fail Blocked { obstacle: path, file } }
+      if staying.has(path) { fail Blocked { obstacle: path, file } }
       if folders.has(path) { continue }
       key = unicode.name_key(path)
       lookalike = holders.get(key) else if path == move.to { folders_by_key.get(key) } else { none }
@@ -244,9 +265,8 @@ pub fn Inventory.check_room<E>(self, moves: [Move], exists: fn(Str) -> Bool fail
 // so only after another has come.
 fn Inventory.holders_by_key(self, moves: [Move]) -> Map<Text, Text> {
   moved = Set.of(moves.map(move => move.from))
-  results = @plates.flat_map(found => found.files.map(file => file.path))
   var holders = Map<Text, Text>()
-  for path in @strays + @hidden + results {
+  for path in @strays + @hidden + @bystanders + paths_of(@plates) {
     if not path.starts_with(names.renamed_folder) {
       holders[unicode.name_key(path)] = path
     } else if not moved.has(path) or folder_key(path) == names.held_folder {

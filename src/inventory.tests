@@ -20,3 +20,12 @@ test "a file moves only if it's not in its place" {
   expect file.move(:bright)?.to == "renamed/controls/bright@p@a1.csv"
   expect file.move(none)?.to == "results/p/a1.csv"
 }
+
+test "one plate's strays are those at any depth below its own folder" {
+  var found = Inventory.of(
+    ["results/p/A1.csv", "results/p/old/A1.csv", "results/p2/x", "results/p.txt", "renamed/x@p@x"],
+    ["results/p/link", "results/P/link"],
+  )
+  found.narrow("p")
+  expect found.strays == ["results/p/link", "results/p/old/A1.csv"]
+}

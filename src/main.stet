@@ -21,10 +21,11 @@ data Options {
   column: Text = "reading",      // the column of a result file that has the reading
   min_ratio: Ratio = 3,          // how many times as bright as a blank a bright control must be
   min_bright: MinBright = 0.05,  // the least that a bright control must read
+  plate: Text?,                  // work on this plate alone
 }
 
 Command is cli.Cli
-Options is cli.Cli { column as "--column NAME" }
+Options is cli.Cli { column as "--column NAME", plate as "--plate NAME" }
 
 fn Options.criteria(self) -> Criteria {
   Criteria { column: @column, ratio: @min_ratio, min_bright: @min_bright }
@@ -69,7 +70,7 @@ claim before io.Folder.rename_new(_, _, to, _, _) {
 
 spec fn is_of_confirmed_plate(path: Str) -> Bool {
   any Experiment.records returned run {
-    any make_plan(_, _, criteria) returned planned {
+    any make_plan(_, _, criteria, _) returned planned {
       any entry in planned.plates {
         entry.found.has_result(path) and plan.was_confirmed(run, entry.found, criteria)
       }
@@ -77,8 +78,8 @@ spec fn is_of_confirmed_plate(path: Str) -> Bool {
   }
 }
 
-fn make_plan(opened: Experiment, run: Records, criteria: Criteria) -> Plan {
-  files = opened.inventory()
+fn make_plan(opened: Experiment, run: Records, criteria: Criteria, plate_name: Text?) -> Plan {
+  files = opened.inventory(plate_name)
   planned = plan.make(run, files, criteria, path => opened.read(path))
   files.check_room(planned.moves(), path => opened.exists(path))
   planned
@@ -92,7 +93,7 @@ fn preview(folder: Path, options: Options) -> Answer {
 
   opened = Experiment.open_to_read(folder)
   run = opened.records()
-  planned = make_plan(opened, run, options.criteria())
+  planned = make_plan(opened, run, options.criteria(), options.plate)
   Answer {
     text: report.overview(run, planned) + report.preview_summary(planned),
     held_count: planned.held_count(),
@@ -102,13 +103,13 @@ fn preview(folder: Path, options: Options) -> Answer {
 fn rename(folder: Path, options: Options) -> Answer {
   // The harm: a result is left under a label that the records don't support.
   claim before Experiment.apply(_, _, moves) {
-    last make_plan(_, run, _) returned planned
+    last make_plan(_, run, _, _) returned planned
       and every entry in planned.plates { plan.moves_wrong_labels(run, entry.found, moves) }
   }
 
   opened = Experiment.open_to_edit(folder)
   run = opened.records()
-  planned = make_plan(opened, run, options.criteria())
+  planned = make_plan(opened, run, options.criteria(), options.plate)
   moves = planned.moves()
 
   // These steps carry the plan's claims over to the rules on rename_new, above.
@@ -139,7 +140,7 @@ fn rename(folder: Path, options: Options) -> Answer {
 
 fn undo(folder: Path) -> Answer {
   opened = Experiment.open_to_edit(folder)
-  files = opened.inventory()
+  files = opened.inventory(none)
   planned = plan.undo(files)
   files.check_room(planned.moves, path => opened.exists(path))
   opened.apply(files.leftovers, planned.moves)

@@ -551,10 +551,10 @@ test "on a plate that was read twice, a file with a wrong label is held" with sc
   })
 }
 
-fn expect_refusal(message: Str) {
+fn expect_refusal(message: Str, options: Str = "") {
   before = results_on_disk()
-  expect run_command("preview run") == failure(message)
-  expect run_command("rename run") == failure(message) and results_on_disk() == before
+  expect run_command("preview run {options}") == failure(message)
+  expect run_command("rename run {options}") == failure(message) and results_on_disk() == before
 }
 
 test "if two files need one held name, nothing is moved" with scenarios {
@@ -1317,5 +1317,171 @@ test "README.md's layout with spares survives losing any one control" with scena
     expect run_command("preview run").stdout.contains("loaded forward, with 1 control excluded")
     write_read("p", "A01=1 B01=1 C01=1 F12=0.05 G12=0.05 H12=0.05 {lost}=OVRFLW")
     expect run_command("preview run").stdout.contains("Its controls show it turned 180 degrees")
+  })
+}
+
+const screen_plates = "plate,wells\nlib,6\np,6\np2,6\nq,6\n"
+
+const screen_layout = """
+  plate,wells,role,name
+  lib,A1,blank,
+  lib,B3,bright,
+  lib,A2,variant,WT
+  lib,B1,variant,K9R
+
+  """
+
+// Three copies of one library. The plate q went in backward.
+fn with_screen(scene: fn()) {
+  copies = no_transfers + "lib,all,p,all\nlib,all,p2,all\nlib,all,q,all\n"
+  with_records(screen_plates, screen_layout, copies, () => {
+    write_exclusions("p2,B1,reading,bubble\n")
+    write_file("run/results/log.txt", "lamp on\n")
+    write_file("run/results/p/notes.txt", "first\n")
+    write_file("run/results/p2/notes.txt", "second\n")
+    write_read("p", "A01=0.05 A02=0.6 A03=0.04 B01=0.4 B03=1")
+    write_read("p2", "A01=0.05 A02=0.6 B01=0.4 B03=1")
+    write_read("q", "A01=1 A03=0.4 B02=0.6 B03=0.05")
+    scene()
+  })
+}
+
+test "--plate lists, counts and moves one plate, whose hold alone sets the exit code"
+    with scenarios {
+  listing = """
+    renamed/controls/
+      blank@p@A01.csv <- results/p/A01.csv (from lib A01)
+      bright@p@B03.csv <- results/p/B03.csv (from lib B03)
+
+    renamed/variants/K9R/
+      K9R@p@B01.csv <- results/p/B01.csv (from lib B01)
+
+    renamed/variants/WT/
+      WT@p@A02.csv <- results/p/A02.csv (from lib A02)
+
+    Not labeled:
+      results/p/A03.csv (no recorded sample)
+      results/p/notes.txt (not a plate's result file)
+
+    Plates:
+      p: confirmed as loaded forward
+
+    """
+  with_screen(() => {
+    before = results_on_disk()
+    expect run_command("preview run --plate p") == CommandResult {
+      stdout: "{listing}\n4 files to rename, 0 plates held. Nothing was changed.\n",
+    }
+
+    expect run_command("rename run --plate p")
+      == CommandResult { stdout: "{listing}\n4 files renamed, 0 plates held.\n" }
+    expect run_command("rename run --plate q") == CommandResult {
+      exit_code: 1,
+      stdout: """
+        Plates:
+          q: HELD FOR REVIEW. Its controls show it turned 180 degrees from what plates.csv says.
+
+        0 files renamed, 1 plate held.
+
+        """,
+    }
+
+    expect results_on_disk() == follow_preview(listing, before)
+    expect run_command("rename run --plate p2 --min-ratio 21").exit_code == 1
+    expect run_command("rename run --plate p2 --min-ratio 5") == CommandResult {
+      stdout: """
+        renamed/controls/
+          blank@p2@A01.csv <- results/p2/A01.csv (from lib A01)
+          bright@p2@B03.csv <- results/p2/B03.csv (from lib B03)
+
+        renamed/excluded/
+          excluded@p2@B01.csv <- results/p2/B01.csv (from lib B01; excluded: bubble)
+
+        renamed/variants/WT/
+          WT@p2@A02.csv <- results/p2/A02.csv (from lib A02)
+
+        Not labeled:
+          results/p2/notes.txt (not a plate's result file)
+
+        Plates:
+          p2: confirmed as loaded forward
+
+        4 files renamed, 0 plates held.
+
+        """,
+    }
+  })
+}
+
+test "--plate needs the exact name of a plate that has results" with scenarios {
+  name = each("lib", "P", "p/", "2", "nowhere", "")
+  with_screen(() => {
+    main_host().edit_disk(disk => { disk.ignores_case = each(false, true) })
+    write_file("run/results/lib/notes.txt", "")
+    expect_refusal("there are no results for plate {name}", "--plate={name}")
+  })
+}
+
+test "before the first plate is read, --plate finds no results" with scenarios {
+  with_records(screen_plates, screen_layout, no_transfers, () => {
+    expect_refusal("there are no results for plate p", "--plate p")
+  })
+}
+
+test "with --plate, a plate that isn't in plates.csv is held, and loses its labels" with scenarios {
+  with_screen(() => {
+    write_file("run/renamed/variants/WT/WT@r@A02.csv", "0.6")
+    expect run_command("rename run --plate r") == CommandResult {
+      exit_code: 1,
+      stdout: """
+        Back to the reader's names:
+          results/r/A02.csv <- renamed/variants/WT/WT@r@A02.csv
+
+        Plates:
+          r: HELD FOR REVIEW. It isn't in plates.csv.
+
+        1 file renamed, 1 plate held.
+
+        """,
+    }
+  })
+}
+
+test "a mistake in another plate's records stops --plate too" with scenarios {
+  with_screen(() => {
+    write_file("run/plates.csv", screen_plates.replace("q,6", "q,7"))
+    before = results_on_disk()
+    refused = run_command("{each("preview", "rename")} run --plate {each("p", "lib")}")
+    expect refused.exit_code == 2 and refused.stderr.contains("plates.csv, line 5")
+    expect refused.stdout == "" and results_on_disk() == before
+  })
+}
+
+test "a file that --plate doesn't list stops just the plates whose way it's in" with scenarios {
+  with_screen(() => {
+    write_file("run/renamed/excluded", "")
+    expect_refusal(
+      "results/p2/B01.csv can't be renamed, since renamed/excluded is in the way",
+      "--plate p2",
+    )
+    expect run_command("rename run --plate p").exit_code == 0
+  })
+}
+
+test "--plate puts no file in a folder that another plate keeps in the wrong case" with scenarios {
+  ignores_case = each(false, true)
+  with_screen(() => {
+    main_host().edit_disk(disk => { disk.ignores_case = ignores_case })
+    _ = run_command("rename run --plate p2")
+    write_file("run/layout.csv", screen_layout.replace("WT", "wt"))
+    other = "renamed/variants/WT/WT@p2@A02.csv"
+    if ignores_case {
+      expect_refusal("results/p/A02.csv can't be renamed, since {other} is in the way", "--plate p")
+      _ = run_command("rename run")
+    } else {
+      expect run_command("rename run --plate p").exit_code == 0 and result_paths().has(other)
+    }
+
+    expect result_paths().has("renamed/variants/wt/wt@p@A02.csv")
   })
 }
