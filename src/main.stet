@@ -14,7 +14,7 @@ import ./report
 type Command =
   | preview(folder: cli.File, Options)                // show the folders that rename would make
   | rename(folder: cli.File, Options)                 // rename the results of each confirmed plate
-  | undo(folder: cli.File)                            // give every result its original name back
+  | undo(folder: cli.File, UndoOptions)               // give every result its original name back
   | trace(folder: cli.File, plate: Text, well: Text)  // show where a well's liquid came from
 
 data Options {
@@ -24,8 +24,13 @@ data Options {
   plate: Text?,                  // work on this plate alone
 }
 
+data UndoOptions {
+  plate: Text?,  // work on this plate alone
+}
+
 Command is cli.Cli
 Options is cli.Cli { column as "--column NAME", plate as "--plate NAME" }
+UndoOptions is cli.Cli { plate as "--plate NAME" }
 
 fn Options.criteria(self) -> Criteria {
   Criteria { column: @column, ratio: @min_ratio, min_bright: @min_bright }
@@ -138,9 +143,9 @@ fn rename(folder: Path, options: Options) -> Answer {
   }
 }
 
-fn undo(folder: Path) -> Answer {
+fn undo(folder: Path, options: UndoOptions) -> Answer {
   opened = Experiment.open_to_edit(folder)
-  files = opened.inventory(none)
+  files = opened.inventory(options.plate)
   planned = plan.undo(files)
   files.check_room(planned.moves, path => opened.exists(path))
   opened.apply(files.leftovers, planned.moves)
@@ -163,7 +168,7 @@ fn perform(command: Command) -> Answer {
   match command {
     :preview(folder, options) => preview(folder.path(), options)
     :rename(folder, options) => rename(folder.path(), options)
-    :undo(folder) => undo(folder.path())
+    :undo(folder, options) => undo(folder.path(), options)
     :trace(folder, plate_name, well_name) => trace_well(folder.path(), plate_name, well_name)
   }
 }

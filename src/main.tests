@@ -1485,3 +1485,70 @@ test "--plate puts no file in a folder that another plate keeps in the wrong cas
     expect result_paths().has("renamed/variants/wt/wt@p@A02.csv")
   })
 }
+
+test "undo --plate restores one plate, whatever the records say" with scenarios {
+  with_screen(() => {
+    _ = run_command("rename run")
+    write_file("run/plates.csv", screen_plates.replace("q,6", "q,7"))
+    expect run_command("undo run --plate P") == failure("there are no results for plate P")
+    expect run_command("undo run --plate p")
+      == CommandResult { stdout: "4 files restored, 0 plates held.\n" }
+    write_file("run/plates.csv", screen_plates)
+    expect run_command("preview run") == CommandResult {
+      exit_code: 1,
+      stdout: """
+        renamed/controls/
+          blank@p@A01.csv <- results/p/A01.csv (from lib A01)
+          bright@p@B03.csv <- results/p/B03.csv (from lib B03)
+          blank@p2@A01.csv (from lib A01)
+          bright@p2@B03.csv (from lib B03)
+
+        renamed/excluded/
+          excluded@p2@B01.csv (from lib B01; excluded: bubble)
+
+        renamed/variants/K9R/
+          K9R@p@B01.csv <- results/p/B01.csv (from lib B01)
+
+        renamed/variants/WT/
+          WT@p@A02.csv <- results/p/A02.csv (from lib A02)
+          WT@p2@A02.csv (from lib A02)
+
+        Not labeled:
+          results/p/A03.csv (no recorded sample)
+          results/log.txt (not a plate's result file)
+          results/p/notes.txt (not a plate's result file)
+          results/p2/notes.txt (not a plate's result file)
+
+        Plates:
+          p: confirmed as loaded forward
+          p2: confirmed as loaded forward
+          q: HELD FOR REVIEW. Its controls show it turned 180 degrees from what plates.csv says.
+
+        4 files to rename, 1 plate held. Nothing was changed.
+
+        """,
+    }
+  })
+}
+
+test "with --plate, a second read holds only its own plate" with scenarios {
+  command = each("rename", "undo")
+  with_screen(() => {
+    _ = run_command("rename run")
+    write_read("p2", "A01=0.06")
+    before = results_on_disk()
+    expect run_command("{command} run --plate p2").exit_code == 1 and results_on_disk() == before
+    write_file("run/layout.csv", screen_layout.replace("WT", "G7S"))
+    expect run_command("{command} run --plate p").exit_code == 0
+    expect result_paths().filter(path => path.contains("WT"))
+      == ["renamed/variants/WT/WT@p2@A02.csv"]
+  })
+}
+
+test "commands for different plates can run at once" with scenarios {
+  set_time_limit(120s)
+  with_screen(() => {
+    _ = run_command("rename run --plate p")
+    check_concurrent("undo run --plate p", "rename run --plate p2")
+  })
+}

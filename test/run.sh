@@ -43,6 +43,13 @@ ln demo/renamed/variants/A12V/A12V@assay1@C01.csv demo/results/assay1/C01.csv
 expect_exit 0 preview demo
 expect_text out 'the same file as results/assay1/C01.csv'
 
+# Work on another plate neither lists that link nor drops it.
+for command in rename undo; do
+  expect_exit 0 $command demo --plate assay2
+  if grep assay1 out; then exit 1; fi
+  test -e demo/renamed/variants/A12V/A12V@assay1@C01.csv
+done
+
 expect_exit 0 undo demo
 diff -r "$example/results" demo/results
 test ! -e demo/renamed
