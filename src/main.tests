@@ -947,6 +947,19 @@ test "on generated experiments with fixed seeds, the same holds" with scenarios 
   check_generated_experiment(seed, seed % 2 == 0)
 }
 
+// Reads this share of the renamed results again, and returns their plates.
+fn write_second_reads(lab: Lab, edit rng: random.Rng, share: F64) -> Set<Text> {
+  var read_twice = Set<Text>()
+  for path, _ in lab.original_files() {
+    if rng.chance(share) and read_file("run/{path}") is none {
+      write_file("run/{path}", "1")
+      read_twice.add(origin_at(path).plate)
+    }
+  }
+
+  read_twice
+}
+
 // Where each file belongs after a rename, if these plates were read twice.
 fn files_after_second_reads(
   lab: Lab,
@@ -975,14 +988,7 @@ test "after a rename, every label is true, and a second read has only the wrong 
   scenarios.run(main, autostart: false, () => {
     main_host().edit_disk(disk => { disk.ignores_case = seed % 2 == 0 })
     for path, contents in lab.renamed_files() { write_file("run/{path}", contents) }
-    var read_twice = Set<Text>()
-    for path, _ in lab.original_files() {
-      if rng.chance(0.1) and read_file("run/{path}") is none {
-        write_file("run/{path}", "1")
-        read_twice.add(origin_at(path).plate)
-      }
-    }
-
+    read_twice = write_second_reads(lab, edit rng, 0.1)
     for correction in model.Correction.all {
       lab.correct(edit rng, correction)
       write_records(lab)
@@ -1550,5 +1556,80 @@ test "commands for different plates can run at once" with scenarios {
   with_screen(() => {
     _ = run_command("rename run --plate p")
     check_concurrent("undo run --plate p", "rename run --plate p2")
+  })
+}
+
+// One plate's results as they are in `after`, and the others' as they were `before`.
+fn change_one_plate(
+  plate_name: Str,
+  before: Map<Text, Text>,
+  after: Map<Text, Text>,
+) -> Map<Text, Text> {
+  var files = copy before
+  files.retain((path, _) => origin_at(path).plate != plate_name)
+  for path, contents in after {
+    if origin_at(path).plate == plate_name { files[path] = contents }
+  }
+
+  files
+}
+
+fn shares_variant_folder(files: Map<Text, Text>) -> Bool {
+  files.keys()
+    .filter(path => path.starts_with("renamed/variants/"))
+    .group_by(path => names.parent_of(path))
+    .any((_, paths) => Set.of(paths.map(path => origin_at(path).plate)).size > 1)
+}
+
+fn has_folder_in_two_cases(files: Map<Text, Text>) -> Bool {
+  folders = Set.of(files.map((path, _) => names.parent_of(path)))
+  Set.of(folders.map(folder => folder.lower_ascii())).size < folders.size
+}
+
+test "on generated experiments, --plate gives its plate the usual names, and moves no other"
+    with scenarios {
+  set_time_limit(120s)
+  seed = each(0..60)
+  ignores_case = seed % 2 == 0
+  var rng = random.new(seed)
+  var lab = Lab.generate(edit rng, model.shapes.first_items(3))
+
+  // Few drawn experiments have plates that could get in each other's way.
+  while seed >= 20 and not shares_variant_folder(lab.renamed_files()) {
+    lab = Lab.generate(edit rng, model.shapes.first_items(3))
+  }
+
+  scenarios.run(main, autostart: false, () => {
+    main_host().edit_disk(disk => { disk.ignores_case = ignores_case })
+    for path, contents in lab.renamed_files() { write_file("run/{path}", contents) }
+    read_twice = write_second_reads(lab, edit rng, 0.03)
+    for correction in model.Correction.all {
+      lab.correct(edit rng, correction)
+      write_records(lab)
+      before = results_on_disk()
+      name = origin_at(before.keys()[rng.below(before.size)]).plate
+      expected = change_one_plate(name, before, files_after_second_reads(lab, read_twice, before))
+      is_held = read_twice.has(name) or lab.held_names().has(name)
+
+      shown = run_command("preview run {lab.options()} --plate {name}")
+      expect run_command("rename run {lab.options()} --plate {name}").exit_code == shown.exit_code
+      expect results_on_disk() == follow_preview(shown.stdout, before)
+      if ignores_case and has_folder_in_two_cases(expected) {
+        expect shown.exit_code == 2 and results_on_disk() == before
+      } else {
+        expect shown.exit_code == (if is_held { 1 } else { 0 }) and results_on_disk() == expected
+      }
+    }
+
+    for name in Set.of(result_paths().map(path => origin_at(path).plate)) {
+      before = results_on_disk()
+      exit_code = run_command("undo run --plate {name}").exit_code
+      if read_twice.has(name) {
+        expect exit_code == 1 and results_on_disk() == before
+      } else {
+        expect exit_code == 0
+        expect results_on_disk() == change_one_plate(name, before, lab.original_files())
+      }
+    }
   })
 }
