@@ -38,6 +38,8 @@ pub fn Experiment.exists(self, path: Str) -> Bool { @folder.exists(path) }
 
 // With no `plate_name`, it has every plate.
 pub fn Experiment.inventory(self, plate_name: Text?) -> Inventory {
+  claim if succeeds and plate_name is some(name) { result.has_only(name) }
+
   listed = @entries_below(names.results_folder) + @entries_below(names.renamed_folder)
   entries = listed.filter(entry => not is_hidden(entry.name))
   if plate_name is none and entries.is_empty() and not @folder.exists(names.results_folder) {

@@ -50,6 +50,10 @@ pub fn split_respellings(moves: [Move]) -> (List<Move>, List<Move>) {
     any move in moves { move.to == onward.to }
   }
 
+  claim every early in result.0 {
+    any move in moves { move.from == early.from }
+  }
+
   targets = Map.of(moves, move => (folder_key(move.to), names.parent_of(move.to)))
   var first = List<Move>(), rest = List<Move>()
   for move in moves {
@@ -150,6 +154,11 @@ pub fn Inventory.of(files: [Text], others: [Text]) -> Inventory {
   Inventory { plates: plates.sorted_by(found => found.name[..]), strays: strays.sorted() }
 }
 
+pub spec fn Inventory.has_only(self, plate_name: Str) -> Bool {
+  (every found in @plates { found.name == plate_name })
+    and every leftover in @leftovers { names.is_from(leftover.path, plate_name) }
+}
+
 pub data NoResults { plate: Text }
 
 pub NoResults is Shown {
@@ -158,6 +167,13 @@ pub NoResults is Shown {
 
 // Keeps one plate's results, and the strays in its folder.
 pub fn Inventory.narrow(edit self, plate_name: Str) {
+  claim succeeds == any found in old @plates { found.name == plate_name }
+
+  // The plate keeps all of its results, so it's judged as it would be among the others.
+  claim if succeeds {
+    @plates == (old @plates).filter(found => found.name == plate_name)
+  }
+
   if not @plates.any(found => found.name == plate_name) { fail NoResults { plate: plate_name } }
   folder = "{names.results_folder}/{plate_name}/"
   @bystanders += @strays.filter(path => not path.starts_with(folder))
@@ -172,6 +188,10 @@ fn paths_of(plates: [PlateFiles]) -> List<Text> {
 
 // Sets the leftovers apart, so that they aren't taken for a second read of the plate.
 pub fn Inventory.separate_leftovers<E>(edit self, is_one_file: fn(Str, Str) -> Bool fails E) {
+  claim every name: Text {
+    if (old self).has_only(name) { @has_only(name) }
+  }
+
   for edit found in @plates {
     var kept_paths = Map<Text, List<Text>>(), files = List<ResultFile>()
 

@@ -83,6 +83,22 @@ spec fn is_of_confirmed_plate(path: Str) -> Bool {
   }
 }
 
+// With --plate, no other plate's result is moved, or loses one of its names.
+claim before io.Folder.rename_new(_, from, _, _, _) { was_asked_for(from) }
+claim before io.Folder.remove(_, path, _) { was_asked_for(path) }
+
+spec fn was_asked_for(path: Str) -> Bool {
+  any cli.read<Command>(_, _, _, _, _) returned command { command.may_move(path) }
+}
+
+spec fn Command.may_move(self, path: Str) -> Bool {
+  match self {
+    :rename(_, options) => names.is_chosen(path, options.plate)
+    :undo(_, options) => names.is_chosen(path, options.plate)
+    :preview(_, _) | :trace(_, _, _) => false
+  }
+}
+
 fn make_plan(opened: Experiment, run: Records, criteria: Criteria, plate_name: Text?) -> Plan {
   files = opened.inventory(plate_name)
   planned = plan.make(run, files, criteria, path => opened.read(path))
@@ -135,6 +151,7 @@ fn rename(folder: Path, options: Options) -> Answer {
   }
 
   prove every move in moves { names.is_neutral(move.to) or is_of_confirmed_plate(move.to) }
+  prove every move in moves { names.is_chosen(move.from, options.plate) }
 
   opened.apply(planned.leftovers, moves)
   Answer {

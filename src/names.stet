@@ -87,6 +87,15 @@ pub fn origin_of(path: Str) -> Origin? {
   Origin { plate: try Part.of(plate), file: try Part.of(try file) }
 }
 
+pub spec fn is_from(path: Str, plate_name: Str) -> Bool {
+  origin_of(path) is some(origin) and origin.plate == plate_name
+}
+
+// Whether the path is that of a result from the chosen plate, if one was chosen.
+pub spec fn is_chosen(path: Str, plate_name: Text?) -> Bool {
+  if plate_name is some(name) { is_from(path, name) }
+}
+
 pub fn parent_of(path: Str) -> Text { path.cut_last('/').0 }
 
 pub fn is_too_long(path: Str) -> Bool {

@@ -46,6 +46,14 @@ pub spec fn is_rightly_labeled(run: Records, path: Str) -> Bool {
     }
 }
 
+// The records give a result just one name, so it can't depend on which plates a run deals with.
+pub proof fn has_one_right_name(run: Records, a: Str, b: Str) {
+  require is_rightly_labeled(run, a), is_rightly_labeled(run, b)
+  require names.origin_of(a) == names.origin_of(b)
+
+  claim a == b
+}
+
 // Whether the path says nothing about its well, or else the truth.
 pub spec fn is_supported(run: Records, path: Str) -> Bool {
   names.is_neutral(path) or is_rightly_labeled(run, path)
@@ -102,7 +110,9 @@ pub fn make<E>(
   claim if succeeds {
     every planned in result.plates {
       every move: Move {
-        if planned.allows(move) { is_supported(run, move.to) }
+        if planned.allows(move) {
+          is_supported(run, move.to) and names.is_from(move.from, planned.found.name)
+        }
       }
     }
   }
@@ -130,7 +140,7 @@ spec fn PlatePlan.allows(self, move: Move) -> Bool {
     }
     :held(:read_twice(_, _)) => names.bears(move.to, :held)
       and any file in @set_aside { move.from == file.path }
-    :held(_) => names.bears(move.to, none)
+    :held(_) => names.bears(move.to, none) and any file in @found.files { move.from == file.path }
   }
 }
 
@@ -206,6 +216,9 @@ pub data Undo { moves: List<Move> = [], held: List<(Text, Hold)> = [] }
 
 pub fn undo(files: Inventory) -> Undo {
   claim every move in result.moves { names.bears(move.to, none) }
+  claim every move in result.moves {
+    any found in files.plates { names.is_from(move.from, found.name) }
+  }
 
   var planned = Undo {}
   for found in files.plates {
