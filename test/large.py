@@ -59,8 +59,13 @@ for name, lines in [("plates", plates), ("layout", layout), ("transfers", transf
                     ("excluded", excluded)]:
     (run / f"{name}.csv").write_text("\n".join(lines) + "\n")
 
-for command, expected in [("preview", original), ("rename", renamed), ("undo", original)]:
-    subprocess.run([os.environ["PROGRAM"], command, run], check=True, stdout=subprocess.DEVNULL)
+first_renamed = {path: contents for path, contents in (original | renamed).items()
+                 if "@assay0@" in path or (path in original and "/assay0/" not in path)}
+for command, expected in [("rename --plate assay0", first_renamed),
+                          ("undo --plate assay0", original),
+                          ("preview", original), ("rename", renamed), ("undo", original)]:
+    subprocess.run([os.environ["PROGRAM"], *command.split(), run], check=True,
+                   stdout=subprocess.DEVNULL)
     found = {str(path.relative_to(run)): path.read_text() for path in run.glob("*/**/*.csv")}
     assert found == expected, f"the wrong files are there after {command}"
 
