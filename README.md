@@ -21,6 +21,22 @@ The exit code is 0 when all is well, 1 if a plate is held, and 2 for a mistake i
 the records, a file that's in the way, or a failure of the disk. Run `rename` again after an
 interruption, or after you correct the records. It moves whatever isn't in its right place.
 
+## One plate at a time
+
+To file each plate as it comes off the reader, add `--plate NAME`, beside any other options:
+
+    ./wellname preview demo --plate assay1
+    ./wellname rename demo --plate assay1   # exits with 0, though assay2 would be held
+    ./wellname undo demo --plate assay1
+
+The command moves, lists and counts just that plate's results, wherever they are now, and exits with
+1 only if that plate is held. Of the files that aren't results, it lists those under results/NAME/.
+The name has to match exactly, even in its case. If no result is from that plate, the command exits
+with 2. A mistake anywhere in the records still stops `preview` and `rename`.
+
+The other plates keep their names, even wrong ones. So after a correction or an exclusion that
+touches several plates, run `rename` without the option.
+
 ## An experiment's folder
 
 | File | Columns | |
@@ -145,6 +161,9 @@ Proved:
 - **The plan** has a move for each file of a confirmed plate that lacks its label, and for each
   labeled file of a held plate, unless that was read twice. On any plate, even one that was read
   twice, `rename` has a move for each result whose label the records don't support.
+- **One plate.** With `--plate`, no other plate's result is moved or loses a name, and the moves that
+  are promised above are just that plate's. The records give each result only one labeled name, so the
+  option can't give it another.
 - **Files.** No command writes a file or asks the disk to replace one, and `preview` changes nothing.
   Apart from empty folders, a name is only removed in favor of another with the same plate and
   reader's name. That the two are one file is checked on every removal.
@@ -163,13 +182,15 @@ Where those proofs stop, and there are only tests:
 - That `rename` makes all of the plan's moves, that those are what `preview` showed, that `undo`
   restores every file, and all that's printed, including by `trace`. That covers which exclusions are
   given, the count of excluded controls, and the reason for a hold.
+- That `--plate` holds the same plates as a run without it, and leaves that plate's files in the same
+  places.
 - That a right label on a plate that was read twice stays.
 - That a kill, a power cut, a failing disk or a second run at the same time loses nothing.
 
 src/model.tests generates experiments, with drawn layouts, transfers and exclusions and with missing
 or unreadable files, and works out by itself where each file belongs. Plans are compared with it on all
 seven sizes of plate. On plates of up to 24 wells, so are the real `preview`, `rename` and `undo`,
-before and after the records are corrected.
+with and without `--plate`, before and after the records are corrected.
 
 The labels are only as good as the records. The controls can show a reversed plate, but not a
 transfer that nobody wrote down.
