@@ -83,6 +83,7 @@ A lone control, or two that fail, can still mislead, and confirm a plate that we
 
 A reading comes from the well's .csv, .tsv or .txt file. That's either one number, or a table with
 a column named `reading` (or as `--column` says), whose last row counts. Nothing may follow the table.
+Readings are rounded to six places.
 
 If a plate is held because it really did go in backward, write `backward` in its `loaded` column.
 The controls then have to confirm that, and the files get the names of the wells that were read.
@@ -145,25 +146,24 @@ Proved:
 - **Labels.** A well is a mixture exactly when two or more samples reached it. It's labeled as a
   variant, a blank or a bright control exactly when its one sample is that, unless it's excluded.
 - **Exclusions.** A result is excluded exactly when a row lists its reading, or a well whose liquid
-  reached it by any number of transfers. The records never support an excluded result in the variant,
-  control or mixture folders, or any other in renamed/excluded/. So no such file is moved there, and
-  `rename` has a move for each that's there. A turn is only ruled out by wells that would rule it out
-  with nothing excluded. Whatever is excluded, a plate isn't confirmed if the wells opposite its
-  controls meet the ratio, as those of a reversed plate with working controls do.
-- **Renames.** Every path that any command moves a file to is either in results/ or renamed/held/,
-  with no label, or bears the label of the well that the reader saw, and no other. It keeps the plate
-  and the reader's file name readable.
-- **Controls.** No file is moved to a label until its plate meets the four conditions above. They're
-  judged on every control that the records put on the plate, each with the reading from its own
-  files, and from those of the opposite well, rounded to six places. A plate that meets them isn't
-  held for its controls. With two or more controls of a kind, the turn is still ruled out when any
-  one of their opposite wells is ignored.
-- **The plan** has a move for each file of a confirmed plate that lacks its label, and for each
-  labeled file of a held plate, unless that was read twice. On any plate, even one that was read
-  twice, `rename` has a move for each result whose label the records don't support.
-- **One plate.** With `--plate`, no other plate's result is moved or loses a name, and the moves that
-  are promised above are just that plate's. The records give each result only one labeled name, so the
-  option can't give it another.
+  reached it by any number of transfers. No excluded result is moved to the variant, control or mixture
+  folders, and no other result to renamed/excluded/.
+- **Renames.** A file is only moved to the label of the well that the reader saw, or else, with no
+  label, to results/ or renamed/held/. Its path always keeps the plate and the reader's file name.
+- **Controls.** No file is moved to a label until its plate meets the four conditions of
+  [the orientation check](#the-orientation-check), and a plate that meets them isn't held for its
+  controls. Every control is judged, by its own reading and the opposite well's. With two or more
+  controls of a kind, the turn is still ruled out when any one of their opposite wells is ignored.
+  A control that's mixed, or whose transfer failed, doesn't count as one, so a pair can become a lone
+  control.
+- **Backward plates.** No exclusion helps to rule out a turn. Whatever is excluded, a plate that went
+  in the other way from its record is held if its real controls all meet the ratio. So raising
+  `--min-ratio` past what your controls reach loses this promise.
+- **The plan.** `rename` plans a move for each result whose label the records don't support, as after
+  a correction or an exclusion. It also plans to label each file of a confirmed plate that has a
+  recorded sample, and to take all labels off a held plate, unless that was read twice.
+- **One plate.** With `--plate`, the plan covers only that plate. No other plate's result is moved or
+  loses a name, even a wrong one. The option never gives a result a different label.
 - **Files.** No command writes a file or asks the disk to replace one, and `preview` changes nothing.
   Apart from empty folders, a name is only removed in favor of another with the same plate and
   reader's name. That the two are one file is checked on every removal.
@@ -176,7 +176,9 @@ Where those proofs stop, and there are only tests:
   a variant for a file name. The proofs take these as the program has them.
 - That valid records are accepted, and mistaken ones refused.
 - Listing the results, telling which are text, fetching one's bytes and finding the number in them,
-  and passing on `--column`, `--min-ratio` and `--min-bright`.
+  and passing on `--column`, `--min-ratio` and `--min-bright`. The proofs are about the files and
+  numbers that were found, so a misread number can still confirm a backward plate. Some footers are
+  misread today, as [REVIEWS.md](REVIEWS.md) shows.
 - Noticing a second read, a second link, a name that's too long or that two files need, or a file
   that's in the way.
 - That `rename` makes all of the plan's moves, that those are what `preview` showed, that `undo`
