@@ -1633,3 +1633,77 @@ test "on generated experiments, --plate gives its plate the usual names, and mov
     }
   })
 }
+
+const facing_layout = """
+  plate,wells,role,name
+  p,A1:B1,blank,
+  p,A3:B3,bright,
+  p,A2,variant,WT
+  p,B2,variant,K9R
+
+  """
+
+// A plate of six wells, whose blanks are opposite its bright controls.
+fn with_facing_controls(scene: fn()) {
+  with_records("plate,wells\np,6\n", facing_layout, no_transfers, scene)
+}
+
+// What that plate's three columns read, if it went in forward and if it went in backward.
+const forward_values: [Str] = ["0.01", "0.5", "2"]
+const backward_values: [Str] = ["2", "0.5", "0.01"]
+
+// In `form`, OTHER stands for a number that would confirm the plate as forward.
+fn write_exports(values: [Str], form: Str) {
+  for row in ["A", "B"] {
+    for column, other in ["1.2", "4", "35"] {
+      well = "{row}0{column + 1}"
+      contents = form.replace("WELL", well).replace("VALUE", values[column]).replace("OTHER", other)
+      write_file("run/results/p/{well}.csv", contents)
+    }
+  }
+}
+
+fn expect_unread(well: Str, options: Str = "") {
+  before = results_on_disk()
+  expect run_command("rename run {options}") == CommandResult {
+    exit_code: 1,
+    stdout: """
+      Plates:
+        p: HELD FOR REVIEW. There's no clear reading for the control at {well}.
+
+      0 files renamed, 1 plate held.
+
+      """,
+  }
+
+  expect results_on_disk() == before
+}
+
+fn expect_confirmed(options: Str = "") {
+  renamed = run_command("rename run {options}")
+  expect renamed.exit_code == 0
+  expect renamed.stdout.ends_with("loaded forward\n\n6 files renamed, 0 plates held.\n")
+  expect result_paths().has("renamed/variants/WT/WT@p@A02.csv")
+}
+
+test "a footer doesn't confirm a backward plate" with scenarios {
+  form = each(
+    "well,reading\nWELL,VALUE\nCV%,OTHER\n",
+    "time,reading\n60,VALUE\n95% CI,OTHER\n",
+    "well,time,reading\nWELL,0,0\nWELL,60,VALUE\nCV%,,OTHER\n",
+    "reading,time\nVALUE,60\nOTHER,CV%\n",
+    "well,reading\nWELL,VALUE\nwell,600\nWELL,OTHER\n",
+  )
+  with_facing_controls(() => {
+    write_exports(backward_values, form)
+    expect_unread("A01")
+  })
+}
+
+test "a time with a unit or an exponent is no footer" with scenarios {
+  form = each("time,reading\n0 s,0\n60 s,VALUE\n", "time,reading\ns,AU\n0,0\n6E+01,VALUE\n")
+  with_facing_controls(() => {
+    write_exports(forward_values, form)
+    expect_confirmed()
+  })
+}
