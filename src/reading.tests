@@ -128,3 +128,58 @@ fn up_to_two<T: Copy>(items: [T]) -> List<List<T>> {
 
   lists
 }
+
+// What a line may have beside its reading. Those in one group have the same letters.
+const caption_groups: List<List<Text>> = [
+  ["0", "60", "-1.5", "6E+01", "6e1", "6.E-01", "00:01:00"],
+  ["0 s", "60s", "1.5 S", "6E+01 s"],
+  ["5 µs", "10 ΜS"],
+  ["1 SE", "2se"],
+  ["1 ES", "2es"],
+  ["1e", "2 E", "3e+"],
+  ["A01", "a1", " A 2"],
+  ["P1"],
+  ["P1E01", "P1-E02"],
+  ["CV%", "%CV", "c.v."],
+  ["95% CI"],
+  ["Ø", "ø"],
+  ["平均"],
+]
+
+// A table of three columns, whose readings count its lines and are in the column at `place`.
+fn captioned_table(captions: [Text], place: Int, has_units: Bool, separator: Str) -> Text {
+  var lines: List<(Text, Text, Text)> = [("what", "temperature", "reading")]
+  if has_units { lines.push(("min", "°C", "AU")) }
+  for at, caption in captions { lines.push((caption, "37{" C".repeat(at % 2)}", "{at + 1}")) }
+  lines
+    .map(((first, second, value)) => {
+      var row: List<Text> = [first, second]
+      row.insert(place, value)
+      row.join(separator)
+    })
+    .join("\n")
+}
+
+test "a table is read just if its lines have the same letters, wherever the odd one is" {
+  (place, separator, has_units) = (each(0..3), each(",", ";", "\t"), each(false, true))
+  for group in caption_groups {
+    for usual in group {
+      for odd in caption_groups.flat_map(others => others) {
+        for odd_at in 0..3 {
+          captions = List.filled_by(3, at => if at == odd_at { odd } else { usual })
+          text = captioned_table(captions, place, has_units, separator)
+          expected: Reading? = if group.has(odd) { 3 } else { none }
+          expect parse(text, "reading") == expected
+        }
+      }
+    }
+  }
+}
+
+test "a footer isn't read under a well's row that has no number, or in another encoding" {
+  missing = each("OVRFLW", "")
+  expect parse("well,reading\nA01,{missing}\nCV%,1.2\n", "reading") is none
+  expect parse("well,reading\nA01,{missing}\nA01,2\n", "reading") == 2
+  expect parse(concat(["reading;time\n2;60\n1,2;", [0xd8]]), "reading") is none
+  expect parse("reading;time\n0;0\n2;6,0E+01\n", "reading") == 2
+}
