@@ -21,6 +21,7 @@ None.
     and whose controls all worked, is held whatever I exclude.
 11. With `--plate`, no other plate's result is moved.
 12. `--plate` never moves a file to a name that it wouldn't get without the option.
+13. A footer whose letters differ from the rows' is never taken for a reading.
 
 After a `rename --plate`, rules 8 and 9 are about that plate's results, because of rule 11.
 
@@ -47,6 +48,9 @@ After a `rename --plate`, rules 8 and 9 are about that plate's results, because 
 - A result's table starts at the first line that names the column, and has to run unbroken to the end
   of the file. With a footer, a second table, or the column's name over two different columns, the
   file counts as unread.
+- Above the first row, a line in which no cell starts with a number is skipped as units. If its first
+  cell outside the reading's column is a well's name, as in `A01,OVRFLW`, the rows still need its letters.
+- In a result, the letters of any alphabet count, and so does a byte that isn't UTF-8.
 - If a well has several text files, those that give a reading have to agree.
 - A file from a well with no recorded sample keeps its name. So do links, and files that aren't
   named for a well, or whose plate's name is empty or starts with a dot. They're listed, and don't

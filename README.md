@@ -85,6 +85,11 @@ A reading comes from the well's .csv, .tsv or .txt file. That's either one numbe
 a column named `reading` (or as `--column` says), whose last row counts. Nothing may follow the table.
 Readings are rounded to six places.
 
+To tell a footer, take each row's first cell outside the reading's column. Unless those cells all have
+the same letters, in order and in any case, the file is unread. A number has no letters, even `6E+01`.
+So `0 s` goes with `60 s`, but `60` doesn't go with `95% CI`. Units above the first row are skipped.
+A footer that looks like one more row is taken for one, and so is a footer with no row above it.
+
 If a plate is held because it really did go in backward, write `backward` in its `loaded` column.
 The controls then have to confirm that, and the files get the names of the wells that were read.
 Nothing forces a plate past its controls.
@@ -177,8 +182,7 @@ Where those proofs stop, and there are only tests:
 - That valid records are accepted, and mistaken ones refused.
 - Listing the results, telling which are text, fetching one's bytes and finding the number in them,
   and passing on `--column`, `--min-ratio` and `--min-bright`. The proofs are about the files and
-  numbers that were found, so a misread number can still confirm a backward plate. Some footers are
-  misread today, as [REVIEWS.md](REVIEWS.md) shows.
+  numbers that were found, so a misread number can still confirm a backward plate.
 - Noticing a second read, a second link, a name that's too long or that two files need, or a file
   that's in the way.
 - That `rename` makes all of the plan's moves, that those are what `preview` showed, that `undo`

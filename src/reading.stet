@@ -1,5 +1,8 @@
 // Finds the number that the reader measured, in one well's file.
 import csv
+import unicode
+import ./numeral
+import ./plate { Well }
 
 pub type Reading = Decimal(6)
 
@@ -36,7 +39,7 @@ pub fn parse(contents: [u8], column: Str) -> Reading? {
 // Returns none unless the lines below the header are one table, which runs to the end of the file.
 fn last_value(header: [Text], below: [Str], separator: csv.Separator, column: Str) -> Text? {
   index = try place_of(header, column)
-  var last: List<Text>? = none, has_ended = false
+  var last: List<Text>? = none, letters: Text? = none, has_ended = false
   for line in below {
     if line.is_blank() {
       has_ended = true
@@ -45,12 +48,17 @@ fn last_value(header: [Text], below: [Str], separator: csv.Separator, column: St
 
     row = try cells(line, separator)
     if row.size != header.size { return none }
+    caption = row.get(if index == 0 { 1 } else { 0 }) else ""  // The reading may be the only cell.
     is_heading = not row.any(cell => starts_with_number(cell))
     if is_heading and last is none {
       // These are units, or else the real header, if the first was a line of the preamble.
       if row.any(cell => is_named(cell, column)) {
         if place_of(row, column) != index { return none }
         has_ended = false
+      } else if Well.parse(caption.trim()) is not none {
+        // This is a row with no number, as in A01,OVRFLW. A footer below it mustn't pass for the
+        // first.
+        letters = letters_of(caption)
       }
 
       continue
@@ -62,10 +70,34 @@ fn last_value(header: [Text], below: [Str], separator: csv.Separator, column: St
       and starts_with_number(above[0])
       and not starts_with_number(row[0])
     if has_ended or is_heading or is_footer { return none }
+    own_letters = letters_of(caption)
+    if letters is some(usual) and own_letters != usual { return none }
+    letters = own_letters
     last = row
   }
 
   (try last)[index]
+}
+
+// The cell's letters, in one case. A number has none, but the digits of P1E01 don't start a number.
+fn letters_of(cell: Str) -> Text {
+  var letters = "", rest = cell
+  while not rest.is_empty() {
+    start = unicode.split_prefix_where(rest, each => not is_letter_or_digit(each)).1
+    (word, after) = unicode.split_prefix_where(numeral.split(start).1, is_letter_or_digit)
+    for each in word.chars {
+      if not each.is_digit() { letters.push_char(unicode.fold_char(each)) }
+    }
+
+    rest = after
+  }
+
+  letters
+}
+
+// A byte in another encoding is decoded as U+FFFD, and may well have been a letter.
+fn is_letter_or_digit(character: Char) -> Bool {
+  character.is_digit() or unicode.is_letter(character) or character == '\u{fffd}'
 }
 
 fn is_named(cell: Str, column: Str) -> Bool { cell.trim().equals_no_case_ascii(column) }
