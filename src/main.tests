@@ -1707,3 +1707,34 @@ test "a time with a unit or an exponent is no footer" with scenarios {
     expect_confirmed()
   })
 }
+
+test "a preamble that lists the wavelengths in another order confirms no plate" with scenarios {
+  name = each("486", "OD486")
+  with_facing_controls(() => {
+    write_exports(backward_values, "Wavelengths,{name},390\nwell,390,{name}\nWELL,OTHER,VALUE\n")
+    expect_unread("A01", "--column {name}")
+
+    // Here the rows have the header's letters, so they aren't taken for its footer.
+    write_exports(backward_values, "Wavelengths,{name},390\nread,390,{name}\nread 1,OTHER,VALUE\n")
+    expect_unread("A01", "--column {name}")
+  })
+}
+
+test "a file that's cut off after its header doesn't read its wavelength" with scenarios {
+  with_facing_controls(() => {
+    write_exports(backward_values, "Wavelength,486\ntime,486\n60,VALUE\n")
+    for well in ["A03", "B03"] {
+      write_file("run/results/p/{well}.csv", "Wavelength,486\ntime,486\n")
+    }
+
+    expect_unread("A03", "--column 486")
+  })
+}
+
+test "a column may be named by its wavelength" with scenarios {
+  form = each("Wavelength,486\ntime,486\n60,VALUE\n", "time,486\n486,VALUE\n")
+  with_facing_controls(() => {
+    write_exports(forward_values, form)
+    expect_confirmed("--column 486")
+  })
+}
