@@ -183,3 +183,39 @@ test "a footer isn't read under a well's row that has no number, or in another e
   expect parse(concat(["reading;time\n2;60\n1,2;", [0xd8]]), "reading") is none
   expect parse("reading;time\n0;0\n2;6,0E+01\n", "reading") == 2
 }
+
+// A header of three columns, which has the wanted name at `place`.
+data Header { corner: Text, place: Int }
+
+fn Header.line(self, wanted: Str, other: Str) -> Text {
+  if @place == 1 { "{@corner},{wanted},{other}" } else { "{@corner},{other},{wanted}" }
+}
+
+test "whatever the columns are named and wherever a file ends, no header or other column is read" {
+  (name, other) = (each("486", "OD486", "486 nm"), each("390", "OD390"))
+  (separator, gap) = (each(",", ";", "\t"), each("\n", "\n\n"))
+  headers = ["time", "λ", "\"read\"", " t0", "", "#", "[s]"].flat_map(
+    corner => [1, 2].map(place => Header { corner, place })
+  )
+  for preamble in up_to_two(headers) {
+    for header in headers {
+      var text = (preamble + [header]).map(line => line.line(name, other)).join(gap)
+      expect parse(text.replace(",", separator), name) is none
+
+      // The row has its header's letters, so that the rule for footers plays no part.
+      row = Header { corner: "1 {header.corner.replace("\"", "")}", place: header.place }
+      text += "\n{row.line("2", "0.1")}"
+      expected: Reading? = if preamble.all(line => line.place == header.place) { 2 } else { none }
+      expect parse(text.replace(",", separator), name) == expected
+    }
+  }
+}
+
+test "a header that starts with a number isn't read when it's alone or repeated" {
+  expect parse(each("486\n", "486,time\n486,time", "390,486\n0.1,2\n390,486"), "486") is none
+}
+
+test "a row may hold the number that names the column" {
+  expect parse("time,486\n{each("60", "-5", ".5", "#1", "486")},486", "486") == 486
+  expect parse(each("well,486\nA01,2\nA01,486", "486,well\n486,A01", "486\n486"), "486") == 486
+}
