@@ -1,7 +1,13 @@
 # Notes
 
 ## Open questions about the spec
-None.
+- Should more lines count as headers than those that start with a letter? For rule 13's sake, some do.
+  With `--column 486`, so does a line whose first cell has only symbols, or only symbols before a letter
+  (`,486` and `#time,486`, but not `#1,486`). A file that's just `486` is unread, and so is one that ends
+  by repeating a header such as `390,486`. A true reading of exactly 486 in such a line is lost.
+- Should a table's only row be distrusted? Two cases still get past rule 13, since each looks just like a
+  good file: a cut-off second header that starts with a number (`486,nm / 486,time`), and a footer under
+  a row that looks like units (`sample,reading / WT,OVRFLW / CV%,1.2`).
 
 ## Rules that must always hold
 1. A file that bears a variant's name came from exactly one original sample, of that variant.
@@ -21,7 +27,7 @@ None.
     and whose controls all worked, is held whatever I exclude.
 11. With `--plate`, no other plate's result is moved.
 12. `--plate` never moves a file to a name that it wouldn't get without the option.
-13. A footer whose letters differ from the rows' is never taken for a reading.
+13. A header is never taken for a reading, nor is a footer whose letters differ from the rows'.
 
 After a `rename --plate`, rules 8 and 9 are about that plate's results, because of rule 11.
 

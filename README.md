@@ -90,6 +90,12 @@ the same letters, in order and in any case, the file is unread. A number has no 
 So `0 s` goes with `60 s`, but `60` doesn't go with `95% CI`. Units above the first row are skipped.
 A footer that looks like one more row is taken for one, and so is a footer with no row above it.
 
+Until the table has a row, a line that starts with a letter and names the column is another header,
+whether the name is `486` or `OD486`. So is one like `,486` or `#time,486`. If two headers have the
+name in different places, or no row follows them, the file is unread. So with `--column 486`, and with
+` / ` for a new line, `Wavelength,486 / time,486 / 60,2` reads 2, and so does `time,486 / 486,2`.
+A second header that starts with a number can be taken for a row.
+
 If a plate is held because it really did go in backward, write `backward` in its `loaded` column.
 The controls then have to confirm that, and the files get the names of the wells that were read.
 Nothing forces a plate past its controls.

@@ -21,7 +21,10 @@ pub fn is_text_extension(extension: Str) -> Bool {
 pub fn parse(contents: [u8], column: Str) -> Reading? {
   decoded = contents.utf8_lossy()  // A preamble such as "37 °C" may be in another encoding.
   lines = decoded.trim_prefix("\u{feff}").lines()
-  if lines.filter(line => not line.is_blank()) is [only] { return number(only) }
+  if lines.filter(line => not line.is_blank()) is [only] {
+    return if is_named(only, column) { none } else { number(only) }
+  }
+
   for at, line in lines {
     for separator in separators {
       header = cells(line, separator) else continue
@@ -40,6 +43,7 @@ pub fn parse(contents: [u8], column: Str) -> Reading? {
 fn last_value(header: [Text], below: [Str], separator: csv.Separator, column: Str) -> Text? {
   index = try place_of(header, column)
   var last: List<Text>? = none, letters: Text? = none, has_ended = false
+  var latest_header = copy header
   for line in below {
     if line.is_blank() {
       has_ended = true
@@ -48,19 +52,25 @@ fn last_value(header: [Text], below: [Str], separator: csv.Separator, column: St
 
     row = try cells(line, separator)
     if row.size != header.size { return none }
-    caption = row.get(if index == 0 { 1 } else { 0 }) else ""  // The reading may be the only cell.
     is_heading = not row.any(cell => starts_with_number(cell))
-    if is_heading and last is none {
-      // These are units, or else the real header, if the first was a line of the preamble.
-      if row.any(cell => is_named(cell, column)) {
-        if place_of(row, column) != index { return none }
-        has_ended = false
-      } else if Well.parse(caption.trim()) is not none {
-        // This is a row with no number, as in A01,OVRFLW. A footer below it mustn't pass for the
-        // first.
-        letters = letters_of(caption)
-      }
 
+    // A name such as 486 may be a reading too, so the line's start decides: "#time", but not "#1".
+    is_header = last is none
+      and row.any(cell => is_named(cell, column))
+      and (is_heading or not starts_with_number(skip_symbols(row[0])))
+    if is_header {
+      // All that's above it was a preamble.
+      if place_of(row, column) != index { return none }
+      latest_header = row
+      letters = none
+      has_ended = false
+      continue
+    }
+
+    caption = row.get(if index == 0 { 1 } else { 0 }) else ""  // The reading may be the only cell.
+    if is_heading and last is none {
+      // These are units, or else a row such as A01,OVRFLW, which a footer may follow.
+      if Well.parse(caption.trim()) is not none { letters = letters_of(caption) }
       continue
     }
 
@@ -76,6 +86,8 @@ fn last_value(header: [Text], below: [Str], separator: csv.Separator, column: St
     last = row
   }
 
+  // A header such as 390,486 passes for a row when it's repeated.
+  if header.size > 1 and last == latest_header { return none }
   (try last)[index]
 }
 
@@ -83,16 +95,20 @@ fn last_value(header: [Text], below: [Str], separator: csv.Separator, column: St
 fn letters_of(cell: Str) -> Text {
   var letters = "", rest = cell
   while not rest.is_empty() {
-    start = unicode.split_prefix_where(rest, each => not is_letter_or_digit(each)).1
-    (word, after) = unicode.split_prefix_where(numeral.split(start).1, is_letter_or_digit)
+    (_, after_number) = numeral.split(skip_symbols(rest))
+    (word, after_word) = unicode.split_prefix_where(after_number, is_letter_or_digit)
     for each in word.chars {
       if not each.is_digit() { letters.push_char(unicode.fold_char(each)) }
     }
 
-    rest = after
+    rest = after_word
   }
 
   letters
+}
+
+fn skip_symbols(text: Str) -> Str {
+  unicode.split_prefix_where(text, each => not is_letter_or_digit(each)).1
 }
 
 // A byte in another encoding is decoded as U+FFFD, and may well have been a letter.

@@ -37,6 +37,7 @@ test "a doubtful file has no reading" {
     "time,reading\n\nGain,50",
     "well,reading\nA01,1\n\nGain,50",
     "well,reading\nA01,1\nwell,temperature\nA01,37",
+    "Reading,top\n#1,reading\n1,2",
   )
   expect parse(text, "reading") is none
 }
@@ -218,4 +219,12 @@ test "a header that starts with a number isn't read when it's alone or repeated"
 test "a row may hold the number that names the column" {
   expect parse("time,486\n{each("60", "-5", ".5", "#1", "486")},486", "486") == 486
   expect parse(each("well,486\nA01,2\nA01,486", "486,well\n486,A01", "486\n486"), "486") == 486
+}
+
+test "a well's name in the preamble isn't a row" {
+  expect parse("Wavelength,486\nA01,WT\ntime,486\n60,2", "486") == 2
+}
+
+test "a second header isn't read when it's repeated, even if it has the rows' letters" {
+  expect parse("Wavelength,486\ncycle,486\ncycle 1,2\ncycle,486", "486") is none
 }
