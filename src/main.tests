@@ -1738,3 +1738,62 @@ test "a column may be named by its wavelength" with scenarios {
     expect_confirmed("--column 486")
   })
 }
+
+const copies_plates = "plate,wells,loaded\nlib,6,\np,6,\nq,6,\n"
+const library_layout = facing_layout.replace("\np,", "\nlib,")
+
+// Two copies of one library, both renamed. The controls of q are only 5 times apart.
+fn with_renamed_copies(scene: fn()) {
+  copies = no_transfers + "lib,all,p,all\nlib,all,q,all\n"
+  with_records(copies_plates, library_layout, copies, () => {
+    write_read("p", "A01=0.1 B01=0.1 A03=2 B03=2 A02=0.3 B02=0.4")
+    write_read("q", "A01=0.1 B01=0.1 A03=0.5 B03=0.5 A02=0.3 B02=0.4")
+    expect run_command("rename run").exit_code == 0
+    scene()
+  })
+}
+
+fn wrong_label(path: Str) -> Text { "{path} has a wrong label. Run rename without --plate" }
+
+test "another plate's wrong label stops --plate, until a plain rename mends it" with scenarios {
+  wild_type = "renamed/variants/WT/WT@q@A02.csv"
+  changes: List<(Text, Text, Text)> = [
+    ("layout", library_layout.replace("WT", "A12V"), wild_type),
+    ("excluded", "plate,wells,kind,reason\nlib,A2,liquid,no growth\n", wild_type),
+    ("plates", copies_plates.replace("q,6,", "q,6,backward"), "renamed/controls/blank@q@A01.csv"),
+  ]
+  (sheet, contents, path) = each(changes)
+  with_renamed_copies(() => {
+    write_file("run/{sheet}.csv", contents)
+    expect_refusal(wrong_label(path), "--plate p")
+    _ = run_command("rename run")
+    expect run_command("rename run --plate p").exit_code == 0
+  })
+}
+
+test "--plate doesn't check another plate's controls" with scenarios {
+  with_renamed_copies(() => {
+    write_exclusions("p,A2,reading,bubble\n")
+    expect run_command("rename run --plate p --min-ratio 10") == CommandResult {
+      stdout: """
+        renamed/controls/
+          blank@p@A01.csv (from lib A01)
+          bright@p@A03.csv (from lib A03)
+          blank@p@B01.csv (from lib B01)
+          bright@p@B03.csv (from lib B03)
+
+        renamed/excluded/
+          excluded@p@A02.csv <- renamed/variants/WT/WT@p@A02.csv (from lib A02; excluded: bubble)
+
+        renamed/variants/K9R/
+          K9R@p@B02.csv (from lib B02)
+
+        Plates:
+          p: confirmed as loaded forward
+
+        1 file renamed, 0 plates held.
+
+        """,
+    }
+  })
+}
