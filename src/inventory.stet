@@ -154,6 +154,10 @@ pub fn Inventory.of(files: [Text], others: [Text]) -> Inventory {
   Inventory { plates: plates.sorted_by(found => found.name[..]), strays: strays.sorted() }
 }
 
+pub spec fn Inventory.has(self, file: ResultFile) -> Bool {
+  any found in @plates { found.files.has(file) }
+}
+
 pub spec fn Inventory.has_only(self, plate_name: Str) -> Bool {
   (every found in @plates { found.name == plate_name })
     and every leftover in @leftovers { names.is_from(leftover.path, plate_name) }

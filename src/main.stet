@@ -3,6 +3,7 @@ import io
 import system
 import ./controls { Criteria }
 import ./experiment { Experiment }
+import ./inventory { Inventory, ResultFile }
 import ./names
 import ./orientation { MinBright, Ratio }
 import ./plan { Plan }
@@ -126,6 +127,15 @@ fn rename(folder: Path, options: Options) -> Answer {
   claim before Experiment.apply(_, _, moves) {
     last make_plan(_, run, _, _) returned planned
       and every entry in planned.plates { plan.moves_wrong_labels(run, entry.found, moves) }
+  }
+
+  // Nor is any other that was found on the disk, whatever the plan leaves out.
+  claim before Experiment.apply(_, leftovers, moves) {
+    last Experiment.records returned run
+      and last Inventory.of returned listed
+      and every file: ResultFile {
+        if listed.has(file) { plan.leaves_no_wrong_label(run, file, leftovers, moves) }
+      }
   }
 
   opened = Experiment.open_to_edit(folder)

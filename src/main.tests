@@ -979,6 +979,13 @@ fn files_after_second_reads(
   files
 }
 
+fn wrongly_labeled(lab: Lab) -> List<Text> {
+  true_paths = lab.true_paths()
+  result_paths()
+    .filter(path => not path.starts_with("results/") and not path.starts_with("renamed/held/held@"))
+    .filter(path => not true_paths.has(path))
+}
+
 test "after a rename, every label is true, and a second read has only the wrong ones held"
     with scenarios {
   set_time_limit(120s)
@@ -995,12 +1002,7 @@ test "after a rename, every label is true, and a second read has only the wrong 
       before = results_on_disk()
       shown = run_command("preview run {lab.options()}").stdout
       expect run_command("rename run {lab.options()}").exit_code <= 1
-      true_paths = lab.true_paths()
-      labeled = result_paths().filter(path => {
-        not path.starts_with("results/") and not path.starts_with("renamed/held/held@")
-      })
-
-      expect labeled.filter(path => not true_paths.has(path)) == []
+      expect wrongly_labeled(lab) == []
       after = results_on_disk()
       expect after == files_after_second_reads(lab, read_twice, before)
       expect after == follow_preview(shown, before)
@@ -1581,9 +1583,25 @@ fn shares_variant_folder(files: Map<Text, Text>) -> Bool {
     .any((_, paths) => Set.of(paths.map(path => origin_at(path).plate)).size > 1)
 }
 
-fn has_folder_in_two_cases(files: Map<Text, Text>) -> Bool {
-  folders = Set.of(files.map((path, _) => names.parent_of(path)))
-  Set.of(folders.map(folder => folder.lower_ascii())).size < folders.size
+// Moves the other plates' wrongly labeled results to the held folder. Until the last has gone,
+// --plate has to refuse, and name one of them.
+fn expect_refusals_until_held(lab: Lab, plate_name: Str, edit rng: random.Rng) {
+  var wrong = wrongly_labeled(lab).filter(path => origin_at(path).plate != plate_name)
+  rng.shuffle(edit wrong)
+  for at, path in wrong {
+    before = results_on_disk()
+    if at == 0 or at == wrong.size - 1 {
+      for command in ["preview", "rename"] {
+        refused = run_command("{command} run {lab.options()} --plate {plate_name}")
+        expect wrong[at..].any(named => refused == failure(wrong_label(named)))
+        expect results_on_disk() == before
+      }
+    }
+
+    origin = origin_at(path)
+    remove_file("run/{path}")
+    write_file("run/renamed/held/held@{origin.plate}@{origin.file}", before[path])
+  }
 }
 
 test "on generated experiments, --plate gives its plate the usual names, and moves no other"
@@ -1606,19 +1624,18 @@ test "on generated experiments, --plate gives its plate the usual names, and mov
     for correction in model.Correction.all {
       lab.correct(edit rng, correction)
       write_records(lab)
+      paths = result_paths()
+      name = origin_at(paths[rng.below(paths.size)]).plate
+      expect_refusals_until_held(lab, name, edit rng)
       before = results_on_disk()
-      name = origin_at(before.keys()[rng.below(before.size)]).plate
       expected = change_one_plate(name, before, files_after_second_reads(lab, read_twice, before))
       is_held = read_twice.has(name) or lab.held_names().has(name)
 
       shown = run_command("preview run {lab.options()} --plate {name}")
       expect run_command("rename run {lab.options()} --plate {name}").exit_code == shown.exit_code
       expect results_on_disk() == follow_preview(shown.stdout, before)
-      if ignores_case and has_folder_in_two_cases(expected) {
-        expect shown.exit_code == 2 and results_on_disk() == before
-      } else {
-        expect shown.exit_code == (if is_held { 1 } else { 0 }) and results_on_disk() == expected
-      }
+      expect shown.exit_code == (if is_held { 1 } else { 0 }) and results_on_disk() == expected
+      expect wrongly_labeled(lab) == []
     }
 
     for name in Set.of(result_paths().map(path => origin_at(path).plate)) {

@@ -75,6 +75,22 @@ pub spec fn moves_wrong_labels(run: Records, found: PlateFiles, moves: [Move]) -
   every file in found.files { is_supported(run, file.path) or is_moved(file, moves) }
 }
 
+// A file in the held folder has no label, whatever its name.
+pub spec fn has_wrong_label(run: Records, file: ResultFile) -> Bool {
+  not is_supported(run, file.path) and not file.path.starts_with("renamed/held/")
+}
+
+pub spec fn leaves_no_wrong_label(
+  run: Records,
+  file: ResultFile,
+  leftovers: [Leftover],
+  moves: [Move],
+) -> Bool {
+  if has_wrong_label(run, file) {
+    is_moved(file, moves) or any leftover in leftovers { leftover.path == file.path }
+  }
+}
+
 // Whether each file has one placement, with its well's label.
 spec fn places_all(run: Records, found: PlateFiles, placed: [Placement]) -> Bool {
   placed.size == found.files.size and every at, file in found.files {
