@@ -29,7 +29,7 @@
 12. `--plate` never moves a file to a name that it wouldn't get without the option.
 13. A header is never taken for a reading, nor is a footer whose letters differ from the rows'.
 
-After a `rename --plate`, rules 8 and 9 are about that plate's results, because of rule 11.
+Rules 8 and 9 are about every plate's results, with or without `--plate`.
 
 ## Other rules that a user would notice
 - A sample is one starting well. So two wells of one variant that are pooled make a mixture, and so do
@@ -91,8 +91,10 @@ After a `rename --plate`, rules 8 and 9 are about that plate's results, because 
   It isn't called "turned 180 degrees".
 - With `--plate`, another plate's files aren't opened, its extra hard links aren't listed or dropped,
   and a name that only its moves need stops nothing. Empty folders in renamed/ are still removed.
-- With `--plate`, any file can still be in the way, even one that isn't listed. So on a disk that
-  ignores case, a folder WT that has another plate's results only becomes wt without the option.
-- A mistake in the records is reported ahead of a plate with no results. With no results/ folder and
-  nothing renamed, `--plate` also says that the plate has no results.
+- With `--plate`, any file can still be in the way, even one that isn't listed.
+- Another plate's wrong label stops `--plate` even if only its case is wrong, or it's on an extra hard
+  link, or that plate isn't in plates.csv. A file in renamed/held/ never does, whatever its name.
+- A mistake in the records is reported first, then a plate with no results, then another plate's wrong
+  label, and then a file that's in the way. With no results/ folder and nothing renamed, `--plate` also
+  says that the plate has no results.
 - If `--plate` is given twice, the last one counts, as with any option.

@@ -34,8 +34,13 @@ The command moves, lists and counts just that plate's results, wherever they are
 The name has to match exactly, even in its case. If no result is from that plate, the command exits
 with 2. A mistake anywhere in the records still stops `preview` and `rename`.
 
-The other plates keep their names, even wrong ones. So after a correction or an exclusion that
-touches several plates, run `rename` without the option.
+If another plate's result has a label that the records don't support, as after a correction or an
+exclusion, `preview` and `rename` print no listing, move nothing and exit with 2:
+
+    wellname: renamed/variants/WT/WT@q@A02.csv has a wrong label. Run rename without --plate
+
+That goes by the records alone, since the other plates' controls may need other options. A name in
+renamed/excluded/ is a label too, but a file in results/ or renamed/held/ has none. `undo` checks no labels.
 
 ## An experiment's folder
 
@@ -174,7 +179,8 @@ Proved:
   a correction or an exclusion. It also plans to label each file of a confirmed plate that has a
   recorded sample, and to take all labels off a held plate, unless that was read twice.
 - **One plate.** With `--plate`, the plan covers only that plate. No other plate's result is moved or
-  loses a name, even a wrong one. The option never gives a result a different label.
+  loses a name, and `rename` changes nothing unless the records support all the other plates' labels.
+  The option never gives a result a different label.
 - **Files.** No command writes a file or asks the disk to replace one, and `preview` changes nothing.
   Apart from empty folders, a name is only removed in favor of another with the same plate and
   reader's name. That the two are one file is checked on every removal.
@@ -195,7 +201,7 @@ Where those proofs stop, and there are only tests:
   restores every file, and all that's printed, including by `trace`. That covers which exclusions are
   given, the count of excluded controls, and the reason for a hold.
 - That `--plate` holds the same plates as a run without it, and leaves that plate's files in the same
-  places.
+  places, and that another plate's right label never stops it.
 - That a right label on a plate that was read twice stays.
 - That a kill, a power cut, a failing disk or a second run at the same time loses nothing.
 

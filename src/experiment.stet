@@ -1,6 +1,6 @@
 // An experiment's folder on disk. No other module touches files.
 import io
-import ./inventory { Inventory, Leftover, Move }
+import ./inventory { Inventory, Leftover, Move, ResultFile }
 import ./names { parent_of }
 import ./records { Records }
 
@@ -39,6 +39,11 @@ pub fn Experiment.exists(self, path: Str) -> Bool { @folder.exists(path) }
 // With no `plate_name`, it has every plate.
 pub fn Experiment.inventory(self, plate_name: Text?) -> Inventory {
   claim if succeeds and plate_name is some(name) { result.has_only(name) }
+  claim if succeeds {
+    last Inventory.of returned whole and every file: ResultFile {
+      if whole.has(file) { result.accounts_for(file) }
+    }
+  }
 
   listed = @entries_below(names.results_folder) + @entries_below(names.renamed_folder)
   entries = listed.filter(entry => not is_hidden(entry.name))

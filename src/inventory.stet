@@ -108,7 +108,9 @@ pub data Inventory {
   folders: List<Text> = [],
   hidden: List<Text> = [],
   leftovers: List<Leftover> = [],
-  bystanders: List<Text> = [],  // the files that `narrow` left out, which can still be in the way
+  // What `narrow` left out, which can still be in the way.
+  other_plates: List<PlateFiles> = [],
+  other_strays: List<Text> = [],
 }
 
 // `others` are links and the like, which are never results.
@@ -158,6 +160,12 @@ pub spec fn Inventory.has(self, file: ResultFile) -> Bool {
   any found in @plates { found.files.has(file) }
 }
 
+pub spec fn Inventory.accounts_for(self, file: ResultFile) -> Bool {
+  @has(file)
+    or (any found in @other_plates { found.files.has(file) })
+    or any leftover in @leftovers { leftover.path == file.path }
+}
+
 pub spec fn Inventory.has_only(self, plate_name: Str) -> Bool {
   (every found in @plates { found.name == plate_name })
     and every leftover in @leftovers { names.is_from(leftover.path, plate_name) }
@@ -178,13 +186,19 @@ pub fn Inventory.narrow(edit self, plate_name: Str) {
     @plates == (old @plates).filter(found => found.name == plate_name)
   }
 
+  claim every file: ResultFile {
+    if (old self).accounts_for(file) { @accounts_for(file) }
+  }
+
   if not @plates.any(found => found.name == plate_name) { fail NoResults { plate: plate_name } }
   folder = "{names.results_folder}/{plate_name}/"
-  @bystanders += @strays.filter(path => not path.starts_with(folder))
-  @bystanders += paths_of(@plates.filter(found => found.name != plate_name))
+  @other_strays += @strays.filter(path => not path.starts_with(folder))
+  @other_plates += @plates.filter(found => found.name != plate_name)
   @strays.retain(path => path.starts_with(folder))
   @plates.retain(found => found.name == plate_name)
 }
+
+fn Inventory.bystanders(self) -> List<Text> { @other_strays + paths_of(@other_plates) }
 
 fn paths_of(plates: [PlateFiles]) -> List<Text> {
   plates.flat_map(found => found.files.map(file => file.path))
@@ -196,11 +210,25 @@ pub fn Inventory.separate_leftovers<E>(edit self, is_one_file: fn(Str, Str) -> B
     if (old self).has_only(name) { @has_only(name) }
   }
 
+  claim every file: ResultFile {
+    if (old self).accounts_for(file) { @accounts_for(file) }
+  }
+
   for edit found in @plates {
+    invariant every file: ResultFile {
+      if (old self).accounts_for(file) { @accounts_for(file) }
+    }
+
     var kept_paths = Map<Text, List<Text>>(), files = List<ResultFile>()
+    spec earlier = @leftovers
 
     // Backward, so that the reader's own name is the one that's kept.
-    for file in reverse found.files {
+    for at, file in reverse found.files {
+      invariant every leftover in earlier { @leftovers.has(leftover) }
+      invariant every seen in found.files[at..] {
+        files.has(seen) or any leftover in @leftovers { leftover.path == seen.path }
+      }
+
       invariant every name, paths in kept_paths {
         every path in paths {
           names.origin_of(path) is some(origin)
@@ -265,7 +293,7 @@ fn check_names<E>(moves: [Move], exists: fn(Str) -> Bool fails E) {
 // `exists` asks the disk, which may take a name in another case for the same one.
 pub fn Inventory.check_room<E>(self, moves: [Move], exists: fn(Str) -> Bool fails E) {
   check_names(moves, path => exists(path))
-  staying = Set.of(@strays + @bystanders)
+  staying = Set.of(@strays + @bystanders())
   folders = Set.of(@folders)
   folders_by_key = Map.of(@folders, folder => (unicode.name_key(folder), folder))
   holders = @holders_by_key(moves)
@@ -290,7 +318,7 @@ pub fn Inventory.check_room<E>(self, moves: [Move], exists: fn(Str) -> Bool fail
 fn Inventory.holders_by_key(self, moves: [Move]) -> Map<Text, Text> {
   moved = Set.of(moves.map(move => move.from))
   var holders = Map<Text, Text>()
-  for path in @strays + @hidden + @bystanders + paths_of(@plates) {
+  for path in @strays + @hidden + @bystanders() + paths_of(@plates) {
     if not path.starts_with(names.renamed_folder) {
       holders[unicode.name_key(path)] = path
     } else if not moved.has(path) or folder_key(path) == names.held_folder {

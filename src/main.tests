@@ -700,13 +700,14 @@ test "a file or a folder that's in the way stops the preview and the rename alik
 test "on a disk that ignores case, a name in another case is in the way too" with scenarios {
   (command, obstacle, layout_text, moved) = each(
     ("undo", "results/ASSAY/B01.csv", layout, renamed_paths[3]),
+    ("undo --plate assay", "results/ASSAY/B01.csv", layout, renamed_paths[3]),
     ("rename", "renamed/variants/k9r", layout.replace("WT", "K9R"), renamed_paths[4]),
     ("rename", "renamed/variants/WT/.DS_Store", layout.replace("WT", "wt"), renamed_paths[4]),
   )
   with_experiment(() => {
     main_host().edit_disk(disk => { disk.ignores_case = true })
     _ = run_command("rename run")
-    if command == "undo" { remove_plate_folder() }
+    if command.starts_with("undo") { remove_plate_folder() }
     write_file("run/{obstacle}", "9")
     write_file("run/layout.csv", layout_text)
     before = result_paths()
@@ -1482,14 +1483,8 @@ test "--plate puts no file in a folder that another plate keeps in the wrong cas
     main_host().edit_disk(disk => { disk.ignores_case = ignores_case })
     _ = run_command("rename run --plate p2")
     write_file("run/layout.csv", screen_layout.replace("WT", "wt"))
-    other = "renamed/variants/WT/WT@p2@A02.csv"
-    if ignores_case {
-      expect_refusal("results/p/A02.csv can't be renamed, since {other} is in the way", "--plate p")
-      _ = run_command("rename run")
-    } else {
-      expect run_command("rename run --plate p").exit_code == 0 and result_paths().has(other)
-    }
-
+    expect_refusal(wrong_label("renamed/variants/WT/WT@p2@A02.csv"), "--plate p")
+    _ = run_command("rename run")
     expect result_paths().has("renamed/variants/wt/wt@p@A02.csv")
   })
 }
@@ -1547,9 +1542,12 @@ test "with --plate, a second read holds only its own plate" with scenarios {
     before = results_on_disk()
     expect run_command("{command} run --plate p2").exit_code == 1 and results_on_disk() == before
     write_file("run/layout.csv", screen_layout.replace("WT", "G7S"))
+    wrong = "renamed/variants/WT/WT@p2@A02.csv"
+    expect_refusal(wrong_label(wrong), "--plate p")
+    if command == "rename" { expect run_command("rename run").exit_code == 1 }
     expect run_command("{command} run --plate p").exit_code == 0
-    expect result_paths().filter(path => path.contains("WT"))
-      == ["renamed/variants/WT/WT@p2@A02.csv"]
+    expect result_paths().filter(path => path.contains("WT") or path.contains("held"))
+      == [if command == "rename" { "renamed/held/held@p2@A02.csv" } else { wrong }]
   })
 }
 
@@ -1812,5 +1810,38 @@ test "--plate doesn't check another plate's controls" with scenarios {
 
         """,
     }
+  })
+}
+
+test "any label that the records don't give another plate's well stops --plate" with scenarios {
+  path = each(
+    "renamed/excluded/excluded@q@A02.png",
+    "renamed/mixtures/mixture@q@A02.png",
+    "renamed/variants/K9R/WT@q@A02.png",
+    "renamed/variants/WT/WT@q@C02.csv",
+    "renamed/variants/WT/WT@unlisted@A02.csv",
+    "renamed/held-over/held@q@A02.png",
+  )
+  with_renamed_copies(() => {
+    write_file("run/{path}", "1")
+    expect_refusal(wrong_label(path), "--plate p {each("", "--min-ratio 100")}")
+    expect_refusal("there are no results for plate lib", "--plate lib")
+    expect run_command("undo run --plate p").exit_code == 0 and result_paths().has(path)
+    write_exclusions("q,A2,reading,\n")
+    expect_refusal("excluded.csv, line 2: an exclusion needs a reason", "--plate p")
+  })
+}
+
+test "another plate's file in results/ or renamed/held/ stops nothing" with scenarios {
+  path = each(
+    "results/q/A02.csv",
+    "results/unlisted/A02.csv",
+    "renamed/held/held@unlisted@A02.csv",
+    "renamed/held/K9R@q@A02.csv",
+  )
+  with_renamed_copies(() => {
+    write_file("run/{path}", "1")
+    before = results_on_disk()
+    expect run_command("rename run --plate p").exit_code == 0 and results_on_disk() == before
   })
 }

@@ -107,6 +107,29 @@ pub spec fn was_confirmed(run: Records, found: PlateFiles, criteria: Criteria) -
   }
 }
 
+pub data WrongLabel { path: Text }
+
+pub WrongLabel is Shown {
+  fn text(self) -> Text { "{@path} has a wrong label. Run rename without --plate" }
+}
+
+// No plan moves these plates' files, so a wrong label among them would stay.
+fn check_other_plates(run: Records, others: [PlateFiles]) {
+  claim if succeeds {
+    every found in others {
+      every file in found.files { not has_wrong_label(run, file) }
+    }
+  }
+
+  for found in others {
+    for file in found.files {
+      if is_mislabeled(run, file) and not file.path.starts_with("{names.held_folder}/") {
+        fail WrongLabel { path: file.path }
+      }
+    }
+  }
+}
+
 // `read_file` returns the contents of the file at a path.
 pub fn make<E>(
   run: Records,
@@ -137,6 +160,13 @@ pub fn make<E>(
     every planned in result.plates { planned.leaves_only_supported(run) }
   }
 
+  claim if succeeds {
+    result.leftovers == files.leftovers and every found in files.other_plates {
+      every file in found.files { not has_wrong_label(run, file) }
+    }
+  }
+
+  check_other_plates(run, files.other_plates)
   var plates = List<PlatePlan>()
   for found in files.plates {
     outcome = for_plate(run, found, criteria, read_file)

@@ -50,6 +50,11 @@ for command in rename undo; do
   test -e demo/renamed/variants/A12V/A12V@assay1@C01.csv
 done
 
+# But it stops at a link that has a wrong label.
+ln demo/results/assay1/C01.csv demo/renamed/mixtures/mixture@assay1@C01.csv
+expect_exit 2 rename demo --plate assay2
+expect_text err 'renamed/mixtures/mixture@assay1@C01.csv has a wrong label'
+
 expect_exit 0 undo demo
 diff -r "$example/results" demo/results
 test ! -e demo/renamed
