@@ -1845,3 +1845,19 @@ test "another plate's file in results/ or renamed/held/ stops nothing" with scen
     expect run_command("rename run --plate p").exit_code == 0 and results_on_disk() == before
   })
 }
+
+// Only these transfers could have put anything in the well A2.
+fn with_empty_well(logged: Str, scene: fn()) {
+  with_records("plate,wells\np,6\n", facing_layout.replace("p,A2,variant,WT\n", ""), logged, () => {
+    write_exports(forward_values, "VALUE\n")
+    scene()
+  })
+}
+
+test "a column of volumes under another name is refused" with scenarios {
+  with_empty_well("from_plate,from_wells,to_plate,to_wells,Volume (µl)\np,B2,p,A2,0\n", () => {
+    message = "transfers.csv, line 1: the column of volumes has to be named volume"
+    expect_refusal(message)
+    expect run_command("trace run p A2") == failure(message)
+  })
+}
