@@ -126,6 +126,27 @@ test "no volume changes whether the records are accepted" (drawn: List<(u8, u8, 
   expect verdict_on(logged) == verdict_on(plain)
 }
 
+test "a column whose name has volume in it is obeyed or refused, and never ignored" {
+  (prefix, suffix) = (each("", " ", "Actual ", "sub", "µl_"), each("", " ", "s", " (µl)", "_nL"))
+  name = prefix + each("volume", "Volume", "VOLUME") + suffix
+  logged = "{name},{transfers}{each("", "0,lib,A1,assay,A1\n")}".replace(",", each(",", ";"))
+  if prefix.is_blank() and suffix.is_blank() {
+    expect Records.parse(plates, layout, logged).bench.transfers.is_empty()
+  } else {
+    expect Records.parse(plates, layout, logged) fails Mistake {
+      file: "transfers.csv",
+      line: 1,
+      message: "the column of volumes has to be named volume",
+    }
+  }
+}
+
+test "beside a volume column, or in another sheet, such a column is ignored" {
+  logged = "Volume left,Volume,{transfers}50,0,lib,A1,assay,A1\n0,5,lib,A1,assay,A2\n"
+  records = Records.parse("plate,wells,Well volume\nlib,96,300\nassay,384,80\n", layout, logged)
+  expect records.bench.transfers.map(transfer => transfer.to) == [spot("assay", "A2")]
+}
+
 test "mistakes in the exclusions" {
   (row, message) = each(
     ("lob,A1,liquid,x", "plate \"lob\" isn't in plates.csv"),
