@@ -52,6 +52,9 @@ renamed/excluded/ is a label too, but a file in results/ or renamed/held/ has no
 | excluded.csv | plate, wells, kind, reason | Optional. See [Excluding bad wells](#excluding-bad-wells). |
 | results/PLATE/WELL.csv | | One read of each plate, with a file for each well. Other extensions, such as .png, are renamed too. |
 
+If transfers.csv has no `volume` column, but has one whose name contains `volume` in any case, such as
+`Volume (µl)`, that's a mistake in the records. Beside a `volume` column, such columns are ignored.
+
 Wells are written as `B3`, `A1:H1`, `all`, or `quadrant A1` (or `A2`, `B1`, `B2`), which is every
 second row and column from that well. A transfer joins two regions of one shape, or fills a region
 from one well. So these rows interleave four 96-well plates into one of 384:

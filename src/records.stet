@@ -4,7 +4,7 @@ import ./exclusion { Exclusion, Kind }
 import ./names
 import ./plate { Format, Spot, Well }
 import ./region { Region }
-import ./sheet { Row }
+import ./sheet { Mistake, Row }
 import ./tracing { Bench, Transfer }
 import ./volume
 
@@ -94,6 +94,7 @@ pub fn Records.parse(
   bad_readings = exclusion.first_rows(exclusions, :reading)
   bench = Bench.new(Set.of(layout.samples.keys()), layout.reagents, bad_origins)
   var records = Records { plates, samples: layout.samples, bench, exclusions, bad_readings }
+  check_volume_column(sheet.columns(transfers_file, transfers_text, transfer_columns))
   rows = sheet.rows(transfers_file, transfers_text, transfer_columns)
   var missed = Set<Spot>()
   spec start = records
@@ -330,6 +331,15 @@ fn parse_exclusion(row: Row, plates: Map<Text, Plate>) -> Exclusion {
 
 // A dispenser logs a transfer that failed with a volume of zero.
 fn moves_nothing(row: Row) -> Bool { volume.is_zero(row.cell("volume")) }
+
+// Under a name such as "Volume (µl)" the volumes would be ignored, and failed transfers would
+// count.
+fn check_volume_column(columns: [Text]) {
+  if not columns.has("volume") and columns.any(name => name.contains("volume")) {
+    message = "the column of volumes has to be named volume"
+    fail Mistake { file: transfers_file, line: 1, message }
+  }
+}
 
 // `missed` has the wells that would have had liquid from a transfer that failed, directly or not,
 // and gains this row's. They don't count as empty, so a failure doesn't make a mistake of later
