@@ -1861,3 +1861,36 @@ test "a column of volumes under another name is refused" with scenarios {
     expect run_command("trace run p A2") == failure(message)
   })
 }
+
+test "a volume of 0EU gives an empty well no name" with scenarios {
+  logged = """
+    from_plate,from_wells,to_plate,to_wells,volume,Volume left
+    p,B2,p,A2,0EU,50
+    p,B2,p,A2,0eq,50
+    p,B2,p,A2,0.00E+00,50
+
+    """
+  with_empty_well(logged, () => {
+    expect run_command("rename run") == CommandResult {
+      stdout: """
+        renamed/controls/
+          blank@p@A01.csv <- results/p/A01.csv (from p A01)
+          bright@p@A03.csv <- results/p/A03.csv (from p A03)
+          blank@p@B01.csv <- results/p/B01.csv (from p B01)
+          bright@p@B03.csv <- results/p/B03.csv (from p B03)
+
+        renamed/variants/K9R/
+          K9R@p@B02.csv <- results/p/B02.csv (from p B02)
+
+        Not labeled:
+          results/p/A02.csv (no recorded sample)
+
+        Plates:
+          p: confirmed as loaded forward
+
+        5 files renamed, 0 plates held.
+
+        """,
+    }
+  })
+}
