@@ -28,6 +28,7 @@
 11. With `--plate`, no other plate's result is moved.
 12. `--plate` never moves a file to a name that it wouldn't get without the option.
 13. A header is never taken for a reading, nor is a footer whose letters differ from the rows'.
+14. A row whose volume is zero moves nothing, whatever letter its unit starts with.
 
 Rules 8 and 9 are about every plate's results, with or without `--plate`.
 

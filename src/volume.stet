@@ -1,15 +1,14 @@
 // Reads the volume that a dispenser logged for a transfer.
 import unicode
+import ./numeral
 
 // Reading one never rounds, so no small volume is taken for zero.
 type Amount = Decimal(0)
 
-const numerals = ascii_set("0123456789+-.,eE")
-
 // Whether the cell is the number zero, with a decimal point or comma, and perhaps a unit.
 pub fn is_zero(cell: Str) -> Bool {
-  end = cell.bytes.skip(0, numerals)
-  Amount.read(cell[..end].replace(",", ".")) == 0 and is_unit_or_empty(unicode.trim(cell[end..]))
+  (number, rest) = numeral.split(cell)
+  Amount.read(number.replace(",", ".")) == 0 and is_unit_or_empty(unicode.trim(rest))
 }
 
 // A unit is one word, which starts with a letter and has no digits.
