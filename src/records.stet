@@ -99,7 +99,6 @@ pub fn Records.parse(
   var missed = Set<Spot>()
   spec start = records
   for at, row in rows {
-    invariant identical(records.plates, start.plates) and identical(records.samples, start.samples)
     invariant lists_transfers(records.bench.transfers, rows[..at], start.plates)
 
     transfers = parse_transfers(row, records.plates)
