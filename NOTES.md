@@ -36,8 +36,8 @@ Rules 8 and 9 are about every plate's results, with or without `--plate`.
 - A sample is one starting well. So two wells of one variant that are pooled make a mixture, and so do
   a sample and a control. Reagents don't count.
 - Every size of plate has quadrants. Those of a 6-well or 12-well plate differ in shape.
-- A transfer adds to its target and never empties its source. A volume matters only if it's zero, and
-  other extra columns are ignored.
+- A transfer adds to its target and never empties its source. A volume matters only if it's zero. Other
+  extra columns are ignored, apart from a misnamed column of volumes.
 - A zero volume may have a sign or an exponent, as in `0.00E+00`. Its unit is any one word that starts
   with a letter and has no digits. So `0 µl (failed)` and `0-5` are transfers.
 - The layout is in place before the first transfer. A well that it doesn't list starts empty.

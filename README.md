@@ -179,8 +179,9 @@ Proved:
   in the other way from its record is held if its real controls all meet the ratio. So raising
   `--min-ratio` past what your controls reach loses this promise.
 - **The plan.** `rename` plans a move for each result whose label the records don't support, as after
-  a correction or an exclusion. It also plans to label each file of a confirmed plate that has a
-  recorded sample, and to take all labels off a held plate, unless that was read twice.
+  a correction or an exclusion, or else it moves nothing. That covers every plate, even with `--plate`.
+  It also plans to label each file of a confirmed plate that has a recorded sample, and to take all
+  labels off a held plate, unless that was read twice.
 - **One plate.** With `--plate`, the plan covers only that plate. No other plate's result is moved or
   loses a name, and `rename` changes nothing unless the records support all the other plates' labels.
   The option never gives a result a different label.
@@ -197,7 +198,8 @@ Where those proofs stop, and there are only tests:
 - That valid records are accepted, and mistaken ones refused.
 - Listing the results, telling which are text, fetching one's bytes and finding the number in them,
   and passing on `--column`, `--min-ratio` and `--min-bright`. The proofs are about the files and
-  numbers that were found, so a misread number can still confirm a backward plate.
+  numbers that were found, so a misread number can still confirm a backward plate. The rules for
+  headers and footers are only tested.
 - Noticing a second read, a second link, a name that's too long or that two files need, or a file
   that's in the way.
 - That `rename` makes all of the plan's moves, that those are what `preview` showed, that `undo`

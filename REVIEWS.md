@@ -1,5 +1,8 @@
 # Reviews
 
+The three bugs below have since been fixed. So have the first review's question 1, and the header
+`Volume (µl)` in its question 2. The owner chose to leave what the other questions describe.
+
 ## 2027-01-08, at c516560
 
 One bug was found. It's older than `--plate`, in which none was.
