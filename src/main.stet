@@ -200,7 +200,7 @@ fn perform(command: Command) -> Answer {
   }
 }
 
-fn main() -> u8 {
+pub fn main() -> u8 {
   command = cli.read<Command>("wellname") catch e { return cli.report(e) }
   {
     answer = perform(command)

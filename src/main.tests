@@ -5,6 +5,10 @@ import server/scenarios {
 }
 import ./model { Lab }
 import ./names
+import ./scenes/helpers {
+  expect_refusal, failure, follow_preview, no_transfers, origin_at, result_paths, results_on_disk,
+  traced_exclusions, with_records, write_exclusions, write_read, wrong_label,
+}
 
 const plates = "plate,wells\nlib,6\nassay,6\n"
 
@@ -35,10 +39,6 @@ fn with_experiment(scene: fn()) {
   ]
 
   scenarios.run(main, autostart: false, files: files, scene)
-}
-
-fn failure(message: Str) -> CommandResult {
-  CommandResult { exit_code: 2, stderr: "wellname: {message}\n" }
 }
 
 test "trace shows a well's samples and the transfers that brought them" with scenarios {
@@ -132,15 +132,6 @@ test "preview says why a plate is held, and exits with 1" with scenarios {
     expect_held("", "It isn't in plates.csv.")
     expect run_command("preview run --min-ratio 1").exit_code == 2
   })
-}
-
-// Every result's path, below the experiment's folder.
-fn result_paths() -> List<Text> {
-  paths = main_host().edit_disk(disk => disk.files.keys())
-  paths
-    .filter_map(path => Text(try path.strip_prefix("run/")))
-    .filter(path => path.has('/'))
-    .sorted()
 }
 
 const renamed_paths: List<Text> = [
@@ -255,26 +246,6 @@ test "another number in the files doesn't confirm a reversed plate" with scenari
 
     expect_held("", "There's no clear reading for the control at A01.")
   })
-}
-
-const no_transfers = "from_plate,from_wells,to_plate,to_wells\n"
-
-fn with_records(plates_text: Str, layout_text: Str, transfers_text: Str, scene: fn()) {
-  files: [(Str, [u8])] = [
-    ("run/plates.csv", plates_text),
-    ("run/layout.csv", layout_text),
-    ("run/transfers.csv", transfers_text),
-  ]
-
-  scenarios.run(main, autostart: false, files: files, scene)
-}
-
-// Takes readings such as "A01=0.05 A02=1".
-fn write_read(plate_name: Str, readings: Str) {
-  for word in readings.words() {
-    (well, some(value)) = word.cut('=') else panic("{word} has no reading")
-    write_file("run/results/{plate_name}/{well}.csv", "{value}\n")
-  }
 }
 
 const paired_layout = """
@@ -518,6 +489,7 @@ fn with_corrected_plate(b01_path: Str, scene: fn()) {
 }
 
 const wrong_path = "renamed/variants/G7S/G7S@p@B01.csv"
+
 const held_path = "renamed/held/held@p@B01.csv"
 
 fn write_second_read() {
@@ -549,12 +521,6 @@ test "on a plate that was read twice, a file with a wrong label is held" with sc
     expect again.exit_code == 1 and again.stdout.ends_with("\n0 files renamed, 1 plate held.\n")
     expect run_command("undo run").exit_code == 1 and results_on_disk() == expected
   })
-}
-
-fn expect_refusal(message: Str, options: Str = "") {
-  before = results_on_disk()
-  expect run_command("preview run {options}") == failure(message)
-  expect run_command("rename run {options}") == failure(message) and results_on_disk() == before
 }
 
 test "if two files need one held name, nothing is moved" with scenarios {
@@ -729,10 +695,6 @@ test "two commands at once act as if one ran after the other" with scenarios {
   with_experiment(() => check_concurrent(first, second))
 }
 
-fn origin_at(path: Str) -> names.Origin {
-  names.origin_of(path) else panic("{path} has lost its origin")
-}
-
 // The original path and the contents of every result. A power cut during a rename may leave a file
 // under both of its names, and then it's listed once.
 fn results_by_origin() -> List<(Text, Text?)> {
@@ -805,26 +767,6 @@ test "a copy with the same bytes isn't taken for a leftover" with scenarios {
     expect run_command("rename run").exit_code == 1
     expect result_paths().size == renamed_paths.size + 1
   })
-}
-
-fn results_on_disk() -> Map<Text, Text> {
-  Map.of(result_paths(), path => (path, read_file("run/{path}") else panic("{path} was listed")))
-}
-
-// Returns the files as they'd be if someone did just what this preview says.
-fn follow_preview(shown: Str, take files: Map<Text, Text>) -> Map<Text, Text> {
-  var folder = ""
-  for line in shown.lines() {
-    if not line.starts_with("  ") {
-      folder = if line.ends_with("/") { line } else { "" }
-    }
-
-    (name, some(source)) = line.trim().cut_text(" <- ") else continue
-    contents = files.swap_remove(source.cut(' ').0) else panic("there's no {source}")
-    files["{folder}{name}"] = contents
-  }
-
-  files
 }
 
 // Puts a file at or below `path`, unless the name is taken. Returns whether it did.
@@ -1011,10 +953,6 @@ test "after a rename, every label is true, and a second read has only the wrong 
   })
 }
 
-fn write_exclusions(rows: Str) {
-  write_file("run/excluded.csv", "plate,wells,kind,reason\n{rows}")
-}
-
 // A plate that was loaded backward, and filled from a library with a bad culture and a bad buffer.
 fn with_bad_library(scene: fn()) {
   contents = """
@@ -1050,12 +988,6 @@ fn with_bad_library(scene: fn()) {
     write_read("p", "C01=0.2 C02=0.05 C03=0.05 C04=0.05")
     scene()
   })
-}
-
-fn traced_exclusions(place: Str) -> List<Text> {
-  traced = run_command("trace run {place}")
-  expect traced.exit_code == 0
-  traced.stdout.lines().filter_map(line => Text(try line.strip_prefix("excluded.csv, ")))
 }
 
 test "trace ends with the rows that exclude a result" with scenarios {
@@ -1665,6 +1597,7 @@ fn with_facing_controls(scene: fn()) {
 
 // What that plate's three columns read, if it went in forward and if it went in backward.
 const forward_values: [Str] = ["0.01", "0.5", "2"]
+
 const backward_values: [Str] = ["2", "0.5", "0.01"]
 
 // In `form`, OTHER stands for a number that would confirm the plate as forward.
@@ -1755,6 +1688,7 @@ test "a column may be named by its wavelength" with scenarios {
 }
 
 const copies_plates = "plate,wells,loaded\nlib,6,\np,6,\nq,6,\n"
+
 const library_layout = facing_layout.replace("\np,", "\nlib,")
 
 // Two copies of one library, both renamed. The controls of q are only 5 times apart.
@@ -1767,8 +1701,6 @@ fn with_renamed_copies(scene: fn()) {
     scene()
   })
 }
-
-fn wrong_label(path: Str) -> Text { "{path} has a wrong label. Run rename without --plate" }
 
 test "another plate's wrong label stops --plate, until a plain rename mends it" with scenarios {
   wild_type = "renamed/variants/WT/WT@q@A02.csv"
