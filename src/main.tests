@@ -5,40 +5,13 @@ import server/scenarios {
 }
 import ./model { Lab }
 import ./names
+import ./scenes/experiments {
+  facing_layout, layout, plates, renamed_paths, small_layout, spare_layout, transfers,
+  with_experiment,
+}
 import ./scenes/helpers {
   expect_refusal, failure, follow_preview, no_transfers, origin_at, result_paths, results_on_disk,
   traced_exclusions, with_records, write_exclusions, write_read, wrong_label,
-}
-
-const plates = "plate,wells\nlib,6\nassay,6\n"
-
-const layout = """
-  plate,wells,role,name
-  lib,A1,blank,
-  lib,A2,bright,
-  lib,A3,variant,WT
-  lib,B1,variant,A12V/L45P
-  lib,B2,variant,G7S
-
-  """
-
-// Leaves B02 with a mixture, and B03 empty.
-const transfers = "from_plate,from_wells,to_plate,to_wells\nlib,all,assay,all\nlib,A3,assay,B2\n"
-
-fn with_experiment(scene: fn()) {
-  files: [(Str, [u8])] = [
-    ("run/plates.csv", plates),
-    ("run/layout.csv", layout),
-    ("run/transfers.csv", transfers),
-    ("run/results/assay/A01.csv", "0.05"),
-    ("run/results/assay/A02.csv", "time,reading\n0,0.1\n60,1.2\n"),
-    ("run/results/assay/A03.csv", "0.7"),
-    ("run/results/assay/B01.csv", "0.3"),
-    ("run/results/assay/B02.csv", "0.06"),
-    ("run/results/assay/B03.csv", "0.04"),
-  ]
-
-  scenarios.run(main, autostart: false, files: files, scene)
 }
 
 test "trace shows a well's samples and the transfers that brought them" with scenarios {
@@ -133,15 +106,6 @@ test "preview says why a plate is held, and exits with 1" with scenarios {
     expect run_command("preview run --min-ratio 1").exit_code == 2
   })
 }
-
-const renamed_paths: List<Text> = [
-  "renamed/controls/blank@assay@A01.csv",
-  "renamed/controls/bright@assay@A02.csv",
-  "renamed/mixtures/mixture@assay@B02.csv",
-  "renamed/variants/A12V_L45P/A12V_L45P@assay@B01.csv",
-  "renamed/variants/WT/WT@assay@A03.csv",
-  "results/assay/B03.csv",
-]
 
 test "rename does what the preview showed, and only once" with scenarios {
   with_experiment(() => {
@@ -317,15 +281,6 @@ test "README.md's layout settles which way a plate went in, with no help from th
     expect run_command("preview run").stdout.contains("Its controls show it turned 180 degrees")
   })
 }
-
-const small_layout = """
-  plate,wells,role,name
-  p,A1,blank,
-  p,A2,bright,
-  p,B2,variant,K9R
-  p,B3,variant,WT
-
-  """
 
 test "noise doesn't confirm a plate" with scenarios {
   with_records("plate,wells\np,6\n", small_layout, no_transfers, () => {
@@ -1067,15 +1022,6 @@ test "a bad well spoils all that's downstream, even if it was empty" with scenar
   })
 }
 
-const spare_layout = """
-  plate,wells,role,name
-  p,A1:A3,blank,
-  p,C2:C4,bright,
-  p,B1,variant,WT
-  p,B2,variant,K9R
-
-  """
-
 test "on a plate that was read twice, a file whose place an exclusion changes is held"
     with scenarios {
   with_records("plate,wells\np,12\n", spare_layout, no_transfers, () => {
@@ -1581,16 +1527,6 @@ test "on generated experiments, --plate gives its plate the usual names, and mov
   })
 }
 
-const facing_layout = """
-  plate,wells,role,name
-  p,A1:B1,blank,
-  p,A3:B3,bright,
-  p,A2,variant,WT
-  p,B2,variant,K9R
-
-  """
-
-// A plate of six wells, whose blanks are opposite its bright controls.
 fn with_facing_controls(scene: fn()) {
   with_records("plate,wells\np,6\n", facing_layout, no_transfers, scene)
 }

@@ -6,14 +6,20 @@ import /src/names
 pub const no_transfers = "from_plate,from_wells,to_plate,to_wells\n"
 
 // Runs the scene in an experiment that has these records, in the folder run/.
-pub fn with_records(plates_text: Str, layout_text: Str, transfers_text: Str, scene: fn()) {
-  files: [(Str, [u8])] = [
+pub fn with_records(
+  plates_text: Str,
+  layout_text: Str,
+  transfers_text: Str,
+  results: [(Str, [u8])] = [],
+  scene: fn(),
+) {
+  sheets: [(Str, [u8])] = [
     ("run/plates.csv", plates_text),
     ("run/layout.csv", layout_text),
     ("run/transfers.csv", transfers_text),
   ]
 
-  scenarios.run(main.main, autostart: false, files: files, scene)
+  scenarios.run(main.main, autostart: false, files: sheets + results, scene)
 }
 
 // Takes readings such as "A01=0.05 A02=1".
