@@ -10,8 +10,9 @@ import ./scenes/experiments {
   with_experiment,
 }
 import ./scenes/helpers {
-  expect_refusal, failure, follow_preview, no_transfers, origin_at, result_paths, results_on_disk,
-  traced_exclusions, with_records, write_exclusions, write_read, wrong_label,
+  expect_held, expect_refusal, failure, follow_preview, no_transfers, origin_at, result_paths,
+  results_on_disk, traced_exclusions, unread, with_records, write_exclusions, write_read,
+  wrong_label,
 }
 
 test "trace shows a well's samples and the transfers that brought them" with scenarios {
@@ -81,28 +82,24 @@ test "preview shows the folders by variant" with scenarios {
   })
 }
 
-fn expect_held(arguments: Str, reason: Str) {
-  summary = "0 files to rename, 1 plate held. Nothing was changed.\n"
-  expect run_command("preview run {arguments}") == CommandResult {
-    exit_code: 1,
-    stdout: "Plates:\n  assay: HELD FOR REVIEW. {reason}\n\n{summary}",
-  }
-}
-
 test "preview says why a plate is held, and exits with 1" with scenarios {
   with_experiment(() => {
     expect_held(
-      "--min-ratio 24.01",
+      "assay",
       "Its controls fit neither way: blank A01 reads 0.05, bright A02 reads 1.2.",
+      "--min-ratio 24.01",
     )
-    expect_held("--column od405", "There's no clear reading for the control at A02.")
+    expect_held("assay", unread("A02"), "--column od405")
     remove_file("run/results/assay/B03.csv")
-    expect_held("", "Its controls fit, but the opposite wells don't rule out a reversed plate.")
+    expect_held(
+      "assay",
+      "Its controls fit, but the opposite wells don't rule out a reversed plate.",
+    )
     write_file("run/results/assay/C01.csv", "1")
-    expect_held("", "It has a result for C01, but no such well.")
+    expect_held("assay", "It has a result for C01, but no such well.")
     write_file("run/plates.csv", "plate,wells\nlib,6\n")
     write_file("run/transfers.csv", "from_plate,from_wells,to_plate,to_wells\n")
-    expect_held("", "It isn't in plates.csv.")
+    expect_held("assay", "It isn't in plates.csv.")
     expect run_command("preview run --min-ratio 1").exit_code == 2
   })
 }
@@ -161,16 +158,14 @@ test "a reversed plate is held until it's recorded as loaded backward" with scen
     // Saying so isn't enough, while the controls say otherwise.
     reason = "Its controls show it turned 180 degrees from what plates.csv says."
     write_file("run/plates.csv", backward_plates)
-    expect_held("", reason)
+    expect_held("assay", reason)
 
     for (well, value) in [("A01", "0.04"), ("A02", "0.06"), ("B02", "1.2"), ("B03", "0.05")] {
       write_file("run/results/assay/{well}.csv", value)
     }
 
     write_file("run/plates.csv", plates)
-    expect_held("", reason)
-    before = result_paths()
-    expect run_command("rename run").exit_code == 1 and result_paths() == before
+    expect_held("assay", reason)
 
     write_file("run/plates.csv", backward_plates)
     expect run_command("rename run").stdout.contains("assay: confirmed as loaded backward")
@@ -208,7 +203,7 @@ test "another number in the files doesn't confirm a reversed plate" with scenari
       write_file("run/results/assay/{wells[place]}.csv", contents)
     }
 
-    expect_held("", "There's no clear reading for the control at A01.")
+    expect_held("assay", unread("A01"))
   })
 }
 
@@ -285,17 +280,7 @@ test "README.md's layout settles which way a plate went in, with no help from th
 test "noise doesn't confirm a plate" with scenarios {
   with_records("plate,wells\np,6\n", small_layout, no_transfers, () => {
     write_read("p", "A01=0 A02=0.001 B02=0 B03=0.002")
-    expect run_command("rename run") == CommandResult {
-      exit_code: 1,
-      stdout: """
-        Plates:
-          p: HELD FOR REVIEW. Its bright control at A02 reads 0.001, and needs at least 0.05.
-
-        0 files renamed, 1 plate held.
-
-        """,
-    }
-
+    expect_held("p", "Its bright control at A02 reads 0.001, and needs at least 0.05.")
     expect run_command("preview run --min-bright 0.001") == CommandResult {
       stdout: """
         renamed/controls/
@@ -321,8 +306,9 @@ test "noise doesn't confirm a plate" with scenarios {
 test "--min-bright is above zero, with six places at most" with scenarios {
   with_experiment(() => {
     expect_held(
-      "--min-bright 100.0",
+      "assay",
       "Its bright control at A02 reads 1.2, and needs at least 100.",
+      "--min-bright 100.0",
     )
     expect run_command("preview run --min-bright 0.000001").exit_code == 0
     before = result_paths()
@@ -1547,22 +1533,6 @@ fn write_exports(values: [Str], form: Str) {
   }
 }
 
-fn expect_unread(well: Str, options: Str = "") {
-  before = results_on_disk()
-  expect run_command("rename run {options}") == CommandResult {
-    exit_code: 1,
-    stdout: """
-      Plates:
-        p: HELD FOR REVIEW. There's no clear reading for the control at {well}.
-
-      0 files renamed, 1 plate held.
-
-      """,
-  }
-
-  expect results_on_disk() == before
-}
-
 fn expect_confirmed(options: Str = "") {
   renamed = run_command("rename run {options}")
   expect renamed.exit_code == 0
@@ -1580,7 +1550,7 @@ test "a footer doesn't confirm a backward plate" with scenarios {
   )
   with_facing_controls(() => {
     write_exports(backward_values, form)
-    expect_unread("A01")
+    expect_held("p", unread("A01"))
   })
 }
 
@@ -1596,11 +1566,11 @@ test "a preamble that lists the wavelengths in another order confirms no plate" 
   name = each("486", "OD486")
   with_facing_controls(() => {
     write_exports(backward_values, "Wavelengths,{name},390\nwell,390,{name}\nWELL,OTHER,VALUE\n")
-    expect_unread("A01", "--column {name}")
+    expect_held("p", unread("A01"), "--column {name}")
 
     // Here the rows have the header's letters, so they aren't taken for its footer.
     write_exports(backward_values, "Wavelengths,{name},390\nread,390,{name}\nread 1,OTHER,VALUE\n")
-    expect_unread("A01", "--column {name}")
+    expect_held("p", unread("A01"), "--column {name}")
   })
 }
 
@@ -1611,7 +1581,7 @@ test "a file that's cut off after its header doesn't read its wavelength" with s
       write_file("run/results/p/{well}.csv", "Wavelength,486\ntime,486\n")
     }
 
-    expect_unread("A03", "--column 486")
+    expect_held("p", unread("A03"), "--column 486")
   })
 }
 

@@ -84,3 +84,19 @@ pub fn expect_refusal(message: Str, options: Str = "") {
   expect run_command("preview run {options}") == failure(message)
   expect run_command("rename run {options}") == failure(message) and results_on_disk() == before
 }
+
+pub fn unread(well: Str) -> Text { "There's no clear reading for the control at {well}." }
+
+// Both preview and rename have to list just this plate, hold it, and move nothing.
+pub fn expect_held(plate_name: Str, reason: Str, options: Str = "") {
+  before = results_on_disk()
+  listing = "Plates:\n  {plate_name}: HELD FOR REVIEW. {reason}\n"
+  expect run_command("preview run {options}") == CommandResult {
+    exit_code: 1,
+    stdout: "{listing}\n0 files to rename, 1 plate held. Nothing was changed.\n",
+  }
+
+  expect run_command("rename run {options}")
+    == CommandResult { exit_code: 1, stdout: "{listing}\n0 files renamed, 1 plate held.\n" }
+  expect results_on_disk() == before
+}
