@@ -1193,7 +1193,16 @@ test "README.md's layout with spares survives losing any one control" with scena
   })
 }
 
-const screen_plates = "plate,wells\nlib,6\np,6\np2,6\nq,6\n"
+const screen_plates = "plate,wells,loaded\nlib,6,\np,6,\np2,6,\nq,6,\n"
+
+// Copies the library to each plate that has a read.
+fn with_copies(library: Str, reads: [(Str, Str)], scene: fn()) {
+  copies = no_transfers + reads.map(((name, _)) => Text("lib,all,{name},all\n")).join("")
+  with_records(screen_plates, library, copies, () => {
+    for (name, readings) in reads { write_read(name, readings) }
+    scene()
+  })
+}
 
 const screen_layout = """
   plate,wells,role,name
@@ -1206,15 +1215,16 @@ const screen_layout = """
 
 // Three copies of one library. The plate q went in backward.
 fn with_screen(scene: fn()) {
-  copies = no_transfers + "lib,all,p,all\nlib,all,p2,all\nlib,all,q,all\n"
-  with_records(screen_plates, screen_layout, copies, () => {
+  reads = [
+    ("p", "A01=0.05 A02=0.6 A03=0.04 B01=0.4 B03=1"),
+    ("p2", "A01=0.05 A02=0.6 B01=0.4 B03=1"),
+    ("q", "A01=1 A03=0.4 B02=0.6 B03=0.05"),
+  ]
+  with_copies(screen_layout, reads, () => {
     write_exclusions("p2,B1,reading,bubble\n")
     write_file("run/results/log.txt", "lamp on\n")
     write_file("run/results/p/notes.txt", "first\n")
     write_file("run/results/p2/notes.txt", "second\n")
-    write_read("p", "A01=0.05 A02=0.6 A03=0.04 B01=0.4 B03=1")
-    write_read("p2", "A01=0.05 A02=0.6 B01=0.4 B03=1")
-    write_read("q", "A01=1 A03=0.4 B02=0.6 B03=0.05")
     scene()
   })
 }
@@ -1593,16 +1603,15 @@ test "a column may be named by its wavelength" with scenarios {
   })
 }
 
-const copies_plates = "plate,wells,loaded\nlib,6,\np,6,\nq,6,\n"
-
 const library_layout = facing_layout.replace("\np,", "\nlib,")
 
 // Two copies of one library, both renamed. The controls of q are only 5 times apart.
 fn with_renamed_copies(scene: fn()) {
-  copies = no_transfers + "lib,all,p,all\nlib,all,q,all\n"
-  with_records(copies_plates, library_layout, copies, () => {
-    write_read("p", "A01=0.1 B01=0.1 A03=2 B03=2 A02=0.3 B02=0.4")
-    write_read("q", "A01=0.1 B01=0.1 A03=0.5 B03=0.5 A02=0.3 B02=0.4")
+  reads = [
+    ("p", "A01=0.1 B01=0.1 A03=2 B03=2 A02=0.3 B02=0.4"),
+    ("q", "A01=0.1 B01=0.1 A03=0.5 B03=0.5 A02=0.3 B02=0.4"),
+  ]
+  with_copies(library_layout, reads, () => {
     expect run_command("rename run").exit_code == 0
     scene()
   })
@@ -1613,7 +1622,7 @@ test "another plate's wrong label stops --plate, until a plain rename mends it" 
   changes: List<(Text, Text, Text)> = [
     ("layout", library_layout.replace("WT", "A12V"), wild_type),
     ("excluded", "plate,wells,kind,reason\nlib,A2,liquid,no growth\n", wild_type),
-    ("plates", copies_plates.replace("q,6,", "q,6,backward"), "renamed/controls/blank@q@A01.csv"),
+    ("plates", screen_plates.replace("q,6,", "q,6,backward"), "renamed/controls/blank@q@A01.csv"),
   ]
   (sheet, contents, path) = each(changes)
   with_renamed_copies(() => {
