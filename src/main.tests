@@ -766,7 +766,6 @@ fn write_records(lab: Lab) {
 }
 
 fn preview_and_rename(lab: Lab) {
-  write_records(lab)
   arguments = "run {lab.options()}"
   (before, expected, held) = (results_on_disk(), lab.renamed_files(), lab.held_names())
 
@@ -799,20 +798,52 @@ fn preview_and_rename(lab: Lab) {
   expect after == expected
 }
 
-fn check_generated_experiment(seed: Int, ignores_case: Bool) {
+// A generated experiment on the disk, and the source of the changes that are made to it.
+data Trial { lab: Lab, rng: random.Rng, read_twice: Set<Text> = Set() }
+
+// The results have the reader's names, or else were renamed, and this share of them read again.
+type Start = original | renamed(F64)
+
+// `shares_folder` asks for plates that could get in each other's way, which few experiments have.
+fn with_trial(
+  seed: Int,
+  start: Start,
+  ignores_case: Bool,
+  shares_folder: Bool = false,
+  scene: fn(edit Trial),
+) {
   var rng = random.new(seed)
   var lab = Lab.generate(edit rng, model.shapes.first_items(3))
+  while shares_folder and not shares_variant_folder(lab.renamed_files()) {
+    lab = Lab.generate(edit rng, model.shapes.first_items(3))
+  }
+
+  files = if start is :original { lab.original_files() } else { lab.renamed_files() }
+  var trial = Trial { lab, rng }
   scenarios.run(main, autostart: false, () => {
     main_host().edit_disk(disk => { disk.ignores_case = ignores_case })
-    for path, contents in lab.original_files() { write_file("run/{path}", contents) }
-    preview_and_rename(lab)
-    for correction in model.Correction.all {
-      lab.correct(edit rng, correction)
-      preview_and_rename(lab)
-    }
+    for path, contents in files { write_file("run/{path}", contents) }
+    if start is :renamed(share) { trial.write_second_reads(share) }
+    scene(edit trial)
+  })
+}
 
+// Corrects the records on the disk in each way, one after another.
+fn Trial.after_each_correction(edit self, check: fn(edit Trial)) {
+  for correction in model.Correction.all {
+    @lab.correct(edit @rng, correction)
+    write_records(@lab)
+    check(edit self)
+  }
+}
+
+fn check_generated_experiment(seed: Int, ignores_case: Bool) {
+  with_trial(seed, :original, ignores_case, (edit trial) => {
+    write_records(trial.lab)
+    preview_and_rename(trial.lab)
+    trial.after_each_correction((edit corrected) => preview_and_rename(corrected.lab))
     expect run_command("undo run").exit_code == 0
-    expect results_on_disk() == lab.original_files()
+    expect results_on_disk() == trial.lab.original_files()
   })
 }
 
@@ -831,31 +862,23 @@ test "on generated experiments with fixed seeds, the same holds" with scenarios 
   check_generated_experiment(seed, seed % 2 == 0)
 }
 
-// Reads this share of the renamed results again, and returns their plates.
-fn write_second_reads(lab: Lab, edit rng: random.Rng, share: F64) -> Set<Text> {
-  var read_twice = Set<Text>()
-  for path, _ in lab.original_files() {
-    if rng.chance(share) and read_file("run/{path}") is none {
+fn Trial.write_second_reads(edit self, share: F64) {
+  for path, _ in @lab.original_files() {
+    if @rng.chance(share) and read_file("run/{path}") is none {
       write_file("run/{path}", "1")
-      read_twice.add(origin_at(path).plate)
+      @read_twice.add(origin_at(path).plate)
     }
   }
-
-  read_twice
 }
 
-// Where each file belongs after a rename, if these plates were read twice.
-fn files_after_second_reads(
-  lab: Lab,
-  read_twice: Set<Text>,
-  before: Map<Text, Text>,
-) -> Map<Text, Text> {
-  var files = lab.renamed_files()
-  files.retain((path, _) => not read_twice.has(origin_at(path).plate))
-  true_paths = lab.true_paths()
+// Where each file belongs after a rename.
+fn Trial.expected_files(self, before: Map<Text, Text>) -> Map<Text, Text> {
+  var files = @lab.renamed_files()
+  files.retain((path, _) => not @read_twice.has(origin_at(path).plate))
+  true_paths = @lab.true_paths()
   for path, contents in before {
     origin = origin_at(path)
-    if not read_twice.has(origin.plate) { continue }
+    if not @read_twice.has(origin.plate) { continue }
     stays = path.starts_with("results/") or true_paths.has(path)
     files[if stays { path } else { "renamed/held/held@{origin.plate}@{origin.file}" }] = contents
   }
@@ -870,27 +893,22 @@ fn wrongly_labeled(lab: Lab) -> List<Text> {
     .filter(path => not true_paths.has(path))
 }
 
+fn rename_beside_second_reads(trial: Trial) {
+  before = results_on_disk()
+  shown = run_command("preview run {trial.lab.options()}").stdout
+  expect run_command("rename run {trial.lab.options()}").exit_code <= 1
+  expect wrongly_labeled(trial.lab) == []
+  after = results_on_disk()
+  expect after == trial.expected_files(before)
+  expect after == follow_preview(shown, before)
+}
+
 test "after a rename, every label is true, and a second read has only the wrong ones held"
     with scenarios {
   set_time_limit(120s)
   seed = each(0..30)
-  var rng = random.new(seed)
-  var lab = Lab.generate(edit rng, model.shapes.first_items(3))
-  scenarios.run(main, autostart: false, () => {
-    main_host().edit_disk(disk => { disk.ignores_case = seed % 2 == 0 })
-    for path, contents in lab.renamed_files() { write_file("run/{path}", contents) }
-    read_twice = write_second_reads(lab, edit rng, 0.1)
-    for correction in model.Correction.all {
-      lab.correct(edit rng, correction)
-      write_records(lab)
-      before = results_on_disk()
-      shown = run_command("preview run {lab.options()}").stdout
-      expect run_command("rename run {lab.options()}").exit_code <= 1
-      expect wrongly_labeled(lab) == []
-      after = results_on_disk()
-      expect after == files_after_second_reads(lab, read_twice, before)
-      expect after == follow_preview(shown, before)
-    }
+  with_trial(seed, :renamed(0.1), ignores_case: seed % 2 == 0, (edit trial) => {
+    trial.after_each_correction((edit corrected) => rename_beside_second_reads(corrected))
   })
 }
 
@@ -1476,48 +1494,37 @@ fn expect_refusals_until_held(lab: Lab, plate_name: Str, edit rng: random.Rng) {
   }
 }
 
+fn rename_one_plate(edit trial: Trial) {
+  paths = result_paths()
+  name = origin_at(paths[trial.rng.below(paths.size)]).plate
+  expect_refusals_until_held(trial.lab, name, edit trial.rng)
+  before = results_on_disk()
+  expected = change_one_plate(name, before, trial.expected_files(before))
+  is_held = trial.read_twice.has(name) or trial.lab.held_names().has(name)
+
+  arguments = "run {trial.lab.options()} --plate {name}"
+  shown = run_command("preview {arguments}")
+  expect run_command("rename {arguments}").exit_code == shown.exit_code
+  expect results_on_disk() == follow_preview(shown.stdout, before)
+  expect shown.exit_code == (if is_held { 1 } else { 0 }) and results_on_disk() == expected
+  expect wrongly_labeled(trial.lab) == []
+}
+
 test "on generated experiments, --plate gives its plate the usual names, and moves no other"
     with scenarios {
   set_time_limit(120s)
   seed = each(0..60)
   ignores_case = seed % 2 == 0
-  var rng = random.new(seed)
-  var lab = Lab.generate(edit rng, model.shapes.first_items(3))
-
-  // Few drawn experiments have plates that could get in each other's way.
-  while seed >= 20 and not shares_variant_folder(lab.renamed_files()) {
-    lab = Lab.generate(edit rng, model.shapes.first_items(3))
-  }
-
-  scenarios.run(main, autostart: false, () => {
-    main_host().edit_disk(disk => { disk.ignores_case = ignores_case })
-    for path, contents in lab.renamed_files() { write_file("run/{path}", contents) }
-    read_twice = write_second_reads(lab, edit rng, 0.03)
-    for correction in model.Correction.all {
-      lab.correct(edit rng, correction)
-      write_records(lab)
-      paths = result_paths()
-      name = origin_at(paths[rng.below(paths.size)]).plate
-      expect_refusals_until_held(lab, name, edit rng)
-      before = results_on_disk()
-      expected = change_one_plate(name, before, files_after_second_reads(lab, read_twice, before))
-      is_held = read_twice.has(name) or lab.held_names().has(name)
-
-      shown = run_command("preview run {lab.options()} --plate {name}")
-      expect run_command("rename run {lab.options()} --plate {name}").exit_code == shown.exit_code
-      expect results_on_disk() == follow_preview(shown.stdout, before)
-      expect shown.exit_code == (if is_held { 1 } else { 0 }) and results_on_disk() == expected
-      expect wrongly_labeled(lab) == []
-    }
-
+  with_trial(seed, :renamed(0.03), ignores_case, shares_folder: seed >= 20, (edit trial) => {
+    trial.after_each_correction(rename_one_plate)
     for name in Set.of(result_paths().map(path => origin_at(path).plate)) {
       before = results_on_disk()
       exit_code = run_command("undo run --plate {name}").exit_code
-      if read_twice.has(name) {
+      if trial.read_twice.has(name) {
         expect exit_code == 1 and results_on_disk() == before
       } else {
         expect exit_code == 0
-        expect results_on_disk() == change_one_plate(name, before, lab.original_files())
+        expect results_on_disk() == change_one_plate(name, before, trial.lab.original_files())
       }
     }
   })
