@@ -1,42 +1,10 @@
-// These tests run the real main on a simulated machine.
+// Each command's main job, on a simulated machine. The files in scenes/ run the real main too, and
+// each has the tests of one subject.
 import server/scenarios {
-  CommandResult, check_concurrent, main_host, read_file, remove_file, run_command, write_file,
+  CommandResult, main_host, read_file, remove_file, run_command, write_file,
 }
 import ./scenes/experiments { layout, plates, renamed_paths, with_experiment }
-import ./scenes/helpers { failure, origin_at, result_paths }
-
-test "trace shows a well's samples and the transfers that brought them" with scenarios {
-  with_experiment(() => {
-    expect run_command("trace run assay a3") == CommandResult {
-      stdout: "assay A03 holds WT from lib A03\ntransfers.csv, line 2: lib A03 -> assay A03\n",
-    }
-
-    expect run_command("trace run assay A1").stdout.starts_with("assay A01 holds blank control")
-    expect run_command("trace run assay A2").stdout.starts_with("assay A02 holds bright control")
-    expect run_command("trace run assay B3").stdout == "assay B03 holds no recorded sample\n"
-    expect run_command("trace run assay B2").stdout == """
-      assay B02 holds a mixture of 2 samples
-        WT from lib A03
-        G7S from lib B02
-      transfers.csv, line 2: lib B02 -> assay B02
-      transfers.csv, line 3: lib A03 -> assay B02
-
-      """
-  })
-}
-
-test "wrong arguments and records exit with 2" with scenarios {
-  with_experiment(() => {
-    expect run_command("trace run assay C1")
-      == failure("the records have no plate assay with a well C1")
-    expect run_command("trace run x A1") == failure("the records have no plate x with a well A1")
-    expect run_command("trace nowhere assay A1") == failure("\"nowhere\": no such file or folder")
-    expect run_command("").exit_code == 2
-    write_file("run/plates.csv", plates + "lib,96\n")
-    expect run_command("trace run assay A1")
-      == failure("plates.csv, line 4: plate lib is listed twice")
-  })
-}
+import ./scenes/helpers { failure, result_paths }
 
 test "preview shows the folders by variant" with scenarios {
   with_experiment(() => {
@@ -119,6 +87,17 @@ test "a variant's case can be corrected, on a disk that ignores case" with scena
   })
 }
 
+test "a name with an impossible plate in it is left alone" with scenarios {
+  stray = "renamed/x@{each("", ".", "..", ".hidden")}@A01.csv"
+  with_experiment(() => {
+    write_file("run/{stray}", "1")
+    before = result_paths()
+    expect run_command("rename run").stdout.contains("{stray} (not a plate's result file)")
+    expect result_paths() == (renamed_paths + [stray]).sorted()
+    expect run_command("undo run").exit_code == 0 and result_paths() == before
+  })
+}
+
 test "undo restores the reader's names without the records" with scenarios {
   with_experiment(() => {
     before = result_paths()
@@ -132,72 +111,35 @@ test "undo restores the reader's names without the records" with scenarios {
   })
 }
 
-test "a name with an impossible plate in it is left alone" with scenarios {
-  stray = "renamed/x@{each("", ".", "..", ".hidden")}@A01.csv"
+test "trace shows a well's samples and the transfers that brought them" with scenarios {
   with_experiment(() => {
-    write_file("run/{stray}", "1")
-    before = result_paths()
-    expect run_command("rename run").stdout.contains("{stray} (not a plate's result file)")
-    expect result_paths() == (renamed_paths + [stray]).sorted()
-    expect run_command("undo run").exit_code == 0 and result_paths() == before
-  })
-}
-
-test "two commands at once act as if one ran after the other" with scenarios {
-  set_time_limit(120s)
-  first = each("rename run", "undo run", "preview run")
-  second = each("rename run", "undo run", "preview run")
-  with_experiment(() => check_concurrent(first, second))
-}
-
-// The original path and the contents of every result. A power cut during a rename may leave a file
-// under both of its names, and then it's listed once.
-fn results_by_origin() -> List<(Text, Text?)> {
-  var found = List<(Text, Text?)>()
-  for path in result_paths() {
-    found.push_unique((origin_at(path).original_path(), read_file("run/{path}")))
-  }
-
-  found.sorted_by(result => result.0[..])
-}
-
-test "whatever fails, no result is lost, and a second run finishes the work" with scenarios {
-  set_time_limit(120s)
-  (first, second) = each(("rename", "rename"), ("rename", "undo"), ("undo", "undo"))
-  with_experiment(() => {
-    (original_paths, before) = (result_paths(), results_by_origin())
-    if first == "undo" { _ = run_command("rename run") }
-    interrupted = simulate(() => run_command("{first} run"))
-    expect results_by_origin() == before
-    if interrupted.exit_code != 0 or second != first {
-      expect run_command("{second} run").exit_code == 0
+    expect run_command("trace run assay a3") == CommandResult {
+      stdout: "assay A03 holds WT from lib A03\ntransfers.csv, line 2: lib A03 -> assay A03\n",
     }
 
-    scenarios.power_loss()
-    expect result_paths() == if second == "undo" { original_paths } else { renamed_paths }
-    expect results_by_origin() == before
+    expect run_command("trace run assay A1").stdout.starts_with("assay A01 holds blank control")
+    expect run_command("trace run assay A2").stdout.starts_with("assay A02 holds bright control")
+    expect run_command("trace run assay B3").stdout == "assay B03 holds no recorded sample\n"
+    expect run_command("trace run assay B2").stdout == """
+      assay B02 holds a mixture of 2 samples
+        WT from lib A03
+        G7S from lib B02
+      transfers.csv, line 2: lib B02 -> assay B02
+      transfers.csv, line 3: lib A03 -> assay B02
+
+      """
   })
 }
 
-test "a correction that's cut off is finished too, on a network disk that ignores case"
-    with scenarios {
-  set_time_limit(120s)
+test "wrong arguments and records exit with 2" with scenarios {
   with_experiment(() => {
-    main_host().edit_disk(disk => {
-      disk.ignores_case = true
-      disk.supports_new_renames = false  // Each rename is then a link and a removal.
-    })
-
-    before = results_by_origin()
-    _ = run_command("rename run")
-    write_file("run/layout.csv", layout.replace("WT", "wt").replace("A12V/L45P", "K9R"))
-    _ = simulate(() => run_command("rename run"))
-    expect results_by_origin() == before
-
-    expect run_command("rename run").exit_code == 0
-    expect run_command("preview run").stdout.contains("\n0 files to rename, 0 plates held.")
-    expect result_paths()
-      == renamed_paths.map(path => path.replace("WT", "wt").replace("A12V_L45P", "K9R"))
-    expect results_by_origin() == before
+    expect run_command("trace run assay C1")
+      == failure("the records have no plate assay with a well C1")
+    expect run_command("trace run x A1") == failure("the records have no plate x with a well A1")
+    expect run_command("trace nowhere assay A1") == failure("\"nowhere\": no such file or folder")
+    expect run_command("").exit_code == 2
+    write_file("run/plates.csv", plates + "lib,96\n")
+    expect run_command("trace run assay A1")
+      == failure("plates.csv, line 4: plate lib is listed twice")
   })
 }
