@@ -4,7 +4,7 @@ import server/scenarios {
   CommandResult, main_host, read_file, remove_file, run_command, write_file,
 }
 import ./scenes/experiments { layout, plates, renamed_paths, with_experiment }
-import ./scenes/helpers { failure, result_paths }
+import ./scenes/helpers { failure, result_paths, with_records, write_read }
 
 test "preview shows the folders by variant" with scenarios {
   with_experiment(() => {
@@ -128,6 +128,103 @@ test "trace shows a well's samples and the transfers that brought them" with sce
       transfers.csv, line 3: lib A03 -> assay B02
 
       """
+  })
+}
+
+test "four interleaved plates are renamed and traced, and lose their labels once they're held"
+    with scenarios {
+  sizes = "plate,wells,loaded\nlib,6,\na,6,\nb,6,\nc,6,\nd,6,\np,24,\n"
+  contents = """
+    plate,wells,role,name
+    a,A1,blank,
+    b,A1,blank,
+    c,B3,bright,
+    d,B3,bright,
+    a,A2,variant,WT
+    b,B1,variant,A12V/L45P
+    lib,A1,variant,K9R
+    lib,A2:A3,variant,WT
+    lib,B1,reagent,substrate
+
+    """
+  logged = """
+    from_plate,from_wells,to_plate,to_wells
+    lib,A1,c,A2
+    lib,A2,d,A2
+    lib,A3,d,A2
+    a,all,p,quadrant A1
+    b,all,p,quadrant A2
+    c,all,p,quadrant B1
+    d,all,p,quadrant B2
+    lib,B1,p,all
+
+    """
+  with_records(sizes, contents, logged, () => {
+    write_read("p", "A01=0.05 A02=0.05 A03=0.6 A04=0.04 B03=0.3 B04=0.7 C02=0.9 D05=1 D06=1")
+    write_file("run/results/p/A03.png", "picture\n")
+    expect run_command("rename run") == CommandResult {
+      stdout: """
+        renamed/controls/
+          blank@p@A01.csv <- results/p/A01.csv (from a A01)
+          blank@p@A02.csv <- results/p/A02.csv (from b A01)
+          bright@p@D05.csv <- results/p/D05.csv (from c B03)
+          bright@p@D06.csv <- results/p/D06.csv (from d B03)
+
+        renamed/mixtures/
+          mixture@p@B04.csv <- results/p/B04.csv (includes WT from lib A02 and WT from lib A03)
+
+        renamed/variants/A12V_L45P/
+          A12V_L45P@p@C02.csv <- results/p/C02.csv (from b B01)
+
+        renamed/variants/K9R/
+          K9R@p@B03.csv <- results/p/B03.csv (from lib A01)
+
+        renamed/variants/WT/
+          WT@p@A03.csv <- results/p/A03.csv (from a A02)
+          WT@p@A03.png <- results/p/A03.png (from a A02)
+
+        Not labeled:
+          results/p/A04.csv (no recorded sample)
+
+        Plates:
+          p: confirmed as loaded forward
+
+        9 files renamed, 0 plates held.
+
+        """,
+    }
+
+    expect run_command("trace run p b3") == CommandResult {
+      stdout: """
+        p B03 holds K9R from lib A01
+        transfers.csv, line 2: lib A01 -> c A02
+        transfers.csv, line 7: c A02 -> p B03
+
+        """,
+    }
+
+    write_file("run/plates.csv", sizes.replace("p,24,", "p,24,backward"))
+    expect run_command("rename run") == CommandResult {
+      exit_code: 1,
+      stdout: """
+        Back to the reader's names:
+          results/p/A01.csv <- renamed/controls/blank@p@A01.csv
+          results/p/A02.csv <- renamed/controls/blank@p@A02.csv
+          results/p/A03.csv <- renamed/variants/WT/WT@p@A03.csv
+          results/p/A03.png <- renamed/variants/WT/WT@p@A03.png
+          results/p/B03.csv <- renamed/variants/K9R/K9R@p@B03.csv
+          results/p/B04.csv <- renamed/mixtures/mixture@p@B04.csv
+          results/p/C02.csv <- renamed/variants/A12V_L45P/A12V_L45P@p@C02.csv
+          results/p/D05.csv <- renamed/controls/bright@p@D05.csv
+          results/p/D06.csv <- renamed/controls/bright@p@D06.csv
+
+        Plates:
+          p: HELD FOR REVIEW. Its controls show it turned 180 degrees from what plates.csv says.
+
+        9 files renamed, 1 plate held.
+
+        """,
+    }
   })
 }
 

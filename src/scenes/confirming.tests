@@ -36,6 +36,34 @@ test "preview says why a plate is held, and exits with 1" with scenarios {
   })
 }
 
+test "each plate is held for its own reason" with scenarios {
+  var contents = "plate,wells,role,name\n"
+  for name in ["q", "r", "s", "t"] { contents += "{name},A1,bright,\n{name},B3,blank,\n" }
+  contents += "r,A2,variant,WT\n"
+  with_records("plate,wells\nq,6\nr,6\ns,6\nt,6\n", contents, no_transfers + "r,A2,r,B3\n", () => {
+    write_read("p", "A01=1")
+    write_read("q", "A01=1 B03=0.05 C01=0.5")
+    write_read("r", "A01=1 B03=0.05")
+    write_read("s", "A01=0.299999 B03=0.1")
+    write_read("t", "A01=1 B03=0.05")
+    write_file("run/results/t/A01.txt", "1.1\n")
+    expect run_command("preview run") == CommandResult {
+      exit_code: 1,
+      stdout: """
+        Plates:
+          p: HELD FOR REVIEW. It isn't in plates.csv.
+          q: HELD FOR REVIEW. It has a result for C01, but no such well.
+          r: HELD FOR REVIEW. It needs at least one blank and one bright control that aren't mixed.
+          s: HELD FOR REVIEW. Its controls fit neither way: blank B03 reads 0.1, bright A01 reads 0.299999.
+          t: HELD FOR REVIEW. There's no clear reading for the control at A01.
+
+        0 files to rename, 5 plates held. Nothing was changed.
+
+        """,
+    }
+  })
+}
+
 test "a reversed plate is held until it's recorded as loaded backward" with scenarios {
   with_experiment(() => {
     // Saying so isn't enough, while the controls say otherwise.

@@ -1,6 +1,6 @@
 // The experiments that more than one file of tests starts from.
 import server/scenarios
-import ./helpers { with_records }
+import ./helpers { no_transfers, with_records }
 
 pub const plates = "plate,wells\nlib,6\nassay,6\n"
 
@@ -71,3 +71,17 @@ pub const spare_layout = """
   p,B2,variant,K9R
 
   """
+
+// The plates p and q, of 6 wells each, with no results yet.
+pub fn with_two_plates(scene: fn()) {
+  contents = """
+    plate,wells,role,name
+    p,A1,bright,
+    p,B3,blank,
+    q,A1,bright,
+    q,B3,blank,
+    q,A2,variant,G7S
+
+    """
+  with_records("plate,wells\np,6\nq,6\n", contents, no_transfers, scene)
+}

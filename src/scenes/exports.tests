@@ -1,7 +1,7 @@
 // The reader's files, in which no header, footer or other column may be taken for a reading.
-import server/scenarios { run_command, write_file }
+import server/scenarios { CommandResult, run_command, write_file }
 import ./experiments { facing_layout, with_experiment }
-import ./helpers { expect_held, no_transfers, result_paths, unread, with_records }
+import ./helpers { expect_held, no_transfers, result_paths, unread, with_records, write_read }
 
 fn with_facing_controls(scene: fn()) {
   with_records("plate,wells\np,6\n", facing_layout, no_transfers, scene)
@@ -9,7 +9,6 @@ fn with_facing_controls(scene: fn()) {
 
 // What that plate's three columns read, if it went in forward and if it went in backward.
 const forward_values: [Str] = ["0.01", "0.5", "2"]
-
 const backward_values: [Str] = ["2", "0.5", "0.01"]
 
 // In `form`, OTHER stands for a number that would confirm the plate as forward.
@@ -100,5 +99,50 @@ test "a file that's cut off after its header doesn't read its wavelength" with s
     }
 
     expect_held("p", unread("A03"), "--column 486")
+  })
+}
+
+test "a table is read only if its rows run unbroken to the end of the file" with scenarios {
+  exports = [
+    ("p", "Reader 2\n\ntime;486\ns;AU\n0;OVRFLW\n60;1,25\n"),
+    ("q", "time,486\n60,2\n,1.2\n"),
+    ("r", "well,486\nA01,OVRFLW\nCV%,1.2\n"),
+    ("s", "390,486\n0.1,2\n390,486\n"),
+    ("t", "486\n"),
+    ("u", "Wavelength,486\n#time,486\n"),
+    ("v", "time,486\n60,2\n\n120,3\n"),
+  ]
+  var sizes = "plate,wells\n", contents = "plate,wells,role,name\n"
+  for (name, _) in exports {
+    sizes += "{name},6\n"
+    contents += "{name},A1,bright,\n{name},B3,blank,\n"
+  }
+
+  with_records(sizes, contents, no_transfers, () => {
+    for (name, export) in exports {
+      write_file("run/results/{name}/A01.csv", export)
+      write_read(name, "B03=0.05")
+    }
+
+    expect run_command("preview run --column 486") == CommandResult {
+      exit_code: 1,
+      stdout: """
+        renamed/controls/
+          bright@p@A01.csv <- results/p/A01.csv (from p A01)
+          blank@p@B03.csv <- results/p/B03.csv (from p B03)
+
+        Plates:
+          p: confirmed as loaded forward
+          q: HELD FOR REVIEW. There's no clear reading for the control at A01.
+          r: HELD FOR REVIEW. There's no clear reading for the control at A01.
+          s: HELD FOR REVIEW. There's no clear reading for the control at A01.
+          t: HELD FOR REVIEW. There's no clear reading for the control at A01.
+          u: HELD FOR REVIEW. There's no clear reading for the control at A01.
+          v: HELD FOR REVIEW. There's no clear reading for the control at A01.
+
+        2 files to rename, 6 plates held. Nothing was changed.
+
+        """,
+    }
   })
 }

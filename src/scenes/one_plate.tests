@@ -1,6 +1,6 @@
 // The option --plate.
 import server/scenarios { CommandResult, check_concurrent, main_host, run_command, write_file }
-import ./experiments { facing_layout, plates }
+import ./experiments { facing_layout, plates, with_two_plates }
 import ./helpers {
   expect_refusal, failure, follow_preview, no_transfers, result_paths, results_on_disk,
   with_records, write_exclusions, write_read, wrong_label,
@@ -264,6 +264,17 @@ test "a file that --plate doesn't list stops just the plates whose way it's in" 
       "--plate p2",
     )
     expect run_command("rename run --plate p").exit_code == 0
+  })
+}
+
+test "a file that has the name of the controls' folder stops --plate" with scenarios {
+  with_two_plates(() => {
+    write_read("p", "A01=1 B03=0.05")
+    write_file("run/renamed/controls", "not a folder\n")
+    expect_refusal(
+      "results/p/A01.csv can't be renamed, since renamed/controls is in the way",
+      "--plate p",
+    )
   })
 }
 

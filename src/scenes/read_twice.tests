@@ -1,7 +1,7 @@
 // Plates that were read twice, and the held folder.
 import server/scenarios { CommandResult, main_host, read_file, run_command, write_file }
 import ./experiments {
-  plates, renamed_paths, small_layout, spare_layout, transfers, with_experiment,
+  plates, renamed_paths, small_layout, spare_layout, transfers, with_experiment, with_two_plates,
 }
 import ./helpers {
   expect_refusal, no_transfers, result_paths, results_on_disk, with_records, write_exclusions,
@@ -9,7 +9,6 @@ import ./helpers {
 }
 
 const wrong_path = "renamed/variants/G7S/G7S@p@B01.csv"
-
 const held_path = "renamed/held/held@p@B01.csv"
 
 // A plate that was renamed, and whose records now show that its B01 was a mixture.
@@ -168,6 +167,37 @@ test "once only one read is left, a held file is like any other" with scenarios 
 
         """,
     }
+  })
+}
+
+test "a file that's put in the held folder by hand gets its held name, unless --plate leaves it out"
+    with scenarios {
+  with_two_plates(() => {
+    write_file("run/renamed/held/WT@p@A02.csv", "0.6\n")
+    write_file("run/renamed/held/K9R@q@A02.csv", "0.3\n")
+    write_read("q", "A02=0.4")
+    expect run_command("rename run --plate q") == CommandResult {
+      exit_code: 1,
+      stdout: """
+        renamed/held/
+          held@q@A02.csv <- renamed/held/K9R@q@A02.csv
+
+        Plates:
+          q: HELD FOR REVIEW. renamed/held/K9R@q@A02.csv and results/q/A02.csv are for the same well. Was it read twice?
+
+        1 file renamed, 1 plate held.
+
+        """,
+    }
+  })
+}
+
+test "a plate's only two files can't both be held" with scenarios {
+  (first, second) = ("renamed/variants/K9R/K9R@q@A02.csv", "renamed/variants/WT/WT@q@A02.csv")
+  with_two_plates(() => {
+    write_file("run/{first}", "0.3\n")
+    write_file("run/{second}", "0.4\n")
+    expect_refusal("{first} and {second} can't both be renamed to renamed/held/held@q@A02.csv")
   })
 }
 
