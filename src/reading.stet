@@ -41,55 +41,96 @@ pub fn parse(contents: [u8], column: Str) -> Reading? {
 
 // Returns none unless the lines below the header are one table, which runs to the end of the file.
 fn last_value(header: [Text], below: [Str], separator: csv.Separator, column: Str) -> Text? {
-  index = try place_of(header, column)
-  var last: List<Text>? = none, letters: Text? = none, has_ended = false
-  var latest_header = copy header
-  for line in below {
+  columns = Columns {
+    separator,
+    count: header.size,
+    name: column,
+    place: try place_of(header, column),
+  }
+
+  end = try below.find_last_where(line => not line.is_blank())
+  (head, start) = try columns.read_head(header, below)
+  if head.has_gap_below { return none }
+  last = try columns.last_row(below[start..end + 1], head.well_letters)
+  if head.is_repeated_by(last) { none } else { last[columns.place] }
+}
+
+// How a table's lines divide into cells, and the name and place of the reading's column.
+data Columns { separator: csv.Separator, count: Int, name: Str, place: Int }
+
+fn Columns.split(self, line: Str) -> List<Text>? {
+  row = try cells(line, @separator)
+  if row.size == @count { row } else { none }
+}
+
+// The first cell outside the reading's column, or nothing if that's the only one.
+fn Columns.caption(self, row: [Text]) -> Str {
+  row.get(if @place == 0 { 1 } else { 0 }) else ""
+}
+
+// The last header above a table's rows, and what lies between it and them.
+data Head {
+  header: List<Text>,
+  has_gap_below: Bool = false,
+  // A line such as A01,OVRFLW is skipped as units, but may be a row, so the rows need its letters.
+  well_letters: Text? = none,
+}
+
+// A header such as 390,486 passes for a row when it's repeated.
+fn Head.is_repeated_by(self, row: [Text]) -> Bool { row.size > 1 and row == @header }
+
+// Reads past further headers and units. Also returns the index of the first row, if there is one.
+fn Columns.read_head(self, header: [Text], below: [Str]) -> (Head, Int)? {
+  var head = Head { header }
+  for at, line in below {
     if line.is_blank() {
-      has_ended = true
+      head.has_gap_below = true
       continue
     }
 
-    row = try cells(line, separator)
-    if row.size != header.size { return none }
-    is_heading = not row.any(cell => starts_with_number(cell))
-
-    // A name such as 486 may be a reading too, so the line's start decides: "#time", but not "#1".
-    is_header = last is none
-      and row.any(cell => is_named(cell, column))
-      and (is_heading or not starts_with_number(skip_symbols(row[0])))
-    if is_header {
-      // All that's above it was a preamble.
-      if place_of(row, column) != index { return none }
-      latest_header = row
-      letters = none
-      has_ended = false
-      continue
+    row = try @split(line)
+    if @is_header(row) {
+      if place_of(row, @name) != @place { return none }
+      head = Head { header: row }  // All that's above it was a preamble.
+    } else if has_number(row) {
+      return (head, at)
+    } else if Well.parse(@caption(row).trim()) is not none {
+      head.well_letters = letters_of(@caption(row))
     }
+  }
 
-    caption = row.get(if index == 0 { 1 } else { 0 }) else ""  // The reading may be the only cell.
-    if is_heading and last is none {
-      // These are units, or else a row such as A01,OVRFLW, which a footer may follow.
-      if Well.parse(caption.trim()) is not none { letters = letters_of(caption) }
-      continue
-    }
+  none
+}
 
-    // A footer has a word where the rows above it have a time.
-    is_footer = index > 0
-      and last is some(above)
-      and starts_with_number(above[0])
-      and not starts_with_number(row[0])
-    if has_ended or is_heading or is_footer { return none }
-    own_letters = letters_of(caption)
-    if letters is some(usual) and own_letters != usual { return none }
-    letters = own_letters
+// A name such as 486 may be a reading too, so the line's start decides: "#time", but not "#1".
+fn Columns.is_header(self, row: [Text]) -> Bool {
+  row.any(cell => is_named(cell, @name))
+    and not (has_number(row) and starts_with_number(skip_symbols(row[0])))
+}
+
+// Returns none unless each line is a row: it has a number, and is no footer to the one above.
+fn Columns.last_row(self, lines: [Str], well_letters: Text?) -> List<Text>? {
+  var last = try @split(lines[0])
+  letters = letters_of(@caption(last))
+  if well_letters is some(needed) and letters != needed { return none }
+  for line in lines[1..] {
+    row = try @split(line)
+    is_footer = letters_of(@caption(row)) != letters or @drops_leading_number(last, row)
+    if is_footer or not has_number(row) { return none }
     last = row
   }
 
-  // A header such as 390,486 passes for a row when it's repeated.
-  if header.size > 1 and last == latest_header { return none }
-  (try last)[index]
+  last
 }
+
+// Finds the footers that have the rows' letters but no time, as ",1.2" does below "60,2", and
+// "s,1.2" below "60 s,2". A reading in the first column doesn't count, since any row's may
+// overflow.
+fn Columns.drops_leading_number(self, above: [Text], row: [Text]) -> Bool {
+  @place > 0 and starts_with_number(above[0]) and not starts_with_number(row[0])
+}
+
+fn has_number(row: [Text]) -> Bool { row.any(cell => starts_with_number(cell)) }
 
 // The cell's letters, in one case. A number has none, but the digits of P1E01 don't start a number.
 fn letters_of(cell: Str) -> Text {

@@ -185,6 +185,11 @@ test "a footer isn't read under a well's row that has no number, or in another e
   expect parse("reading;time\n0;0\n2;6,0E+01\n", "reading") == 2
 }
 
+test "a footer that has the rows' letters is known by having no time" {
+  rows = each("60,2\n,1.2", "60,2\n%,1.2", "60 s,2\ns,1.2")
+  expect parse("time,reading\n{rows}", "reading") is none
+}
+
 // A header of three columns, which has the wanted name at `place`.
 data Header { corner: Text, place: Int }
 
