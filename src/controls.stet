@@ -293,8 +293,8 @@ fn control_at(
   opposite = listed.format.opposite(position)
   Control {
     position,
-    expected: reading_at(measured, position),
-    turned: reading_at(measured, opposite),
+    own_reading: reading_at(measured, position),
+    opposite_reading: reading_at(measured, opposite),
     is_excluded: run.first_exclusion(plate_name, listed, position) is not none,
     is_opposite_excluded: run.first_exclusion(plate_name, listed, opposite) is not none,
   }
@@ -319,8 +319,8 @@ spec fn were_measured(
 ) -> Bool {
   every control in controls {
     format.has(control.position)
-      and control.expected == reading_at(measured, control.position)
-      and control.turned == reading_at(measured, format.opposite(control.position))
+      and control.own_reading == reading_at(measured, control.position)
+      and control.opposite_reading == reading_at(measured, format.opposite(control.position))
       and control.is_excluded == run.excludes(plate_name, control.position)
       and control.is_opposite_excluded
         == run.excludes(plate_name, format.opposite(control.position))
@@ -352,7 +352,7 @@ proof fn verdicts_agree(
       and orientation.controls_pass(blanks, brights, criteria.ratio)
       and orientation.is_turn_ruled_out(blanks, brights, criteria.ratio)
       and every bright in brights {
-        bright.is_excluded or is_lit(bright.expected, criteria.min_bright)
+        bright.is_excluded or is_lit(bright.own_reading, criteria.min_bright)
       })
 
   prove every blank in blanks {
@@ -365,7 +365,7 @@ proof fn verdicts_agree(
 
   prove every blank in blanks {
     every bright in brights {
-      is_brighter(bright.expected, blank.expected, criteria.ratio.units, 100)
+      is_brighter(bright.own_reading, blank.own_reading, criteria.ratio.units, 100)
         == pair_passes(blank.position, bright.position, measured, criteria.ratio)
     }
   }

@@ -9,9 +9,9 @@ pub type Ratio = Decimal(2) where it > 1, "must be above 1"
 pub type MinBright = Reading where it > 0, "must be above 0"
 
 pub data Control {
-  position: Well,      // where the reader should have seen it
-  expected: Reading?,  // what it read there
-  turned: Reading?,    // what it read in the opposite position
+  position: Well,  // where the reader should have seen it
+  own_reading: Reading?,
+  opposite_reading: Reading?,
   is_excluded: Bool = false,
   is_opposite_excluded: Bool = false,
 }
@@ -41,9 +41,9 @@ pub spec fn is_brighter(bright: Reading?, blank: Reading?, times: Int, per: Int)
 // Whether the wells opposite these two can't have held controls that worked. Those would only need
 // half the usual margin, so that a little noise can't settle a close call.
 spec fn fails_when_turned(blank: Control, bright: Control, ratio: Ratio) -> Bool {
-  blank.turned is not none
-    and bright.turned is not none
-    and not is_brighter(bright.turned, blank.turned, ratio.units + 100, 200)
+  blank.opposite_reading is not none
+    and bright.opposite_reading is not none
+    and not is_brighter(bright.opposite_reading, blank.opposite_reading, ratio.units + 100, 200)
 }
 
 pub spec fn tells_against_turn(blank: Control, bright: Control, ratio: Ratio) -> Bool {
@@ -81,7 +81,7 @@ pub spec fn controls_pass(blanks: [Control], brights: [Control], ratio: Ratio) -
     every bright in brights {
       blank.is_excluded
         or bright.is_excluded
-        or is_brighter(bright.expected, blank.expected, ratio.units, 100)
+        or is_brighter(bright.own_reading, blank.own_reading, ratio.units, 100)
     }
   }
 }
@@ -106,12 +106,14 @@ pub fn judge(
       and keeps_two_thirds(brights)
       and controls_pass(blanks, brights, ratio)
       and is_turn_ruled_out(blanks, brights, ratio)
-      and every bright in brights { bright.is_excluded or is_lit(bright.expected, min_bright) })
+      and every bright in brights { bright.is_excluded or is_lit(bright.own_reading, min_bright) })
 
   // The harm: a plate is confirmed although its controls show up in the opposite wells.
   claim if result is :confirmed {
     not every blank in blanks {
-      every bright in brights { is_brighter(bright.turned, blank.turned, ratio.units, 100) }
+      every bright in brights {
+        is_brighter(bright.opposite_reading, blank.opposite_reading, ratio.units, 100)
+      }
     }
   }
 
@@ -145,7 +147,7 @@ pub fn judge(
   // The harm: a plate is confirmed by a bright control that didn't light up.
   claim if result is :confirmed {
     every bright in brights {
-      bright.is_excluded or (bright.expected is some(value) and value >= min_bright)
+      bright.is_excluded or (bright.own_reading is some(value) and value >= min_bright)
     }
   }
 
@@ -166,7 +168,7 @@ pub fn judge(
     blank => brights.any(bright => refutes_turn(blank, bright, ratio)),
   ) and has_enough(brights, bright => blanks.any(blank => refutes_turn(blank, bright, ratio)))
   if not is_settled { return :doubted(:ambiguous) }
-  dim = kept_brights.first_where(bright => bright.expected is some(value) and value < min_bright)
+  dim = kept_brights.first_where(bright => bright.own_reading is some(value) and value < min_bright)
     else return :confirmed
   :doubted(:too_dim(dim, min_bright))
 }
@@ -181,7 +183,7 @@ fn too_many_excluded(kind: Kind, controls: [Control]) -> Doubt? {
 }
 
 fn fit_as_recorded(blanks: [Control], brights: [Control], ratio: Ratio) -> Bool {
-  blanks.all(blank => brights.all(bright => passes(bright.expected, blank.expected, ratio)))
+  blanks.all(blank => brights.all(bright => passes(bright.own_reading, blank.own_reading, ratio)))
 }
 
 // If the plate was turned, an excluded well is really in the opposite position. So neither of the
@@ -189,7 +191,9 @@ fn fit_as_recorded(blanks: [Control], brights: [Control], ratio: Ratio) -> Bool 
 fn Control.has_say(self) -> Bool { not @is_excluded and not @is_opposite_excluded }
 
 fn refutes_turn(blank: Control, bright: Control, ratio: Ratio) -> Bool {
-  blank.has_say() and bright.has_say() and refutes(bright.turned, blank.turned, ratio)
+  blank.has_say()
+    and bright.has_say()
+    and refutes(bright.opposite_reading, blank.opposite_reading, ratio)
 }
 
 // Whether two of these controls count, or else the only one does.
@@ -230,17 +234,19 @@ fn show_turn(all_blanks: [Control], all_brights: [Control], ratio: Ratio) -> Boo
   blanks = all_blanks.filter(blank => blank.has_say())
   brights = all_brights.filter(bright => bright.has_say())
   not fit_as_recorded(blanks, brights, ratio)
-    and blanks.all(blank => brights.all(bright => passes(bright.turned, blank.turned, ratio)))
+    and blanks.all(
+      blank => brights.all(bright => passes(bright.opposite_reading, blank.opposite_reading, ratio))
+    )
 }
 
 fn explain_failure(blanks: [Control], brights: [Control], ratio: Ratio) -> Doubt {
   if show_turn(blanks, brights, ratio) { return :reversed }
   for control in blanks + brights {
-    if control.expected is none { return :unread(control.position) }
+    if control.own_reading is none { return :unread(control.position) }
   }
 
   for blank in blanks {
-    if brights.first_where(bright => not passes(bright.expected, blank.expected, ratio))
+    if brights.first_where(bright => not passes(bright.own_reading, blank.own_reading, ratio))
         is some(dim) {
       return :too_close(blank, dim)
     }

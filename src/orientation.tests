@@ -1,7 +1,7 @@
 const a1 = Well { row: 0, column: 0 }
 
-fn control(expected: Reading?, turned: Reading?) -> Control {
-  Control { position: a1, expected, turned }
+fn control(own_reading: Reading?, opposite_reading: Reading?) -> Control {
+  Control { position: a1, own_reading, opposite_reading }
 }
 
 test "controls that fit only as recorded confirm the plate" {
@@ -59,7 +59,7 @@ test "both kinds of control are needed" {
 
 test "a confirmed plate would be held if it had gone in the other way" {
   levels: List<Reading?> = [none, -0.1, 0, 0.1, 0.25, 1]
-  controls = levels.flat_map(expected => levels.map(turned => control(expected, turned)))
+  controls = levels.flat_map(own => levels.map(opposite => control(own, opposite)))
   for blank in controls {
     for bright in controls {
       if judge([blank], [bright], 3, 0.05) is not :confirmed { continue }
@@ -68,12 +68,12 @@ test "a confirmed plate would be held if it had gone in the other way" {
   }
 }
 
-fn turn(original: Control) -> Control { control(original.turned, original.expected) }
+fn turn(original: Control) -> Control { control(original.opposite_reading, original.own_reading) }
 
-// Controls in one row, which all read `expected`, with these readings opposite them.
-fn controls_in(row: Int, expected: Reading, turned: [Reading?]) -> List<Control> {
-  List.filled_by(turned.size, column => {
-    Control { position: Well { row, column }, expected, turned: turned[column] }
+// Controls in one row, which all read `own_reading`, with these readings opposite them.
+fn controls_in(row: Int, own_reading: Reading, opposite: [Reading?]) -> List<Control> {
+  List.filled_by(opposite.size, column => {
+    Control { position: Well { row, column }, own_reading, opposite_reading: opposite[column] }
   })
 }
 
@@ -118,8 +118,8 @@ fn good_brights(count: Int) -> List<Control> {
 
 test "an excluded control may read anything, or nothing" {
   var blanks = excluding(1, good_blanks(3)), brights = excluding(2, good_brights(6))
-  blanks[0].expected = each<Reading?>(none, 5)
-  brights[0].expected = each<Reading?>(none, 0)
+  blanks[0].own_reading = each<Reading?>(none, 5)
+  brights[0].own_reading = each<Reading?>(none, 0)
   expect judge(blanks, brights, 3, 0.05) == :confirmed
 
   // Nor is it ever the one that's blamed.
@@ -139,7 +139,7 @@ test "a control opposite an exclusion has to pass, but can't help to rule out a 
   var blanks = good_blanks(2)
   blanks[0].is_opposite_excluded = true
   expect judge(blanks, good_brights(2), 3, 0.05) == :doubted(:ambiguous)
-  blanks[0].expected = 1
+  blanks[0].own_reading = 1
   expect judge(blanks, good_brights(2), 3, 0.05) is :doubted(:too_close(_, _))
 }
 
@@ -151,6 +151,6 @@ test "a turn is shown only by the controls that remain, and takes one of each ki
   expect judge(blanks[..1], brights, 3, 0.05) is :doubted(:too_close(_, _))
 
   // Those that remain now fit both ways.
-  blanks[1].expected = 0.05
+  blanks[1].own_reading = 0.05
   expect judge(blanks, brights, 3, 0.05) == :doubted(:too_close(blanks[0], brights[0]))
 }

@@ -161,7 +161,7 @@ fn describe_doubt(doubt: Doubt) -> Text {
 }
 
 fn describe_control(control: Control) -> Text {
-  value = control.expected else panic("only controls that were read are compared")
+  value = control.own_reading else panic("only controls that were read are compared")
   "{control.position} reads {describe_reading(value)}"
 }
 
