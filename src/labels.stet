@@ -4,13 +4,13 @@ import ./plate { Spot, Well }
 import ./records { Plate, Records, Sample }
 import ./tracing
 
-spec fn holds(run: Records, spot: Spot, sample: Spot) -> Bool {
-  run.bench.samples.has(sample) and tracing.reaches(run.bench.transfers, sample, spot)
+spec fn holds(records: Records, spot: Spot, sample: Spot) -> Bool {
+  records.bench.samples.has(sample) and tracing.reaches(records.bench.transfers, sample, spot)
 }
 
-spec fn holds_only(run: Records, spot: Spot, only: Spot) -> Bool {
-  holds(run, spot, only)
-    and every sample in run.bench.samples { sample == only or not holds(run, spot, sample) }
+spec fn holds_only(records: Records, spot: Spot, only: Spot) -> Bool {
+  holds(records, spot, only)
+    and every sample in records.bench.samples { sample == only or not holds(records, spot, sample) }
 }
 
 // To a proof, this is none if the call doesn't return, so it has a value for any name.
@@ -25,76 +25,86 @@ spec fn stands_for(label: Label, sample: Sample?) -> Bool {
 }
 
 // Whether the label tells the truth about what went into the well.
-pub spec fn fits(run: Records, spot: Spot, label: Label?) -> Bool {
+pub spec fn fits(records: Records, spot: Spot, label: Label?) -> Bool {
   match label {
-    none => every sample in run.bench.samples { not holds(run, spot, sample) }
-    some(:mixture) => any a in run.bench.samples {
-      any b in run.bench.samples { a != b and holds(run, spot, a) and holds(run, spot, b) }
+    none => every sample in records.bench.samples { not holds(records, spot, sample) }
+    some(:mixture) => any a in records.bench.samples {
+      any b in records.bench.samples {
+        a != b and holds(records, spot, a) and holds(records, spot, b)
+      }
     }
-    some(single) => any only in run.bench.samples {
-      holds_only(run, spot, only) and stands_for(single, run.samples.get(only))
+    some(single) => any only in records.bench.samples {
+      holds_only(records, spot, only) and stands_for(single, records.samples.get(only))
     }
   }
 }
 
 // The same, for the well that the reader saw at this position.
-pub spec fn fits_position(run: Records, plate_name: Text, position: Well, label: Label?) -> Bool {
+pub spec fn fits_position(
+  records: Records,
+  plate_name: Text,
+  position: Well,
+  label: Label?,
+) -> Bool {
   opaque
 
-  listed = run.plates.get(plate_name) else return false
+  listed = records.plates.get(plate_name) else return false
   if not listed.format.has(position) { return false }
   well = if listed.loaded is :backward { listed.format.opposite(position) } else { position }
-  fits(run, Spot { plate: plate_name, well }, label)
+  fits(records, Spot { plate: plate_name, well }, label)
 }
 
 // The same, for the result at this position, which may be excluded.
-pub spec fn fits_result(run: Records, plate_name: Text, position: Well, label: Label?) -> Bool {
+pub spec fn fits_result(records: Records, plate_name: Text, position: Well, label: Label?) -> Bool {
   opaque
 
-  is_excluded = run.excludes(plate_name, position)
-  is_empty = fits_position(run, plate_name, position, none)
-  is_mixed = fits_position(run, plate_name, position, :mixture)
+  is_excluded = records.excludes(plate_name, position)
+  is_empty = fits_position(records, plate_name, position, none)
+  is_mixed = fits_position(records, plate_name, position, :mixture)
   match label {
     none => is_empty
     some(:excluded) => is_excluded and not is_empty and not is_mixed
     some(:excluded_mixture) => is_excluded and is_mixed
-    else => not is_excluded and fits_position(run, plate_name, position, label)
+    else => not is_excluded and fits_position(records, plate_name, position, label)
   }
 }
 
 // `position` is the reader's name for the well.
-pub fn label_result(run: Records, plate_name: Text, listed: Plate, position: Well) -> Label? {
-  proved require run.plates.get(plate_name) == listed and listed.format.has(position)
+pub fn label_result(records: Records, plate_name: Text, listed: Plate, position: Well) -> Label? {
+  proved require records.plates.get(plate_name) == listed and listed.format.has(position)
 
-  claim fits_result(run, plate_name, position, result)
+  claim fits_result(records, plate_name, position, result)
 
-  label = try label_for(run, Spot { plate: plate_name, well: listed.well_at(position) })
-  if run.first_exclusion(plate_name, listed, position) is none { return label }
+  label = try label_for(records, Spot { plate: plate_name, well: listed.well_at(position) })
+  if records.first_exclusion(plate_name, listed, position) is none { return label }
   if label is :mixture { :excluded_mixture } else { :excluded }
 }
 
 // Returns none for a well with no sample in it.
-pub fn label_for(run: Records, spot: Spot) -> Label? {
-  claim (result is none) == every sample in run.bench.samples { not holds(run, spot, sample) }
+pub fn label_for(records: Records, spot: Spot) -> Label? {
+  claim (result is none)
+    == every sample in records.bench.samples { not holds(records, spot, sample) }
 
   // A well that two samples went into is a mixture, and no other is.
-  claim (result is some(:mixture)) == any a in run.bench.samples {
-    any b in run.bench.samples { a != b and holds(run, spot, a) and holds(run, spot, b) }
+  claim (result is some(:mixture)) == any a in records.bench.samples {
+    any b in records.bench.samples {
+      a != b and holds(records, spot, a) and holds(records, spot, b)
+    }
   }
 
   // No variant's name goes on another's result.
   claim if result is some(:variant(name)) {
-    every sample in run.bench.samples {
-      if holds(run, spot, sample) {
-        run.samples.get(sample) is some(:variant(variant)) and name == names.file_safe(variant)
+    every sample in records.bench.samples {
+      if holds(records, spot, sample) {
+        records.samples.get(sample) is some(:variant(variant)) and name == names.file_safe(variant)
       }
     }
   }
 
-  match run.bench.content(spot) {
+  match records.bench.content(spot) {
     :empty | :reagent => none
     :mixture(_, _) => :mixture
-    :single(origin) => match run.sample(origin) {
+    :single(origin) => match records.sample(origin) {
       :variant(name) => :variant(names.file_safe(name))
       :blank => :blank
       :bright => :bright

@@ -66,7 +66,8 @@ claim before io.Folder.rename_new(_, from, to, _, _) {
 // A file is only ever moved to its own well's label, to the held folder, or back to the reader's
 // name for it.
 claim before io.Folder.rename_new(_, _, to, _, _) {
-  names.is_neutral(to) or any Experiment.records returned run { plan.is_rightly_labeled(run, to) }
+  names.is_neutral(to)
+    or any Experiment.records returned records { plan.is_rightly_labeled(records, to) }
 }
 
 // No file gets a label until its own plate's controls have been read, and have confirmed it.
@@ -75,10 +76,10 @@ claim before io.Folder.rename_new(_, _, to, _, _) {
 }
 
 spec fn is_of_confirmed_plate(path: Str) -> Bool {
-  any Experiment.records returned run {
+  any Experiment.records returned records {
     any make_plan(_, _, criteria, _) returned planned {
       any entry in planned.plates {
-        entry.found.has_result(path) and plan.was_confirmed(run, entry.found, criteria)
+        entry.found.has_result(path) and plan.was_confirmed(records, entry.found, criteria)
       }
     }
   }
@@ -100,9 +101,9 @@ spec fn Command.may_move(self, path: Str) -> Bool {
   }
 }
 
-fn make_plan(opened: Experiment, run: Records, criteria: Criteria, plate_name: Text?) -> Plan {
+fn make_plan(opened: Experiment, records: Records, criteria: Criteria, plate_name: Text?) -> Plan {
   files = opened.inventory(plate_name)
-  planned = plan.make(run, files, criteria, path => opened.read(path))
+  planned = plan.make(records, files, criteria, path => opened.read(path))
   files.check_room(planned.moves(), path => opened.exists(path))
   planned
 }
@@ -114,10 +115,10 @@ fn preview(folder: Path, options: Options) -> Answer {
   claim never uses files except [files.read, io.Folder.lock]
 
   opened = Experiment.open_to_read(folder)
-  run = opened.records()
-  planned = make_plan(opened, run, options.criteria(), options.plate)
+  records = opened.records()
+  planned = make_plan(opened, records, options.criteria(), options.plate)
   Answer {
-    text: report.overview(run, planned) + report.preview_summary(planned),
+    text: report.overview(records, planned) + report.preview_summary(planned),
     held_count: planned.held_count(),
   }
 }
@@ -125,28 +126,29 @@ fn preview(folder: Path, options: Options) -> Answer {
 fn rename(folder: Path, options: Options) -> Answer {
   // The harm: a result is left under a label that the records don't support.
   claim before Experiment.apply(_, _, moves) {
-    last make_plan(_, run, _, _) returned planned
-      and every entry in planned.plates { plan.moves_wrong_labels(run, entry.found, moves) }
+    last Experiment.records returned records
+      and last make_plan returned planned
+      and every entry in planned.plates { plan.moves_wrong_labels(records, entry.found, moves) }
   }
 
   // Nor is any other that was found on the disk, whatever the plan leaves out.
   claim before Experiment.apply(_, leftovers, moves) {
-    last Experiment.records returned run
+    last Experiment.records returned records
       and last Inventory.of returned listed
       and every file: ResultFile {
-        if listed.has(file) { plan.leaves_no_wrong_label(run, file, leftovers, moves) }
+        if listed.has(file) { plan.leaves_no_wrong_label(records, file, leftovers, moves) }
       }
   }
 
   opened = Experiment.open_to_edit(folder)
-  run = opened.records()
-  planned = make_plan(opened, run, options.criteria(), options.plate)
+  records = opened.records()
+  planned = make_plan(opened, records, options.criteria(), options.plate)
   moves = planned.moves()
 
   // These steps carry the plan's claims over to the rules on rename_new, above.
-  prove last Experiment.records returned parsed and identical(parsed, run)
+  prove last Experiment.records returned parsed and identical(parsed, records)
   prove every move in moves {
-    names.is_neutral(move.to) or plan.is_rightly_labeled(run, move.to)
+    names.is_neutral(move.to) or plan.is_rightly_labeled(records, move.to)
   }
 
   prove every move in moves {
@@ -165,7 +167,7 @@ fn rename(folder: Path, options: Options) -> Answer {
 
   opened.apply(planned.leftovers, moves)
   Answer {
-    text: report.overview(run, planned) + report.rename_summary(planned),
+    text: report.overview(records, planned) + report.rename_summary(planned),
     held_count: planned.held_count(),
   }
 }
@@ -180,12 +182,12 @@ fn undo(folder: Path, options: UndoOptions) -> Answer {
 }
 
 fn trace_well(folder: Path, plate_name: Str, well_name: Str) -> Answer {
-  run = Experiment.open_to_read(folder).records()
+  records = Experiment.open_to_read(folder).records()
   unknown = NoSuchWell { plate: plate_name, well: well_name }
-  found = run.plates.get(plate_name) else fail unknown
+  found = records.plates.get(plate_name) else fail unknown
   well = Well.parse(well_name) else fail unknown
   if not found.format.has(well) { fail unknown }
-  Answer { text: report.trail(run, plate_name, found, well) }
+  Answer { text: report.trail(records, plate_name, found, well) }
 }
 
 fn perform(command: Command) -> Answer {

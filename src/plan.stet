@@ -36,74 +36,82 @@ pub data PlatePlan {
 pub data Plan { plates: List<PlatePlan>, strays: List<Text>, leftovers: List<Leftover> }
 
 // Whether `path` bears the label of the well that the reader saw at its plate and position.
-pub spec fn is_rightly_labeled(run: Records, path: Str) -> Bool {
+pub spec fn is_rightly_labeled(records: Records, path: Str) -> Bool {
   opaque
 
   names.origin_of(path) is some(origin)
     and origin.position() is some(position)
     and any label: Label? {
-      labels.fits_result(run, origin.plate, position, label) and names.bears(path, label)
+      labels.fits_result(records, origin.plate, position, label) and names.bears(path, label)
     }
 }
 
 // The records give a result just one name, so it can't depend on which plates a run deals with.
-pub proof fn has_one_right_name(run: Records, a: Str, b: Str) {
-  require is_rightly_labeled(run, a), is_rightly_labeled(run, b)
+pub proof fn has_one_right_name(records: Records, a: Str, b: Str) {
+  require is_rightly_labeled(records, a), is_rightly_labeled(records, b)
   require names.origin_of(a) == names.origin_of(b)
 
   claim a == b
 }
 
 // Whether the path says nothing about its well, or else the truth.
-pub spec fn is_supported(run: Records, path: Str) -> Bool {
-  names.is_neutral(path) or is_rightly_labeled(run, path)
+pub spec fn is_supported(records: Records, path: Str) -> Bool {
+  names.is_neutral(path) or is_rightly_labeled(records, path)
 }
 
 // The harm: an excluded result sits among the good ones, or a good one among the excluded.
-pub proof fn keeps_excluded_apart(run: Records, path: Str, origin: names.Origin, position: Well) {
-  require is_supported(run, path), names.origin_of(path) == origin, origin.position() == position
+pub proof fn keeps_excluded_apart(
+  records: Records,
+  path: Str,
+  origin: names.Origin,
+  position: Well,
+) {
+  require is_supported(records, path),
+    names.origin_of(path) == origin,
+    origin.position() == position
 
-  claim if path.starts_with("renamed/excluded/") { run.excludes(origin.plate, position) }
-  claim if run.excludes(origin.plate, position) {
+  claim if path.starts_with("renamed/excluded/") { records.excludes(origin.plate, position) }
+  claim if records.excludes(origin.plate, position) {
     not path.starts_with("renamed/variants/")
       and not path.starts_with("renamed/controls/")
       and not path.starts_with("renamed/mixtures/")
   }
 }
 
-pub spec fn moves_wrong_labels(run: Records, found: PlateFiles, moves: [Move]) -> Bool {
-  every file in found.files { is_supported(run, file.path) or is_moved(file, moves) }
+pub spec fn moves_wrong_labels(records: Records, found: PlateFiles, moves: [Move]) -> Bool {
+  every file in found.files { is_supported(records, file.path) or is_moved(file, moves) }
 }
 
 // A file in the held folder has no label, whatever its name.
-pub spec fn has_wrong_label(run: Records, file: ResultFile) -> Bool {
-  not is_supported(run, file.path) and not file.path.starts_with("renamed/held/")
+pub spec fn has_wrong_label(records: Records, file: ResultFile) -> Bool {
+  not is_supported(records, file.path) and not file.path.starts_with("renamed/held/")
 }
 
 pub spec fn leaves_no_wrong_label(
-  run: Records,
+  records: Records,
   file: ResultFile,
   leftovers: [Leftover],
   moves: [Move],
 ) -> Bool {
-  if has_wrong_label(run, file) {
+  if has_wrong_label(records, file) {
     is_moved(file, moves) or any leftover in leftovers { leftover.path == file.path }
   }
 }
 
 // Whether each file has one placement, with its well's label.
-spec fn places_all(run: Records, found: PlateFiles, placed: [Placement]) -> Bool {
+spec fn places_all(records: Records, found: PlateFiles, placed: [Placement]) -> Bool {
   placed.size == found.files.size and every at, file in found.files {
-    placed[at].file == file and labels.fits_result(run, found.name, file.position, placed[at].label)
+    placed[at].file == file
+      and labels.fits_result(records, found.name, file.position, placed[at].label)
   }
 }
 
 // Whether the plate's control files were opened, and their readings confirm how it was loaded.
-pub spec fn was_confirmed(run: Records, found: PlateFiles, criteria: Criteria) -> Bool {
+pub spec fn was_confirmed(records: Records, found: PlateFiles, criteria: Criteria) -> Bool {
   any measuring.measure(_, column, _) returned measured {
     column == criteria.column
-      and controls.is_complete(run, found, measured)
-      and controls.confirm(run, found.name, measured, criteria)
+      and controls.is_complete(records, found, measured)
+      and controls.confirm(records, found.name, measured, criteria)
   }
 }
 
@@ -114,16 +122,16 @@ pub WrongLabel is Shown {
 }
 
 // No plan moves these plates' files, so a wrong label among them would stay.
-fn check_other_plates(run: Records, others: [PlateFiles]) {
+fn check_other_plates(records: Records, others: [PlateFiles]) {
   claim if succeeds {
     every found in others {
-      every file in found.files { not has_wrong_label(run, file) }
+      every file in found.files { not has_wrong_label(records, file) }
     }
   }
 
   for found in others {
     for file in found.files {
-      if is_mislabeled(run, file) and not file.path.starts_with("{names.held_folder}/") {
+      if is_mislabeled(records, file) and not file.path.starts_with("{names.held_folder}/") {
         fail WrongLabel { path: file.path }
       }
     }
@@ -132,7 +140,7 @@ fn check_other_plates(run: Records, others: [PlateFiles]) {
 
 // `read_file` returns the contents of the file at a path.
 pub fn make<E>(
-  run: Records,
+  records: Records,
   files: Inventory,
   criteria: Criteria,
   read_file: fn(Str) -> List<u8> fails E,
@@ -141,7 +149,8 @@ pub fn make<E>(
   claim if succeeds {
     every planned in result.plates {
       if planned.outcome is :confirmed(placed) {
-        was_confirmed(run, planned.found, criteria) and places_all(run, planned.found, placed)
+        was_confirmed(records, planned.found, criteria)
+          and places_all(records, planned.found, placed)
       }
     }
   }
@@ -150,28 +159,28 @@ pub fn make<E>(
     every planned in result.plates {
       every move: Move {
         if planned.allows(move) {
-          is_supported(run, move.to) and names.is_from(move.from, planned.found.name)
+          is_supported(records, move.to) and names.is_from(move.from, planned.found.name)
         }
       }
     }
   }
 
   claim if succeeds {
-    every planned in result.plates { planned.leaves_only_supported(run) }
+    every planned in result.plates { planned.leaves_only_supported(records) }
   }
 
   claim if succeeds {
     result.leftovers == files.leftovers and every found in files.other_plates {
-      every file in found.files { not has_wrong_label(run, file) }
+      every file in found.files { not has_wrong_label(records, file) }
     }
   }
 
-  check_other_plates(run, files.other_plates)
+  check_other_plates(records, files.other_plates)
   var plates = List<PlatePlan>()
   for found in files.plates {
-    outcome = for_plate(run, found, criteria, read_file)
+    outcome = for_plate(records, found, criteria, read_file)
     is_read_twice = outcome is :held(:read_twice(_, _))
-    set_aside = found.files.filter(file => is_read_twice and is_mislabeled(run, file))
+    set_aside = found.files.filter(file => is_read_twice and is_mislabeled(records, file))
     plates.push(PlatePlan { found, outcome, set_aside })
   }
 
@@ -191,9 +200,9 @@ spec fn PlatePlan.allows(self, move: Move) -> Bool {
 }
 
 // Whether the files that the plan has no place for are right where they are.
-spec fn PlatePlan.leaves_only_supported(self, run: Records) -> Bool {
+spec fn PlatePlan.leaves_only_supported(self, records: Records) -> Bool {
   if @outcome is :held(:read_twice(_, _)) {
-    every file in @found.files { @set_aside.has(file) or is_supported(run, file.path) }
+    every file in @found.files { @set_aside.has(file) or is_supported(records, file.path) }
   }
 }
 
@@ -247,13 +256,13 @@ pub fn PlatePlan.moves(self) -> List<Move> {
 }
 
 // Whether the file has a label that the records don't give its well.
-fn is_mislabeled(run: Records, file: ResultFile) -> Bool {
-  claim result or names.bears(file.path, none) or is_rightly_labeled(run, file.path)
+fn is_mislabeled(records: Records, file: ResultFile) -> Bool {
+  claim result or names.bears(file.path, none) or is_rightly_labeled(records, file.path)
 
   if file.move(none) is none { return false }
-  listed = run.plates.get(file.origin.plate) else return true
+  listed = records.plates.get(file.origin.plate) else return true
   if not listed.format.has(file.position) { return true }
-  file.move(labels.label_result(run, file.origin.plate, listed, file.position)) is not none
+  file.move(labels.label_result(records, file.origin.plate, listed, file.position)) is not none
 }
 
 // Gives every file its original name back, which needs no records. It skips the renamed plates that
@@ -280,56 +289,56 @@ pub fn undo(files: Inventory) -> Undo {
 }
 
 fn for_plate<E>(
-  run: Records,
+  records: Records,
   found: PlateFiles,
   criteria: Criteria,
   read_file: fn(Str) -> List<u8> fails E,
 ) -> Outcome {
-  claim if succeeds and result is :confirmed(placed) { places_all(run, found, placed) }
+  claim if succeeds and result is :confirmed(placed) { places_all(records, found, placed) }
 
-  claim if succeeds and result is :confirmed(_) { was_confirmed(run, found, criteria) }
+  claim if succeeds and result is :confirmed(_) { was_confirmed(records, found, criteria) }
 
   // No plate is held without cause.
   claim if succeeds and result is :held(hold) {
     match hold {
       :read_twice(_, _) => found.duplicate() is not none
-      :unlisted => not run.plates.has(found.name)
-      :off_the_plate(well) => run.plates.get(found.name) is some(known)
+      :unlisted => not records.plates.has(found.name)
+      :off_the_plate(well) => records.plates.get(found.name) is some(known)
         and not known.format.has(well)
         and any file in found.files { file.position == well }
       :doubted(_) => any measuring.measure(_, column, _) returned measured {
         column == criteria.column
-          and controls.is_complete(run, found, measured)
-          and not controls.confirm(run, found.name, measured, criteria)
+          and controls.is_complete(records, found, measured)
+          and not controls.confirm(records, found.name, measured, criteria)
       }
       :name_too_long(_) => names.is_too_long returned true
     }
   }
 
   if found.duplicate() is some((first, second)) { return :held(:read_twice(first, second)) }
-  listed = run.plates.get(found.name) else return :held(:unlisted)
+  listed = records.plates.get(found.name) else return :held(:unlisted)
   for file in found.files {
     if not listed.format.has(file.position) { return :held(:off_the_plate(file.position)) }
   }
 
-  verdict = controls.check(run, listed, found, criteria, read_file)
+  verdict = controls.check(records, listed, found, criteria, read_file)
   if verdict is :doubted(doubt) { return :held(:doubted(doubt)) }
-  place(run, listed, found)
+  place(records, listed, found)
 }
 
-fn place(run: Records, listed: Plate, found: PlateFiles) -> Outcome {
-  proved require run.plates.get(found.name) == listed
+fn place(records: Records, listed: Plate, found: PlateFiles) -> Outcome {
+  proved require records.plates.get(found.name) == listed
   proved require every file in found.files { listed.format.has(file.position) }
 
-  claim if result is :confirmed(placed) { places_all(run, found, placed) }
+  claim if result is :confirmed(placed) { places_all(records, found, placed) }
 
   placements = found.files.map(file => {
     spot = Spot { plate: found.name, well: listed.well_at(file.position) }
     Placement {
       file,
-      content: run.bench.content(spot),
-      label: labels.label_result(run, found.name, listed, file.position),
-      excluded_by: run.first_exclusion(found.name, listed, file.position),
+      content: records.bench.content(spot),
+      label: labels.label_result(records, found.name, listed, file.position),
+      excluded_by: records.first_exclusion(found.name, listed, file.position),
     }
   })
 

@@ -31,10 +31,15 @@ fn outcome(
   layout_text: Str = layout,
   more_transfers: Str = "",
 ) -> Outcome {
-  run = Records.parse("plate,wells\nlib,6\np,6\n", layout_text, transfers + more_transfers)
+  records = Records.parse("plate,wells\nlib,6\np,6\n", layout_text, transfers + more_transfers)
   disk = Map.of(good_read + changed, ((name, text)) => ("results/p/{name}", text))
   criteria = Criteria { column: "reading", ratio: 3, min_bright: 0.05 }
-  for_plate(run, Inventory.of(disk.keys(), []).plates[0], criteria, path => copy disk[path].bytes)
+  for_plate(
+    records,
+    Inventory.of(disk.keys(), []).plates[0],
+    criteria,
+    path => copy disk[path].bytes,
+  )
 }
 
 test "a confirmed plate's wells get their labels" {
@@ -135,9 +140,9 @@ fn check_interleaved(
     expected["results/big/{name}"] = "renamed/{prefix}@big@{name}"
   }
 
-  run = interleaved_records(spills, if is_recorded_turned { "backward" } else { "forward" })
+  records = interleaved_records(spills, if is_recorded_turned { "backward" } else { "forward" })
   criteria = Criteria { column: "reading", ratio: 3, min_bright: 0.05 }
-  planned = make(run, Inventory.of(disk.keys(), []), criteria, path => copy disk[path].bytes)
+  planned = make(records, Inventory.of(disk.keys(), []), criteria, path => copy disk[path].bytes)
   if is_turned != is_recorded_turned {
     expect planned.held_count() == 1 and planned.moves().is_empty()
   } else if planned.plates[0].outcome is :held(hold) {
@@ -166,12 +171,8 @@ test "a plate is held if the samples opposite its controls look like them" {
 }
 
 fn check_against_model(lab: Lab) -> Plan {
-  run = Records.parse(
-    lab.plates_text(),
-    lab.layout_text(),
-    lab.transfers_text(),
-    lab.excluded_text(),
-  )
+  records =
+    Records.parse(lab.plates_text(), lab.layout_text(), lab.transfers_text(), lab.excluded_text())
   var disk = lab.original_files()
   criteria = Criteria {
     column: "od",
@@ -179,7 +180,7 @@ fn check_against_model(lab: Lab) -> Plan {
     min_bright: Reading.units(lab.min_bright * 1_000_000),
   }
 
-  planned = make(run, Inventory.of(disk.keys(), []), criteria, path => copy disk[path].bytes)
+  planned = make(records, Inventory.of(disk.keys(), []), criteria, path => copy disk[path].bytes)
   held = planned.plates.filter(entry => entry.outcome is :held(_)).map(entry => entry.found.name)
   expect held == lab.held_names()
 
@@ -271,7 +272,7 @@ test "a reversed plate whose controls worked is held, whichever wells are exclud
       if ((chosen >> at) & 1) == 1 { excluded += "p,{well},{kind},bad\n" }
     }
 
-    run = Records.parse("plate,wells\np,12\n", contents, transfers.lines()[0], excluded)
-    expect make(run, files, criteria, path => copy disk[path].bytes).held_count() == 1
+    records = Records.parse("plate,wells\np,12\n", contents, transfers.lines()[0], excluded)
+    expect make(records, files, criteria, path => copy disk[path].bytes).held_count() == 1
   }
 }

@@ -7,19 +7,21 @@ import ./orientation { Control, Doubt }
 import ./plan { Hold, Placement, Plan, Undo }
 import ./plate { Spot, Well }
 import ./reading { Reading }
-import ./records { Plate, Records }
+import ./records { Plate, Records, excluded_file, plates_file, transfers_file }
 
 // Names come from files and sheets, so they mustn't be able to steer the terminal.
 fn printable(lines: [Text]) -> Text {
   lines.map(line => printf.replace_control_chars(line) + "\n").join("")
 }
 
-fn describe_sample(run: Records, origin: Spot) -> Text { "{run.sample(origin)} from {origin}" }
+fn describe_sample(records: Records, origin: Spot) -> Text {
+  "{records.sample(origin)} from {origin}"
+}
 
 // `position` is the reader's name for the well.
-pub fn trail(run: Records, plate_name: Str, listed: Plate, position: Well) -> Text {
+pub fn trail(records: Records, plate_name: Str, listed: Plate, position: Well) -> Text {
   spot = Spot { plate: plate_name, well: listed.well_at(position) }
-  found = run.bench.trail(spot)
+  found = records.bench.trail(spot)
   var lines = List<Text>()
   if listed.loaded is :backward {
     lines.push(
@@ -29,21 +31,21 @@ pub fn trail(run: Records, plate_name: Str, listed: Plate, position: Well) -> Te
 
   match found.samples {
     [] => lines.push("{spot} holds no recorded sample")
-    [only] => lines.push("{spot} holds {describe_sample(run, only)}")
+    [only] => lines.push("{spot} holds {describe_sample(records, only)}")
     else => {
       lines.push("{spot} holds a mixture of {found.samples.size} samples")
-      for origin in found.samples { lines.push("  {describe_sample(run, origin)}") }
+      for origin in found.samples { lines.push("  {describe_sample(records, origin)}") }
     }
   }
 
   for at in found.steps {
-    step = run.bench.transfers[at]
-    lines.push("{records.transfers_file}, line {run.transfer_lines[at]}: {step.from} -> {step.to}")
+    step = records.bench.transfers[at]
+    lines.push("{transfers_file}, line {records.transfer_lines[at]}: {step.from} -> {step.to}")
   }
 
-  for row in run.exclusions {
+  for row in records.exclusions {
     if row.applies_to(Spot { plate: plate_name, well: position }, found.upstream) {
-      lines.push("{records.excluded_file}, line {row.line}: {row.reason}")
+      lines.push("{excluded_file}, line {row.line}: {row.reason}")
     }
   }
 
@@ -52,7 +54,7 @@ pub fn trail(run: Records, plate_name: Str, listed: Plate, position: Well) -> Te
 
 // Shows the folders that the plan makes, then the files that it leaves out, and last the plates,
 // where they won't scroll out of sight.
-pub fn overview(run: Records, planned: Plan) -> Text {
+pub fn overview(records: Records, planned: Plan) -> Text {
   var folders = Map<Text, List<Text>>(), restored = List<Text>(), left = List<Text>()
   var verdicts = List<Text>()
   for entry in planned.plates {
@@ -69,13 +71,14 @@ pub fn overview(run: Records, planned: Plan) -> Text {
     match entry.outcome {
       :held(hold) => verdicts.push(held_line(entry.found.name, hold))
       :confirmed(placements) => {
-        verdicts.push(confirmed_line(run, entry.found.name))
+        verdicts.push(confirmed_line(records, entry.found.name))
         for placed in placements {
           target = placed.file.target(placed.label)
           if placed.label is none {
             left.push("{target} (no recorded sample)")
           } else {
-            folders.get_or_insert(names.parent_of(target), []).push(describe_placement(run, placed))
+            folders.get_or_insert(names.parent_of(target), [])
+              .push(describe_placement(records, placed))
           }
         }
       }
@@ -103,15 +106,15 @@ fn section(title: Str, items: [Text]) -> List<Text> {
   lines + [""]
 }
 
-fn describe_placement(run: Records, placed: Placement) -> Text {
+fn describe_placement(records: Records, placed: Placement) -> Text {
   source = match placed.content {
     :single(origin) => "from {origin}"
-    :mixture(a, b) => "includes {describe_sample(run, a)} and {describe_sample(run, b)}"
+    :mixture(a, b) => "includes {describe_sample(records, a)} and {describe_sample(records, b)}"
     :empty | :reagent => panic("a well with no sample has no label")
   }
 
   reason = if placed.excluded_by is some(at) {
-    "; excluded: {run.exclusions[at].reason}"
+    "; excluded: {records.exclusions[at].reason}"
   } else {
     ""
   }
@@ -126,9 +129,9 @@ fn describe_move(file: ResultFile, label: Label?) -> Text {
   if target == file.path { name } else { "{name} <- {file.path}" }
 }
 
-fn confirmed_line(run: Records, plate_name: Text) -> Text {
-  line = "{plate_name}: confirmed as loaded {run.plates[plate_name].loaded.name}"
-  excluded = controls.excluded_count(run, plate_name)
+fn confirmed_line(records: Records, plate_name: Text) -> Text {
+  line = "{plate_name}: confirmed as loaded {records.plates[plate_name].loaded.name}"
+  excluded = controls.excluded_count(records, plate_name)
   if excluded == 0 { return line }
   "{line}, with {excluded.with_noun("control", "controls")} excluded"
 }
@@ -140,7 +143,7 @@ fn held_line(plate_name: Str, hold: Hold) -> Text {
 fn describe_hold(hold: Hold) -> Text {
   match hold {
     :read_twice(first, second) => "{first} and {second} are for the same well. Was it read twice?"
-    :unlisted => "It isn't in {records.plates_file}."
+    :unlisted => "It isn't in {plates_file}."
     :off_the_plate(well) => "It has a result for {well}, but no such well."
     :name_too_long(well) => "The new name for {well} would be too long for a file."
     :doubted(doubt) => describe_doubt(doubt)
@@ -152,7 +155,7 @@ fn describe_doubt(doubt: Doubt) -> Text {
     :too_many_excluded(kind, excluded, total) =>
       "Too many of its {kind.name} controls are excluded: {excluded} of {total}."
     :too_few_controls => "It needs at least one blank and one bright control that aren't mixed."
-    :reversed => "Its controls show it turned 180 degrees from what {records.plates_file} says."
+    :reversed => "Its controls show it turned 180 degrees from what {plates_file} says."
     :ambiguous => "Its controls fit, but the opposite wells don't rule out a reversed plate."
     :unread(well) => "There's no clear reading for the control at {well}."
     :too_close(blank, bright) => "Its controls fit neither way: blank {describe_control(blank)}, bright {describe_control(bright)}."
