@@ -1,5 +1,5 @@
 // A row of excluded.csv, and the results that it applies to.
-import ./plate { Spot }
+import ./geometry { Spot }
 import ./region { Region }
 
 // Bad liquid is in a plate's own wells, and spreads. A bad reading is at the reader's positions.

@@ -1,7 +1,7 @@
 // Sorts the files of an experiment by where they came from, whether or not they've been renamed.
 import unicode
+import ./geometry { Well }
 import ./names { Label, Origin }
-import ./plate { Well }
 
 pub type ResultFile {
   pub readonly path: Text,

@@ -1,7 +1,8 @@
 // Says what each well is labeled, from the samples that reached it and from the exclusions.
+import ./geometry { Spot, Well }
 import ./names { Label }
-import ./plate { Spot, Well }
-import ./records { Plate, Records, Sample }
+import ./plate { Plate }
+import ./records { Records, Sample }
 import ./tracing
 
 spec fn holds(records: Records, spot: Spot, sample: Spot) -> Bool {
@@ -40,43 +41,36 @@ pub spec fn fits(records: Records, spot: Spot, label: Label?) -> Bool {
 }
 
 // The same, for the well that the reader saw at this position.
-pub spec fn fits_position(
-  records: Records,
-  plate_name: Text,
-  position: Well,
-  label: Label?,
-) -> Bool {
+pub spec fn fits_position(plate: Plate, position: Well, label: Label?) -> Bool {
   opaque
 
-  listed = records.plates.get(plate_name) else return false
-  if not listed.format.has(position) { return false }
-  well = if listed.loaded is :backward { listed.format.opposite(position) } else { position }
-  fits(records, Spot { plate: plate_name, well }, label)
+  if not plate.format.has(position) { return false }
+  well = if plate.loaded is :backward { plate.format.opposite(position) } else { position }
+  fits(plate.records, Spot { plate: plate.name, well }, label)
 }
 
 // The same, for the result at this position, which may be excluded.
-pub spec fn fits_result(records: Records, plate_name: Text, position: Well, label: Label?) -> Bool {
+pub spec fn fits_result(plate: Plate, position: Well, label: Label?) -> Bool {
   opaque
 
-  is_excluded = records.excludes(plate_name, position)
-  is_empty = fits_position(records, plate_name, position, none)
-  is_mixed = fits_position(records, plate_name, position, :mixture)
+  is_excluded = plate.excludes(position)
+  is_empty = fits_position(plate, position, none)
+  is_mixed = fits_position(plate, position, :mixture)
   match label {
     none => is_empty
     some(:excluded) => is_excluded and not is_empty and not is_mixed
     some(:excluded_mixture) => is_excluded and is_mixed
-    else => not is_excluded and fits_position(records, plate_name, position, label)
+    else => not is_excluded and fits_position(plate, position, label)
   }
 }
 
-// `position` is the reader's name for the well.
-pub fn label_result(records: Records, plate_name: Text, listed: Plate, position: Well) -> Label? {
-  proved require records.plates.get(plate_name) == listed and listed.format.has(position)
+pub fn label_result(plate: Plate, position: Well) -> Label? {
+  proved require plate.format.has(position)
 
-  claim fits_result(records, plate_name, position, result)
+  claim fits_result(plate, position, result)
 
-  label = try label_for(records, Spot { plate: plate_name, well: listed.well_at(position) })
-  if records.first_exclusion(plate_name, listed, position) is none { return label }
+  label = try label_for(plate.records, plate.spot_at(position))
+  if plate.first_exclusion(position) is none { return label }
   if label is :mixture { :excluded_mixture } else { :excluded }
 }
 

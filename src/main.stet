@@ -3,11 +3,12 @@ import io
 import system
 import ./controls { Criteria }
 import ./experiment { Experiment }
+import ./geometry { Well }
 import ./inventory { Inventory, ResultFile }
 import ./names
 import ./orientation { MinBright, Ratio }
 import ./plan { Plan }
-import ./plate { Well }
+import ./plate { Plate }
 import ./records { Records }
 import ./report
 
@@ -184,10 +185,10 @@ fn undo(folder: Path, options: UndoOptions) -> Answer {
 fn trace_well(folder: Path, plate_name: Str, well_name: Str) -> Answer {
   records = Experiment.open_to_read(folder).records()
   unknown = NoSuchWell { plate: plate_name, well: well_name }
-  found = records.plates.get(plate_name) else fail unknown
+  plate = Plate.find(records, plate_name) else fail unknown
   well = Well.parse(well_name) else fail unknown
-  if not found.format.has(well) { fail unknown }
-  Answer { text: report.trail(records, plate_name, found, well) }
+  if not plate.format.has(well) { fail unknown }
+  Answer { text: report.trail(plate, well) }
 }
 
 fn perform(command: Command) -> Answer {

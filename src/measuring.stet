@@ -1,6 +1,6 @@
 // Takes the readings of a plate's wells from their files.
+import ./geometry { Well }
 import ./inventory { ResultFile }
-import ./plate { Well }
 import ./reading { Reading }
 
 // A file that was opened, and the reading that it gave.

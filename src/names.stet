@@ -5,7 +5,7 @@
 //
 // Each spells out the plate and the reader's own name for the file, so there's no log of renames
 // that could be lost or fall behind.
-import ./plate { Well }
+import ./geometry { Well }
 
 pub const results_folder = "results"
 pub const renamed_folder = "renamed"
@@ -47,6 +47,14 @@ pub proof fn bears_one_label(path: Str, a: Label?, b: Label?) {
   require bears(path, a) and bears(path, b)
 
   claim a == b
+}
+
+pub proof fn is_outside_good_folders(path: Str) {
+  require is_neutral(path) or bears(path, :excluded) or bears(path, :excluded_mixture)
+
+  claim not path.starts_with("renamed/variants/")
+  claim not path.starts_with("renamed/controls/")
+  claim not path.starts_with("renamed/mixtures/")
 }
 
 pub fn Origin.original_path(self) -> Text {

@@ -1,5 +1,5 @@
 // Decides whether a plate's controls confirm the way that it's recorded as having been loaded.
-import ./plate { Well }
+import ./geometry { Well }
 import ./reading { Reading }
 
 // How many times as bright as every blank each bright control has to be.

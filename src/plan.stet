@@ -1,13 +1,14 @@
 // Decides each result's label. It depends only on the records and on where the file came from, and
 // not on its present name, so a second run finishes or corrects the first.
 import ./controls { Criteria }
+import ./geometry { Well }
 import ./inventory { Inventory, Leftover, Move, PlateFiles, ResultFile }
 import ./labels
 import ./measuring
 import ./names { Label }
 import ./orientation { Doubt }
-import ./plate { Spot, Well }
-import ./records { Plate, Records }
+import ./plate { Plate }
+import ./records { Records }
 import ./tracing { Content }
 
 // Why a plate is held for review.
@@ -41,8 +42,9 @@ pub spec fn is_rightly_labeled(records: Records, path: Str) -> Bool {
 
   names.origin_of(path) is some(origin)
     and origin.position() is some(position)
+    and Plate.find(records, origin.plate) is some(plate)
     and any label: Label? {
-      labels.fits_result(records, origin.plate, position, label) and names.bears(path, label)
+      labels.fits_result(plate, position, label) and names.bears(path, label)
     }
 }
 
@@ -70,12 +72,15 @@ pub proof fn keeps_excluded_apart(
     names.origin_of(path) == origin,
     origin.position() == position
 
-  claim if path.starts_with("renamed/excluded/") { records.excludes(origin.plate, position) }
-  claim if records.excludes(origin.plate, position) {
+  spec is_excluded = Plate.find(records, origin.plate) is some(plate) and plate.excludes(position)
+  claim if path.starts_with("renamed/excluded/") { is_excluded }
+  claim if is_excluded {
     not path.starts_with("renamed/variants/")
       and not path.starts_with("renamed/controls/")
       and not path.starts_with("renamed/mixtures/")
   }
+
+  if is_excluded { names.is_outside_good_folders(path) }
 }
 
 pub spec fn moves_wrong_labels(records: Records, found: PlateFiles, moves: [Move]) -> Bool {
@@ -100,19 +105,20 @@ pub spec fn leaves_no_wrong_label(
 
 // Whether each file has one placement, with its well's label.
 spec fn places_all(records: Records, found: PlateFiles, placed: [Placement]) -> Bool {
+  plate = Plate.find(records, found.name) else return false
   placed.size == found.files.size and every at, file in found.files {
-    placed[at].file == file
-      and labels.fits_result(records, found.name, file.position, placed[at].label)
+    placed[at].file == file and labels.fits_result(plate, file.position, placed[at].label)
   }
 }
 
 // Whether the plate's control files were opened, and their readings confirm how it was loaded.
 pub spec fn was_confirmed(records: Records, found: PlateFiles, criteria: Criteria) -> Bool {
-  any measuring.measure(_, column, _) returned measured {
-    column == criteria.column
-      and controls.is_complete(records, found, measured)
-      and controls.confirm(records, found.name, measured, criteria)
-  }
+  Plate.find(records, found.name) is some(plate)
+    and any measuring.measure(_, column, _) returned measured {
+      column == criteria.column
+        and controls.is_complete(plate, found, measured)
+        and controls.confirm(plate, measured, criteria)
+    }
 }
 
 pub data WrongLabel { path: Text }
@@ -260,9 +266,9 @@ fn is_mislabeled(records: Records, file: ResultFile) -> Bool {
   claim result or names.bears(file.path, none) or is_rightly_labeled(records, file.path)
 
   if file.move(none) is none { return false }
-  listed = records.plates.get(file.origin.plate) else return true
-  if not listed.format.has(file.position) { return true }
-  file.move(labels.label_result(records, file.origin.plate, listed, file.position)) is not none
+  plate = Plate.find(records, file.origin.plate) else return true
+  if not plate.format.has(file.position) { return true }
+  file.move(labels.label_result(plate, file.position)) is not none
 }
 
 // Gives every file its original name back, which needs no records. It skips the renamed plates that
@@ -306,40 +312,38 @@ fn for_plate<E>(
       :off_the_plate(well) => records.plates.get(found.name) is some(known)
         and not known.format.has(well)
         and any file in found.files { file.position == well }
-      :doubted(_) => any measuring.measure(_, column, _) returned measured {
-        column == criteria.column
-          and controls.is_complete(records, found, measured)
-          and not controls.confirm(records, found.name, measured, criteria)
-      }
+      :doubted(_) => Plate.find(records, found.name) is some(plate)
+        and any measuring.measure(_, column, _) returned measured {
+          column == criteria.column
+            and controls.is_complete(plate, found, measured)
+            and not controls.confirm(plate, measured, criteria)
+        }
       :name_too_long(_) => names.is_too_long returned true
     }
   }
 
   if found.duplicate() is some((first, second)) { return :held(:read_twice(first, second)) }
-  listed = records.plates.get(found.name) else return :held(:unlisted)
+  plate = Plate.find(records, found.name) else return :held(:unlisted)
   for file in found.files {
-    if not listed.format.has(file.position) { return :held(:off_the_plate(file.position)) }
+    if not plate.format.has(file.position) { return :held(:off_the_plate(file.position)) }
   }
 
-  verdict = controls.check(records, listed, found, criteria, read_file)
+  verdict = controls.check(plate, found, criteria, read_file)
   if verdict is :doubted(doubt) { return :held(:doubted(doubt)) }
-  place(records, listed, found)
+  place(plate, found)
 }
 
-fn place(records: Records, listed: Plate, found: PlateFiles) -> Outcome {
-  proved require records.plates.get(found.name) == listed
-  proved require every file in found.files { listed.format.has(file.position) }
+fn place(plate: Plate, found: PlateFiles) -> Outcome {
+  proved require plate.name == found.name
+  proved require every file in found.files { plate.format.has(file.position) }
 
-  claim if result is :confirmed(placed) { places_all(records, found, placed) }
+  claim if result is :confirmed(placed) { places_all(plate.records, found, placed) }
 
-  placements = found.files.map(file => {
-    spot = Spot { plate: found.name, well: listed.well_at(file.position) }
-    Placement {
-      file,
-      content: records.bench.content(spot),
-      label: labels.label_result(records, found.name, listed, file.position),
-      excluded_by: records.first_exclusion(found.name, listed, file.position),
-    }
+  placements = found.files.map(file => Placement {
+    file,
+    content: plate.records.bench.content(plate.spot_at(file.position)),
+    label: labels.label_result(plate, file.position),
+    excluded_by: plate.first_exclusion(file.position),
   })
 
   for placed in placements {

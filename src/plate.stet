@@ -1,65 +1,62 @@
-// The geometry of plates: their sizes, the names of their wells, and what turning one around does.
+// One plate, together with the records that it's in. A position is the reader's name for a well,
+// which differs from the plate's own if it was loaded backward.
+import ./geometry { Format, Spot, Well }
+import ./records { Loading, Records }
+import ./tracing
 
-// The standard plates.
-pub table Format | rows: Int | columns: Int {
-  wells_6        | 2         | 3
-  wells_12       | 3         | 4
-  wells_24       | 4         | 6
-  wells_48       | 6         | 8
-  wells_96       | 8         | 12
-  wells_384      | 16        | 24
-  wells_1536     | 32        | 48
+pub type Plate {
+  pub readonly records: read Records,
+  pub readonly name: Str,
+  pub readonly format: Format,
+  pub readonly loaded: Loading,
 }
+  claim @records.plates.get(@name) is some(setup)
+    and setup.format == @format
+    and setup.loaded == @loaded
 
-// Both count from 0, and cover the largest plate.
-pub type Row = Int where 0 <= it < 32
-pub type Column = Int where 0 <= it < 48
-
-pub data Well { row: Row, column: Column }
-
-pub Well is Ordered
-
-// A well on a particular plate.
-pub data Spot { plate: Text, well: Well }
-
-pub Spot is Ordered
-
-pub fn Format.well_count(self) -> Int { @rows * @columns }
-
-pub fn Format.with_well_count(count: Int) -> Format? {
-  Format.all.first_where(format => format.well_count() == count)
-}
-
-pub fn Format.has(self, well: Well) -> Bool { well.row < @rows and well.column < @columns }
-
-// Returns the well that takes this one's place when the plate is turned by 180 degrees.
-pub fn Format.opposite(self, well: Well) -> Well {
-  require @has(well)
-
-  claim result.row + well.row == @rows - 1 and result.column + well.column == @columns - 1
-
-  Well { row: @rows - 1 - well.row, column: @columns - 1 - well.column }
-}
-
-// Reads a name such as "B3", "b03" or "AF48". The rows after Z are AA to AF.
-pub fn Well.parse(text: Str) -> Well? {
-  (row, digits) = match text.upper_ascii().bytes {
-    ['A', second, ..] if second.is_letter() => (26 + Int(second) - Int('A'), text.bytes[2..])
-    [first, ..] if first.is_letter() => (Int(first) - Int('A'), text.bytes[1..])
-    else => return none
+pub fn Plate.find(records: Records, name: Str) -> Plate? {
+  claim never panics
+  claim match result {
+    some(found) => identical(found.records, records) and found.name == name
+    none => not records.plates.has(name)
   }
 
-  number = try digits.parse_digits(10)
-  Well { row: try Row.of(row), column: try Column.of(number - 1) }
+  setup = try records.plates.get(name)
+  Plate { records, name, format: setup.format, loaded: setup.loaded }
 }
 
-pub Well is Shown {
-  fn text(self) -> Text {
-    prefix = if @row < 26 { "" } else { "A" }
-    "{prefix}{Char(u8(Int('A') + @row % 26))}{(@column + 1).zero_pad(2)}"
+// The well that the reader saw at this position.
+pub fn Plate.spot_at(self, position: Well) -> Spot {
+  well = match @loaded {
+    :forward => position
+    :backward => @format.opposite(position)
+  }
+
+  Spot { plate: @name, well }
+}
+
+// Whether a row lists this position's reading, or a well whose liquid reached the one that the
+// reader saw there.
+pub spec fn Plate.excludes(self, position: Well) -> Bool {
+  opaque
+
+  if not @format.has(position) { return false }
+  well = if @loaded is :backward { @format.opposite(position) } else { position }
+  any row in @records.exclusions {
+    row.lists(:reading, Spot { plate: @name, well: position }) or any origin: Spot {
+      row.lists(:liquid, origin)
+        and tracing.reaches(@records.bench.transfers, origin, Spot { plate: @name, well })
+    }
   }
 }
 
-pub Spot is Shown {
-  fn text(self) -> Text { "{@plate} {@well}" }
+// Returns the index of the first row that excludes the result at this position.
+pub fn Plate.first_exclusion(self, position: Well) -> Int? {
+  proved require @format.has(position)
+
+  claim (result is not none) == @excludes(position)
+
+  by_reading = @records.bad_readings.get(Spot { plate: @name, well: position })
+  by_liquid = @records.bench.first_exclusion(@spot_at(position))
+  if (by_reading, by_liquid) is (some(a), some(b)) { min(a, b) } else { by_reading else by_liquid }
 }

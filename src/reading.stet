@@ -1,8 +1,8 @@
 // Finds the number that the reader measured, in one well's file.
 import csv
 import unicode
+import ./geometry { Well }
 import ./numeral
-import ./plate { Well }
 
 pub type Reading = Decimal(6)
 

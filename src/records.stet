@@ -1,8 +1,8 @@
 // The lab's records of an experiment: its plates, what they started with, and the transfers.
 import unicode
 import ./exclusion { Exclusion, Kind }
+import ./geometry { Format, Spot, Well }
 import ./names
-import ./plate { Format, Spot, Well }
 import ./region { Region }
 import ./sheet { Mistake, Row }
 import ./tracing { Bench, Transfer }
@@ -20,15 +20,8 @@ const excluded_columns: [Str] = ["plate", "wells", "kind", "reason"]
 // Which way the plate went into the reader. The controls have to confirm either.
 pub type Loading = forward | backward
 
-pub data Plate { format: Format, loaded: Loading }
-
-// The well that the reader saw at this position.
-pub fn Plate.well_at(self, position: Well) -> Well {
-  match @loaded {
-    :forward => position
-    :backward => @format.opposite(position)
-  }
-}
+// What plates.csv says of a plate.
+pub data Setup { format: Format, loaded: Loading }
 
 pub type Sample = variant(Text) | blank | bright
 
@@ -43,14 +36,14 @@ pub Sample is Shown {
 }
 
 pub type Records {
-  pub readonly plates: Map<Text, Plate>,
+  pub readonly plates: Map<Text, Setup>,
   pub readonly samples: Map<Spot, Sample>,
   pub readonly bench: Bench,
   // The line of transfers.csv for each of the bench's transfers.
   pub readonly transfer_lines: List<Int> = [],
   pub readonly exclusions: List<Exclusion>,
   // The reader's positions whose readings are bad, each with the index of its first exclusion.
-  bad_readings: Map<Spot, Int>,
+  pub readonly bad_readings: Map<Spot, Int>,
 }
   claim every spot: Spot { @bench.samples.has(spot) == @samples.has(spot) }
   claim exclusion.is_index(@bench.bad_origins, @exclusions, :liquid)
@@ -110,17 +103,17 @@ pub fn Records.parse(
 }
 
 // Whether a row of the layout is about this well.
-spec fn covers(row: Row, plates: Map<Text, Plate>, spot: Spot) -> Bool {
+spec fn covers(row: Row, plates: Map<Text, Setup>, spot: Spot) -> Bool {
   spot.plate == row.cell("plate")
     and parse_region(row, "plate", "wells", plates) returns wells
     and wells.has(spot.well)
 }
 
-spec fn places(row: Row, plates: Map<Text, Plate>, spot: Spot, sample: Sample) -> Bool {
+spec fn places(row: Row, plates: Map<Text, Setup>, spot: Spot, sample: Sample) -> Bool {
   covers(row, plates, spot) and parse_role(row) returns some(role) and role == sample
 }
 
-spec fn lists_samples(samples: Map<Spot, Sample>, rows: [Row], plates: Map<Text, Plate>) -> Bool {
+spec fn lists_samples(samples: Map<Spot, Sample>, rows: [Row], plates: Map<Text, Setup>) -> Bool {
   every spot: Spot {
     every sample: Sample {
       (samples.get(spot) == sample) == any row in rows { places(row, plates, spot, sample) }
@@ -128,7 +121,7 @@ spec fn lists_samples(samples: Map<Spot, Sample>, rows: [Row], plates: Map<Text,
   }
 }
 
-spec fn asks_for(row: Row, plates: Map<Text, Plate>, transfer: Transfer) -> Bool {
+spec fn asks_for(row: Row, plates: Map<Text, Setup>, transfer: Transfer) -> Bool {
   transfer.from.plate == row.cell("from_plate")
     and transfer.to.plate == row.cell("to_plate")
     and parse_region(row, "from_plate", "from_wells", plates) returns source
@@ -136,14 +129,14 @@ spec fn asks_for(row: Row, plates: Map<Text, Plate>, transfer: Transfer) -> Bool
     and region.joins(source, target, transfer.from.well, transfer.to.well)
 }
 
-spec fn lists_transfers(transfers: [Transfer], rows: [Row], plates: Map<Text, Plate>) -> Bool {
+spec fn lists_transfers(transfers: [Transfer], rows: [Row], plates: Map<Text, Setup>) -> Bool {
   every transfer: Transfer {
     transfers.has(transfer)
       == any row in rows { not moves_nothing(row) and asks_for(row, plates, transfer) }
   }
 }
 
-spec fn lists_exclusions(exclusions: [Exclusion], rows: [Row], plates: Map<Text, Plate>) -> Bool {
+spec fn lists_exclusions(exclusions: [Exclusion], rows: [Row], plates: Map<Text, Setup>) -> Bool {
   exclusions.size == rows.size and every at, row in rows {
     exclusions[at].plate == row.cell("plate")
       and Kind.from_name(row.cell("kind").lower_ascii()) == exclusions[at].kind
@@ -156,35 +149,8 @@ pub fn Records.sample(self, origin: Spot) -> Sample {
   @samples.get(origin) else panic("the bench only has the layout's samples")
 }
 
-// Whether a row lists this position's reading, or a well whose liquid reached the one that the
-// reader saw there.
-pub spec fn Records.excludes(self, plate_name: Text, position: Well) -> Bool {
-  opaque
-
-  listed = @plates.get(plate_name) else return false
-  if not listed.format.has(position) { return false }
-  well = if listed.loaded is :backward { listed.format.opposite(position) } else { position }
-  any row in @exclusions {
-    row.lists(:reading, Spot { plate: plate_name, well: position }) or any origin: Spot {
-      row.lists(:liquid, origin)
-        and tracing.reaches(@bench.transfers, origin, Spot { plate: plate_name, well })
-    }
-  }
-}
-
-// Returns the index of the first row that excludes the result at the reader's `position`.
-pub fn Records.first_exclusion(self, plate_name: Text, listed: Plate, position: Well) -> Int? {
-  proved require @plates.get(plate_name) == listed and listed.format.has(position)
-
-  claim (result is not none) == @excludes(plate_name, position)
-
-  by_reading = @bad_readings.get(Spot { plate: plate_name, well: position })
-  by_liquid = @bench.first_exclusion(Spot { plate: plate_name, well: listed.well_at(position) })
-  if (by_reading, by_liquid) is (some(a), some(b)) { min(a, b) } else { by_reading else by_liquid }
-}
-
-fn parse_plates(text: Str) -> Map<Text, Plate> {
-  var plates = Map<Text, Plate>(), keys = Set<Text>()
+fn parse_plates(text: Str) -> Map<Text, Setup> {
+  var plates = Map<Text, Setup>(), keys = Set<Text>()
   for row in sheet.rows(plates_file, text, ["plate", "wells"]) {
     name = row.cell("plate")
     if name.is_empty() or names.file_safe(name) != name {
@@ -200,7 +166,7 @@ fn parse_plates(text: Str) -> Map<Text, Plate> {
       else => fail row.mistake("a plate is loaded forward or backward")
     }
 
-    plates[name] = Plate { format, loaded }
+    plates[name] = Setup { format, loaded }
   }
 
   plates
@@ -208,7 +174,7 @@ fn parse_plates(text: Str) -> Map<Text, Plate> {
 
 data Layout { samples: Map<Spot, Sample> = Map(), reagents: Set<Spot> = Set() }
 
-fn parse_layout(rows: [Row], plates: Map<Text, Plate>) -> Layout {
+fn parse_layout(rows: [Row], plates: Map<Text, Setup>) -> Layout {
   claim if succeeds { lists_samples(result.samples, rows, plates) }
 
   var layout = Layout {}, variants_by_folder = Map<Text, Text>()
@@ -279,22 +245,22 @@ fn parse_region(
   row: Row,
   plate_column: Str,
   wells_column: Str,
-  plates: Map<Text, Plate>,
+  plates: Map<Text, Setup>,
 ) -> Region {
   claim if succeeds {
-    plates.get(row.cell(plate_column)) is some(listed)
-      and Region.parse(row.cell(wells_column), listed.format) == result
+    plates.get(row.cell(plate_column)) is some(setup)
+      and Region.parse(row.cell(wells_column), setup.format) == result
   }
 
   name = row.cell(plate_column)
   wells = row.cell(wells_column)
-  found = plates.get(name) else fail row.mistake("plate \"{name}\" isn't in {plates_file}")
-  Region.parse(wells, found.format) else fail row.mistake(
-    "the {found.format.well_count()}-well plate {name} has no wells \"{wells}\""
+  setup = plates.get(name) else fail row.mistake("plate \"{name}\" isn't in {plates_file}")
+  Region.parse(wells, setup.format) else fail row.mistake(
+    "the {setup.format.well_count()}-well plate {name} has no wells \"{wells}\""
   )
 }
 
-fn parse_transfers(row: Row, plates: Map<Text, Plate>) -> List<Transfer> {
+fn parse_transfers(row: Row, plates: Map<Text, Setup>) -> List<Transfer> {
   claim if succeeds {
     every transfer: Transfer { result.has(transfer) == asks_for(row, plates, transfer) }
   }
@@ -313,13 +279,13 @@ fn parse_transfers(row: Row, plates: Map<Text, Plate>) -> List<Transfer> {
   })
 }
 
-fn parse_exclusions(rows: [Row], plates: Map<Text, Plate>) -> List<Exclusion> {
+fn parse_exclusions(rows: [Row], plates: Map<Text, Setup>) -> List<Exclusion> {
   claim if succeeds { lists_exclusions(result, rows, plates) }
 
   rows.map(row => parse_exclusion(row, plates))
 }
 
-fn parse_exclusion(row: Row, plates: Map<Text, Plate>) -> Exclusion {
+fn parse_exclusion(row: Row, plates: Map<Text, Setup>) -> Exclusion {
   wells = parse_region(row, "plate", "wells", plates)
   kind = Kind.from_name(row.cell("kind").lower_ascii())
     else fail row.mistake("the kind must be liquid or reading")

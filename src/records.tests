@@ -1,4 +1,4 @@
-import ./plate { Well }
+import ./geometry { Well }
 
 const plates = "plate,wells\nlib,96\nassay,384\n"
 const layout = "plate,wells,role,name\nlib,A1,variant,WT\nlib,B1:B2,blank,\nlib,H12,reagent,ONPG\n"

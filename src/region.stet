@@ -1,5 +1,5 @@
 // The part of a plate that one transfer draws from or fills.
-import ./plate { Format, Well }
+import ./geometry { Format, Well }
 
 // An evenly spaced grid of wells, whose top left one is `first`.
 pub type Region { first: Well, rows: Int, columns: Int, spacing: Int = 1 }

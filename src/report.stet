@@ -1,13 +1,14 @@
 // What the commands print.
 import printf
 import ./controls
+import ./geometry { Spot, Well }
 import ./inventory { ResultFile }
 import ./names { Label }
 import ./orientation { Control, Doubt }
 import ./plan { Hold, Placement, Plan, Undo }
-import ./plate { Spot, Well }
+import ./plate { Plate }
 import ./reading { Reading }
-import ./records { Plate, Records, excluded_file, plates_file, transfers_file }
+import ./records { Records, excluded_file, plates_file, transfers_file }
 
 // Names come from files and sheets, so they mustn't be able to steer the terminal.
 fn printable(lines: [Text]) -> Text {
@@ -18,14 +19,14 @@ fn describe_sample(records: Records, origin: Spot) -> Text {
   "{records.sample(origin)} from {origin}"
 }
 
-// `position` is the reader's name for the well.
-pub fn trail(records: Records, plate_name: Str, listed: Plate, position: Well) -> Text {
-  spot = Spot { plate: plate_name, well: listed.well_at(position) }
+pub fn trail(plate: Plate, position: Well) -> Text {
+  records = plate.records
+  spot = plate.spot_at(position)
   found = records.bench.trail(spot)
   var lines = List<Text>()
-  if listed.loaded is :backward {
+  if plate.loaded is :backward {
     lines.push(
-      "{plate_name} is recorded as loaded backward, so the reader's {position} is its {spot.well}"
+      "{plate.name} is recorded as loaded backward, so the reader's {position} is its {spot.well}"
     )
   }
 
@@ -44,7 +45,7 @@ pub fn trail(records: Records, plate_name: Str, listed: Plate, position: Well) -
   }
 
   for row in records.exclusions {
-    if row.applies_to(Spot { plate: plate_name, well: position }, found.upstream) {
+    if row.applies_to(Spot { plate: plate.name, well: position }, found.upstream) {
       lines.push("{excluded_file}, line {row.line}: {row.reason}")
     }
   }
@@ -71,7 +72,8 @@ pub fn overview(records: Records, planned: Plan) -> Text {
     match entry.outcome {
       :held(hold) => verdicts.push(held_line(entry.found.name, hold))
       :confirmed(placements) => {
-        verdicts.push(confirmed_line(records, entry.found.name))
+        plate = Plate.find(records, entry.found.name) else panic("an unlisted plate is held")
+        verdicts.push(confirmed_line(plate))
         for placed in placements {
           target = placed.file.target(placed.label)
           if placed.label is none {
@@ -129,9 +131,9 @@ fn describe_move(file: ResultFile, label: Label?) -> Text {
   if target == file.path { name } else { "{name} <- {file.path}" }
 }
 
-fn confirmed_line(records: Records, plate_name: Text) -> Text {
-  line = "{plate_name}: confirmed as loaded {records.plates[plate_name].loaded.name}"
-  excluded = controls.excluded_count(records, plate_name)
+fn confirmed_line(plate: Plate) -> Text {
+  line = "{plate.name}: confirmed as loaded {plate.loaded.name}"
+  excluded = controls.excluded_count(plate)
   if excluded == 0 { return line }
   "{line}, with {excluded.with_noun("control", "controls")} excluded"
 }

@@ -1,5 +1,5 @@
 // Follows liquid from well to well, to say what each one holds in the end.
-import ./plate { Spot }
+import ./geometry { Spot }
 
 pub data Transfer { from: Spot, to: Spot }
 

@@ -1,4 +1,4 @@
-import ./plate { Well }
+import ./geometry { Well }
 
 // With only six wells, generated transfers often meet.
 type Place = Int where 0 <= it < 6
