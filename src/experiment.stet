@@ -1,6 +1,7 @@
 // An experiment's folder on disk. No other module touches files.
 import io
-import ./inventory { Inventory, Leftover, Move, ResultFile }
+import ./inventory { Inventory, Leftover, ResultFile }
+import ./moving { Move }
 import ./names { parent_of }
 import ./records { Records }
 
@@ -89,7 +90,7 @@ fn Experiment.drop_leftover(self, leftover: Leftover) {
 // its two kinds of name.
 pub fn Experiment.apply(self, leftovers: [Leftover], moves: [Move]) {
   for leftover in leftovers { @drop_leftover(leftover) }
-  (first, rest) = inventory.split_respellings(moves)
+  (first, rest) = moving.split_respellings(moves)
   @move_all(first)  // Even with no moves, this clears the empty folders of a run that was cut off.
   @move_all(rest)
 

@@ -1,5 +1,4 @@
 // Sorts the files of an experiment by where they came from, whether or not they've been renamed.
-import unicode
 import ./geometry { Well }
 import ./names { Label, Origin }
 
@@ -18,64 +17,12 @@ pub fn ResultFile.at(path: Str) -> ResultFile? {
   ResultFile { path, origin, position: try origin.position() }
 }
 
-// A rename. Only this module can make one, and none loses the file's plate or position.
-pub type Move { pub readonly from: Text, pub readonly to: Text }
-  claim names.origin_of(@from) is not none and names.origin_of(@to) == names.origin_of(@from)
-
 // With no label, a file belongs under the reader's name for it.
 pub fn ResultFile.target(self, label: Label?) -> Text {
   claim names.origin_of(result) == @origin and names.bears(result, label)
 
   if label is some(given) { @origin.labeled_path(given) } else { @origin.original_path() }
 }
-
-// Returns none if the file is there already.
-pub fn ResultFile.move(self, label: Label?) -> Move? {
-  claim match result {
-    some(move) => move.from == @path and names.bears(move.to, label)
-    none => names.bears(@path, label)
-  }
-
-  to = @target(label)
-  if to == @path { none } else { Move { from: @path, to } }
-}
-
-// A disk that ignores case takes the folder wt for WT, and keeps the old spelling. So the files in
-// such a folder go back to the reader's names first, and it's removed before they move on. One
-// that's to be held goes straight there, since a second read may have its name. Returns those first
-// moves, and then the rest.
-pub fn split_respellings(moves: [Move]) -> (List<Move>, List<Move>) {
-  claim every move in result.0 { names.bears(move.to, none) or moves.has(move) }
-  claim every onward in result.1 {
-    any move in moves { move.to == onward.to }
-  }
-
-  claim every early in result.0 {
-    any move in moves { move.from == early.from }
-  }
-
-  targets = Map.of(moves, move => (folder_key(move.to), names.parent_of(move.to)))
-  var first = List<Move>(), rest = List<Move>()
-  for move in moves {
-    is_respelled = move.from.starts_with(names.renamed_folder)
-      and targets.get(folder_key(move.from)) is some(target)
-      and target != names.parent_of(move.from)
-    if is_respelled and names.parent_of(move.to) == names.held_folder {
-      first.push(move)
-    } else if is_respelled {
-      origin = names.origin_of(move.from) else panic("only results are moved")
-      original = origin.original_path()
-      first.push(Move { from: move.from, to: original })
-      if move.to != original { rest.push(Move { from: original, to: move.to }) }
-    } else {
-      rest.push(move)
-    }
-  }
-
-  (first, rest)
-}
-
-fn folder_key(path: Str) -> Text { unicode.name_key(names.parent_of(path)) }
 
 // The results of one plate, in order of position.
 pub type PlateFiles { pub readonly name: Text, pub readonly files: List<ResultFile> }
@@ -198,12 +145,6 @@ pub fn Inventory.narrow(edit self, plate_name: Str) {
   @plates.retain(found => found.name == plate_name)
 }
 
-fn Inventory.bystanders(self) -> List<Text> { @other_strays + paths_of(@other_plates) }
-
-fn paths_of(plates: [PlateFiles]) -> List<Text> {
-  plates.flat_map(found => found.files.map(file => file.path))
-}
-
 // Sets the leftovers apart, so that they aren't taken for a second read of the plate.
 pub fn Inventory.separate_leftovers<E>(edit self, is_one_file: fn(Str, Str) -> Bool fails E) {
   claim every name: Text {
@@ -250,87 +191,4 @@ pub fn Inventory.separate_leftovers<E>(edit self, is_one_file: fn(Str, Str) -> B
 
     found.files = files.reversed()
   }
-}
-
-pub data Blocked { obstacle: Text, file: Text }
-
-pub Blocked is Shown {
-  fn text(self) -> Text { "{@file} can't be renamed, since {@obstacle} is in the way" }
-}
-
-pub data Contested { name: Text, first: Text, second: Text }
-
-pub Contested is Shown {
-  fn text(self) -> Text { "{@first} and {@second} can't both be renamed to {@name}" }
-}
-
-pub data NameTooLong { file: Text }
-
-pub NameTooLong is Shown {
-  fn text(self) -> Text {
-    "{@file} can't be renamed, since its new name would be too long"
-  }
-}
-
-// Fails unless each move has a name of its own, which the disk can take.
-fn check_names<E>(moves: [Move], exists: fn(Str) -> Bool fails E) {
-  var earlier = Map<Text, List<Move>>()
-  for move in moves {
-    if names.is_too_long(move.to) { fail NameTooLong { file: move.from } }
-    edit alike = earlier.get_or_insert(unicode.name_key(move.to), [])
-    for other in alike {
-      // Only a disk that ignores case finds a file by its path in capitals.
-      if other.to == move.to or exists(move.from.upper_ascii()) {
-        fail Contested { name: move.to, first: other.from, second: move.from }
-      }
-    }
-
-    alike.push(move)
-  }
-}
-
-// Fails if something else has a name that these moves need, so that they don't stop halfway.
-// `exists` asks the disk, which may take a name in another case for the same one.
-pub fn Inventory.check_room<E>(self, moves: [Move], exists: fn(Str) -> Bool fails E) {
-  check_names(moves, path => exists(path))
-  staying = Set.of(@strays + @bystanders())
-  folders = Set.of(@folders)
-  folders_by_key = Map.of(@folders, folder => (unicode.name_key(folder), folder))
-  holders = @holders_by_key(moves)
-  (first, rest) = split_respellings(moves)
-  detours = Map.of(first, move => (move.to, move.from))
-  for move in first + rest {
-    file = detours.get(move.from) else move.from
-    if folders.has(move.to) { fail Blocked { obstacle: move.to, file } }
-    for path in steps_to(move.to) {
-      if staying.has(path) { fail Blocked { obstacle: path, file } }
-      if folders.has(path) { continue }
-      key = unicode.name_key(path)
-      lookalike = holders.get(key) else if path == move.to { folders_by_key.get(key) } else { none }
-      if lookalike is some(obstacle) and exists(path) { fail Blocked { obstacle, file } }
-    }
-  }
-}
-
-// What keeps each name taken during these moves. A file keeps its own, and in renamed/ it also
-// keeps its folders from being removed and spelled anew. One that's leaving the held folder may do
-// so only after another has come.
-fn Inventory.holders_by_key(self, moves: [Move]) -> Map<Text, Text> {
-  moved = Set.of(moves.map(move => move.from))
-  var holders = Map<Text, Text>()
-  for path in @strays + @hidden + @bystanders() + paths_of(@plates) {
-    if not path.starts_with(names.renamed_folder) {
-      holders[unicode.name_key(path)] = path
-    } else if not moved.has(path) or folder_key(path) == names.held_folder {
-      for step in steps_to(path) { holders[unicode.name_key(step)] = path }
-    }
-  }
-
-  holders
-}
-
-// The folders that lead to a path below results/ or renamed/, outermost first, and then the path.
-fn steps_to(path: Str) -> List<Text> {
-  parts = path.split('/').list()
-  List.filled_by(parts.size - 1, at => parts[..at + 2].join("/"))
 }

@@ -14,13 +14,6 @@ test "two files of one kind for a position are duplicates" {
   expect Inventory.of(["results/p/A01.csv", "results/p/A01.png"], []).plates[0].duplicate() is none
 }
 
-test "a file moves only if it's not in its place" {
-  file = ResultFile.at("renamed/controls/blank@p@a1.csv") else panic("that's a result")
-  expect file.move(:blank) is none
-  expect file.move(:bright)?.to == "renamed/controls/bright@p@a1.csv"
-  expect file.move(none)?.to == "results/p/a1.csv"
-}
-
 test "one plate's strays are those at any depth below its own folder" {
   var found = Inventory.of(
     ["results/p/A1.csv", "results/p/old/A1.csv", "results/p2/x", "results/p.txt", "renamed/x@p@x"],

@@ -11,6 +11,7 @@ import ./plan { Plan }
 import ./plate { Plate }
 import ./records { Records }
 import ./report
+import ./room
 
 // Renames a plate reader's results from well positions to enzyme variants.
 type Command =
@@ -105,7 +106,7 @@ spec fn Command.may_move(self, path: Str) -> Bool {
 fn make_plan(opened: Experiment, records: Records, criteria: Criteria, plate_name: Text?) -> Plan {
   files = opened.inventory(plate_name)
   planned = plan.make(records, files, criteria, path => opened.read(path))
-  files.check_room(planned.moves(), path => opened.exists(path))
+  room.check(files, planned.moves(), path => opened.exists(path))
   planned
 }
 
@@ -177,7 +178,7 @@ fn undo(folder: Path, options: UndoOptions) -> Answer {
   opened = Experiment.open_to_edit(folder)
   files = opened.inventory(options.plate)
   planned = plan.undo(files)
-  files.check_room(planned.moves, path => opened.exists(path))
+  room.check(files, planned.moves, path => opened.exists(path))
   opened.apply(files.leftovers, planned.moves)
   Answer { text: report.undone(planned), held_count: planned.held.size }
 }

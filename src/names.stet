@@ -5,6 +5,7 @@
 //
 // Each spells out the plate and the reader's own name for the file, so there's no log of renames
 // that could be lost or fall behind.
+import unicode
 import ./geometry { Well }
 
 pub const results_folder = "results"
@@ -105,6 +106,9 @@ pub spec fn is_chosen(path: Str, plate_name: Text?) -> Bool {
 }
 
 pub fn parent_of(path: Str) -> Text { path.cut_last('/').0 }
+
+// The folder that the path is in, as a disk that ignores case sees it.
+pub fn folder_key(path: Str) -> Text { unicode.name_key(parent_of(path)) }
 
 pub fn is_too_long(path: Str) -> Bool {
   path.cut_last('/').1 is some(name) and name.size > max_name_bytes

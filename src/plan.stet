@@ -2,9 +2,10 @@
 // not on its present name, so a second run finishes or corrects the first.
 import ./controls { Criteria }
 import ./geometry { Well }
-import ./inventory { Inventory, Leftover, Move, PlateFiles, ResultFile }
+import ./inventory { Inventory, Leftover, PlateFiles, ResultFile }
 import ./labels
 import ./measuring
+import ./moving { Move }
 import ./names { Label }
 import ./orientation { Doubt }
 import ./plate { Plate }
@@ -255,9 +256,10 @@ pub fn PlatePlan.moves(self) -> List<Move> {
   claim @is_carried_out_by(result)
 
   match @outcome {
-    :confirmed(placements) => placements.filter_map(placed => placed.file.move(placed.label))
-    :held(:read_twice(_, _)) => @set_aside.filter_map(file => file.move(:held))
-    :held(_) => @found.files.filter_map(file => file.move(none))
+    :confirmed(placements) =>
+      placements.filter_map(placed => moving.to_label(placed.file, placed.label))
+    :held(:read_twice(_, _)) => @set_aside.filter_map(file => moving.to_label(file, :held))
+    :held(_) => @found.files.filter_map(file => moving.to_label(file, none))
   }
 }
 
@@ -265,10 +267,10 @@ pub fn PlatePlan.moves(self) -> List<Move> {
 fn is_mislabeled(records: Records, file: ResultFile) -> Bool {
   claim result or names.bears(file.path, none) or is_rightly_labeled(records, file.path)
 
-  if file.move(none) is none { return false }
+  if moving.to_label(file, none) is none { return false }
   plate = Plate.find(records, file.origin.plate) else return true
   if not plate.format.has(file.position) { return true }
-  file.move(labels.label_result(plate, file.position)) is not none
+  moving.to_label(file, labels.label_result(plate, file.position)) is not none
 }
 
 // Gives every file its original name back, which needs no records. It skips the renamed plates that
@@ -283,7 +285,7 @@ pub fn undo(files: Inventory) -> Undo {
 
   var planned = Undo {}
   for found in files.plates {
-    moves = found.files.filter_map(file => file.move(none))
+    moves = found.files.filter_map(file => moving.to_label(file, none))
     if not moves.is_empty() and found.duplicate() is some((first, second)) {
       planned.held.push((found.name, :read_twice(first, second)))
     } else {
