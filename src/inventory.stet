@@ -33,13 +33,15 @@ pub spec fn PlateFiles.has_result(self, path: Str) -> Bool {
   any file in @files { names.origin_of(path) == file.origin }
 }
 
-// Finds two files of one kind for the same position. The plate was then read twice, perhaps once
-// each way around, and moving any of its files could blend the two.
-pub fn PlateFiles.duplicate(self) -> (Text, Text)? {
+// Two files of one kind for the same position. Their plate was read twice, perhaps once each way
+// around, and moving any of its files could blend the two reads.
+pub data Duplicate { first: Text, second: Text }
+
+pub fn PlateFiles.duplicate(self) -> Duplicate? {
   var seen = Map<(Well, Text), Text>()
   for file in @files {
     first = seen.get_or_insert((file.position, file.origin.extension()), file.path)
-    if first != file.path { return (first, file.path) }
+    if first != file.path { return Duplicate { first, second: file.path } }
   }
 
   none

@@ -2,7 +2,7 @@
 // not on its present name, so a second run finishes or corrects the first.
 import ./controls { Criteria }
 import ./geometry { Well }
-import ./inventory { Inventory, Leftover, PlateFiles, ResultFile }
+import ./inventory { Duplicate, Inventory, Leftover, PlateFiles, ResultFile }
 import ./labels
 import ./measuring
 import ./moving { Move }
@@ -12,13 +12,8 @@ import ./plate { Plate }
 import ./records { Records }
 import ./tracing { Content }
 
-// Why a plate is held for review.
-pub type Hold =
-  | read_twice(Text, Text)
-  | unlisted
-  | off_the_plate(Well)
-  | doubted(Doubt)
-  | name_too_long(Well)
+// Why a plate that was read once is held for review.
+pub type Hold = unlisted | off_the_plate(Well) | doubted(Doubt) | name_too_long(Well)
 
 pub data Placement {
   file: ResultFile,
@@ -27,13 +22,15 @@ pub data Placement {
   excluded_by: Int?,  // the index of the first exclusion that applies
 }
 
-pub type Outcome = confirmed(List<Placement>) | held(Hold)
+pub type Outcome =
+  | confirmed(List<Placement>)
+  // The plate's files go back to the reader's names.
+  | held(Hold)
+  // The plate is held too, but the other read may have those names. So the files that aren't
+  // rightly named are set aside in the held folder, and the rest stay where they are.
+  | read_twice(duplicate: Duplicate, set_aside: List<ResultFile>)
 
-pub data PlatePlan {
-  found: PlateFiles,
-  outcome: Outcome,
-  set_aside: List<ResultFile>,  // those that belong in the held folder, if it was read twice
-}
+pub data PlatePlan { found: PlateFiles, outcome: Outcome }
 
 pub data Plan { plates: List<PlatePlan>, strays: List<Text>, leftovers: List<Leftover> }
 
@@ -112,6 +109,16 @@ spec fn places_all(records: Records, found: PlateFiles, placed: [Placement]) -> 
   }
 }
 
+// Whether only this plate's files are set aside, and the rest of them are right where they are.
+spec fn sets_aside_unsupported(
+  records: Records,
+  found: PlateFiles,
+  set_aside: [ResultFile],
+) -> Bool {
+  (every file in set_aside { found.files.has(file) })
+    and every file in found.files { set_aside.has(file) or is_supported(records, file.path) }
+}
+
 // Whether the plate's control files were opened, and their readings confirm how it was loaded.
 pub spec fn was_confirmed(records: Records, found: PlateFiles, criteria: Criteria) -> Bool {
   Plate.find(records, found.name) is some(plate)
@@ -173,7 +180,11 @@ pub fn make<E>(
   }
 
   claim if succeeds {
-    every planned in result.plates { planned.leaves_only_supported(records) }
+    every planned in result.plates {
+      if planned.outcome is :read_twice(_, set_aside) {
+        sets_aside_unsupported(records, planned.found, set_aside)
+      }
+    }
   }
 
   claim if succeeds {
@@ -185,10 +196,7 @@ pub fn make<E>(
   check_other_plates(records, files.other_plates)
   var plates = List<PlatePlan>()
   for found in files.plates {
-    outcome = for_plate(records, found, criteria, read_file)
-    is_read_twice = outcome is :held(:read_twice(_, _))
-    set_aside = found.files.filter(file => is_read_twice and is_mislabeled(records, file))
-    plates.push(PlatePlan { found, outcome, set_aside })
+    plates.push(PlatePlan { found, outcome: for_plate(records, found, criteria, read_file) })
   }
 
   Plan { plates, strays: files.strays, leftovers: files.leftovers }
@@ -200,16 +208,9 @@ spec fn PlatePlan.allows(self, move: Move) -> Bool {
     :confirmed(placements) => any placed in placements {
       move.from == placed.file.path and names.bears(move.to, placed.label)
     }
-    :held(:read_twice(_, _)) => names.bears(move.to, :held)
-      and any file in @set_aside { move.from == file.path }
+    :read_twice(_, set_aside) => names.bears(move.to, :held)
+      and any file in set_aside { move.from == file.path }
     :held(_) => names.bears(move.to, none) and any file in @found.files { move.from == file.path }
-  }
-}
-
-// Whether the files that the plan has no place for are right where they are.
-spec fn PlatePlan.leaves_only_supported(self, records: Records) -> Bool {
-  if @outcome is :held(:read_twice(_, _)) {
-    every file in @found.files { @set_aside.has(file) or is_supported(records, file.path) }
   }
 }
 
@@ -219,7 +220,7 @@ spec fn PlatePlan.is_carried_out_by(self, moves: [Move]) -> Bool {
     :confirmed(placements) => every placed in placements {
       names.bears(placed.file.path, placed.label) or is_moved(placed.file, moves)
     }
-    :held(:read_twice(_, _)) => every file in @set_aside {
+    :read_twice(_, set_aside) => every file in set_aside {
       names.bears(file.path, :held) or is_moved(file, moves)
     }
     :held(_) => every file in @found.files { names.bears(file.path, none) or is_moved(file, moves) }
@@ -240,12 +241,12 @@ pub fn Plan.moves(self) -> List<Move> {
   @plates.flat_map(planned => planned.moves())
 }
 
-pub fn Plan.held_count(self) -> Int { @plates.count(planned => planned.outcome is :held(_)) }
+pub fn Plan.held_count(self) -> Int {
+  @plates.count(planned => planned.outcome is not :confirmed(_))
+}
 
-// A held plate's files lose any labels that they were given before. If it was read twice, only the
-// wrong ones do.
 pub fn PlatePlan.moves(self) -> List<Move> {
-  claim if @outcome is :held(hold) and hold is not :read_twice(_, _) {
+  claim if @outcome is :held(_) {
     every move in result {
       names.origin_of(move.from) is some(origin) and move.to == origin.original_path()
     }
@@ -258,7 +259,7 @@ pub fn PlatePlan.moves(self) -> List<Move> {
   match @outcome {
     :confirmed(placements) =>
       placements.filter_map(placed => moving.to_label(placed.file, placed.label))
-    :held(:read_twice(_, _)) => @set_aside.filter_map(file => moving.to_label(file, :held))
+    :read_twice(_, set_aside) => set_aside.filter_map(file => moving.to_label(file, :held))
     :held(_) => @found.files.filter_map(file => moving.to_label(file, none))
   }
 }
@@ -275,7 +276,7 @@ fn is_mislabeled(records: Records, file: ResultFile) -> Bool {
 
 // Gives every file its original name back, which needs no records. It skips the renamed plates that
 // were read twice.
-pub data Undo { moves: List<Move> = [], held: List<(Text, Hold)> = [] }
+pub data Undo { moves: List<Move> = [], held: List<(Text, Duplicate)> = [] }
 
 pub fn undo(files: Inventory) -> Undo {
   claim every move in result.moves { names.bears(move.to, none) }
@@ -286,8 +287,8 @@ pub fn undo(files: Inventory) -> Undo {
   var planned = Undo {}
   for found in files.plates {
     moves = found.files.filter_map(file => moving.to_label(file, none))
-    if not moves.is_empty() and found.duplicate() is some((first, second)) {
-      planned.held.push((found.name, :read_twice(first, second)))
+    if not moves.is_empty() and found.duplicate() is some(duplicate) {
+      planned.held.push((found.name, duplicate))
     } else {
       planned.moves += moves
     }
@@ -306,10 +307,14 @@ fn for_plate<E>(
 
   claim if succeeds and result is :confirmed(_) { was_confirmed(records, found, criteria) }
 
+  claim if succeeds and result is :read_twice(_, set_aside) {
+    sets_aside_unsupported(records, found, set_aside)
+  }
+
   // No plate is held without cause.
+  claim if succeeds and result is :read_twice(_, _) { found.duplicate() is not none }
   claim if succeeds and result is :held(hold) {
     match hold {
-      :read_twice(_, _) => found.duplicate() is not none
       :unlisted => not records.plates.has(found.name)
       :off_the_plate(well) => records.plates.get(found.name) is some(known)
         and not known.format.has(well)
@@ -324,7 +329,10 @@ fn for_plate<E>(
     }
   }
 
-  if found.duplicate() is some((first, second)) { return :held(:read_twice(first, second)) }
+  if found.duplicate() is some(duplicate) {
+    return :read_twice(duplicate, found.files.filter(file => is_mislabeled(records, file)))
+  }
+
   plate = Plate.find(records, found.name) else return :held(:unlisted)
   for file in found.files {
     if not plate.format.has(file.position) { return :held(:off_the_plate(file.position)) }

@@ -64,7 +64,8 @@ test "a control's files have to agree" {
 
 test "files that don't fit the plate hold it" {
   expect outcome([("C1.csv", "1")]) == :held(:off_the_plate(Well { row: 2, column: 0 }))
-  expect outcome([("A03.csv", "1")]) == :held(:read_twice("results/p/A03.csv", "results/p/A3.csv"))
+  expect outcome([("A03.csv", "1")])
+    == :read_twice(Duplicate { first: "results/p/A03.csv", second: "results/p/A3.csv" }, [])
 }
 
 test "a name may take up to 255 bytes" {

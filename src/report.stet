@@ -2,7 +2,7 @@
 import printf
 import ./controls
 import ./geometry { Spot, Well }
-import ./inventory { ResultFile }
+import ./inventory { Duplicate, ResultFile }
 import ./names { Label }
 import ./orientation { Control, Doubt }
 import ./plan { Hold, Placement, Plan, Undo }
@@ -65,12 +65,14 @@ pub fn overview(records: Records, planned: Plan) -> Text {
       }
     }
 
-    for file in entry.set_aside {
-      folders.get_or_insert(names.held_folder, []).push(describe_move(file, :held))
-    }
-
     match entry.outcome {
-      :held(hold) => verdicts.push(held_line(entry.found.name, hold))
+      :held(hold) => verdicts.push(held_line(entry.found.name, describe_hold(hold)))
+      :read_twice(duplicate, set_aside) => {
+        verdicts.push(held_line(entry.found.name, describe_duplicate(duplicate)))
+        for file in set_aside {
+          folders.get_or_insert(names.held_folder, []).push(describe_move(file, :held))
+        }
+      }
       :confirmed(placements) => {
         plate = Plate.find(records, entry.found.name) else panic("an unlisted plate is held")
         verdicts.push(confirmed_line(plate))
@@ -138,13 +140,14 @@ fn confirmed_line(plate: Plate) -> Text {
   "{line}, with {excluded.with_noun("control", "controls")} excluded"
 }
 
-fn held_line(plate_name: Str, hold: Hold) -> Text {
-  "{plate_name}: HELD FOR REVIEW. {describe_hold(hold)}"
+fn held_line(plate_name: Str, reason: Str) -> Text { "{plate_name}: HELD FOR REVIEW. {reason}" }
+
+fn describe_duplicate(duplicate: Duplicate) -> Text {
+  "{duplicate.first} and {duplicate.second} are for the same well. Was it read twice?"
 }
 
 fn describe_hold(hold: Hold) -> Text {
   match hold {
-    :read_twice(first, second) => "{first} and {second} are for the same well. Was it read twice?"
     :unlisted => "It isn't in {plates_file}."
     :off_the_plate(well) => "It has a result for {well}, but no such well."
     :name_too_long(well) => "The new name for {well} would be too long for a file."
@@ -181,7 +184,10 @@ pub fn rename_summary(planned: Plan) -> Text {
 }
 
 pub fn undone(planned: Undo) -> Text {
-  held = section("Plates:", planned.held.map(((name, hold)) => held_line(name, hold)))
+  held = section(
+    "Plates:",
+    planned.held.map(((name, duplicate)) => held_line(name, describe_duplicate(duplicate))),
+  )
   printable(held + [tally(planned.moves.size, "restored", planned.held.size)])
 }
 
