@@ -86,8 +86,8 @@ fn Experiment.drop_leftover(self, leftover: Leftover) {
   @folder.remove(leftover.path)
 }
 
-// Each move is atomic and replaces nothing, so wherever this stops, every result is under one of
-// its two kinds of name.
+// Each move is atomic and replaces nothing, so wherever this stops, every result is under its
+// old name or a new one.
 pub fn Experiment.apply(self, leftovers: [Leftover], moves: [Move]) {
   for leftover in leftovers { @drop_leftover(leftover) }
   (first, rest) = moving.split_respellings(moves)

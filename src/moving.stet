@@ -17,6 +17,16 @@ pub fn to_label(file: ResultFile, label: Label?) -> Move? {
   if to == file.path { none } else { Move { from: file.path, to } }
 }
 
+pub fn to_held_name(file: ResultFile) -> Move? {
+  claim match result {
+    some(move) => move.from == file.path and names.is_held_name(move.to)
+    none => names.is_held_name(file.path)
+  }
+
+  to = file.origin.held_path()
+  if to == file.path { none } else { Move { from: file.path, to } }
+}
+
 // A disk that ignores case takes the folder wt for WT, and keeps the old spelling. So the files in
 // such a folder go back to the reader's names first, and it's removed before they move on. One
 // that's to be held goes straight there, since a second read may have its name. Returns those first
@@ -37,7 +47,7 @@ pub fn split_respellings(moves: [Move]) -> (List<Move>, List<Move>) {
     is_respelled = move.from.starts_with(names.renamed_folder)
       and targets.get(names.folder_key(move.from)) is some(target)
       and target != names.parent_of(move.from)
-    if is_respelled and names.parent_of(move.to) == names.held_folder {
+    if is_respelled and names.is_in_held_folder(move.to) {
       first.push(move)
     } else if is_respelled {
       origin = names.origin_of(move.from) else panic("only results are moved")

@@ -1,7 +1,9 @@
-// The two kinds of path that a result can have, inside an experiment's folder:
+// The paths that a result can have inside an experiment's folder: the reader's, one with a label,
+// and a held name, which replaces a wrong label if a second read may have taken the reader's.
 //
 //     results/assay1/B03.csv
 //     renamed/variants/A12V/A12V@assay1@B03.csv
+//     renamed/held/held@assay1@B03.csv
 //
 // Each spells out the plate and the reader's own name for the file, so there's no log of renames
 // that could be lost or fall behind.
@@ -11,6 +13,7 @@ import ./geometry { Well }
 pub const results_folder = "results"
 pub const renamed_folder = "renamed"
 pub const held_folder = "renamed/held"
+const held_prefix = "{held_folder}/"
 
 // The longest file name that common file systems take.
 const max_name_bytes = 255
@@ -21,9 +24,7 @@ pub type Part = Text where not it.has('@') and not it.has('/')
 // The plate that the reader read, and the name that it gave the file.
 pub data Origin { plate: Part, file: Part }
 
-// `held` says nothing about the well. It takes the place of a wrong label on a plate that was read
-// twice, where the other read may have the reader's name.
-pub type Label = variant(Part) | blank | bright | mixture | excluded | excluded_mixture | held
+pub type Label = variant(Part) | blank | bright | mixture | excluded | excluded_mixture
 
 // Whether someone who reads this path sees that label on it.
 pub spec fn bears(path: Str, label: Label?) -> Bool {
@@ -36,18 +37,20 @@ pub spec fn bears(path: Str, label: Label?) -> Bool {
     some(:mixture) => shown == "renamed/mixtures/mixture"
     some(:excluded) => shown == "renamed/excluded/excluded"
     some(:excluded_mixture) => shown == "renamed/excluded/mixture"
-    some(:held) => shown == "renamed/held/held"
   }
 }
 
-// Whether the path says nothing about what was in its well.
-pub spec fn is_neutral(path: Str) -> Bool { bears(path, none) or bears(path, :held) }
+pub spec fn is_held_name(path: Str) -> Bool { path.cut('@').0 == "renamed/held/held" }
 
-// No variant's name, however odd, makes a path look like another variant's, or like a control's.
+// Whether the path says nothing about what was in its well.
+pub spec fn is_neutral(path: Str) -> Bool { bears(path, none) or is_held_name(path) }
+
+// No variant's name, however odd, makes a path look like another variant's, a control's or a held
+// one.
 pub proof fn bears_one_label(path: Str, a: Label?, b: Label?) {
   require bears(path, a) and bears(path, b)
 
-  claim a == b
+  claim a == b and not is_held_name(path)
 }
 
 pub proof fn is_outside_good_folders(path: Str) {
@@ -76,13 +79,26 @@ pub fn Origin.labeled_path(self, label: Label) -> Text {
     :mixture => "mixtures/mixture"
     :excluded => "excluded/excluded"
     :excluded_mixture => "excluded/mixture"
-    :held => "held/held"
   }
 
   "{renamed_folder}/{prefix}@{@plate}@{@file}"
 }
 
-// Reads either kind of path.
+pub fn Origin.held_path(self) -> Text {
+  claim origin_of(result) == self
+  claim is_held_name(result)
+
+  "{held_folder}/held@{@plate}@{@file}"
+}
+
+// Whoever sees a file in there knows not to trust its name, whatever that is and however deep.
+pub fn is_in_held_folder(path: Str) -> Bool { path.starts_with(held_prefix) }
+
+// Whether the file could be in the way of a held name. Unlike the test above, this is the disk's
+// view: it may ignore the folder's case, and a file in a subfolder can't have such a name.
+pub fn may_take_held_name(path: Str) -> Bool { folder_key(path) == held_folder }
+
+// Reads any kind of path.
 pub fn origin_of(path: Str) -> Origin? {
   (top, some(rest)) = path.cut('/') else return none
   (plate, file) = if top == results_folder {

@@ -6,7 +6,7 @@ test "each label has its folder, and keeps the reader's name as it was" {
   expect origin.labeled_path(:blank) == "renamed/controls/blank@assay1@b3.Raw.CSV"
   expect origin.labeled_path(:bright) == "renamed/controls/bright@assay1@b3.Raw.CSV"
   expect origin.labeled_path(:mixture) == "renamed/mixtures/mixture@assay1@b3.Raw.CSV"
-  expect origin.labeled_path(:held) == "renamed/held/held@assay1@b3.Raw.CSV"
+  expect origin.held_path() == "renamed/held/held@assay1@b3.Raw.CSV"
 }
 
 test "a file's name gives its position and extension" {

@@ -1,5 +1,7 @@
-// Decides each result's label. It depends only on the records and on where the file came from, and
-// not on its present name, so a second run finishes or corrects the first.
+// Decides where each result belongs. On a plate that was read once, that depends on the records,
+// the controls and where the file came from, so a second run finishes or corrects the first. After
+// a second read the file's present name matters too, since a right label stays and no new one is
+// given.
 import ./controls { Criteria }
 import ./geometry { Well }
 import ./inventory { Duplicate, Inventory, Leftover, PlateFiles, ResultFile }
@@ -145,9 +147,7 @@ fn check_other_plates(records: Records, others: [PlateFiles]) {
 
   for found in others {
     for file in found.files {
-      if is_mislabeled(records, file) and not file.path.starts_with("{names.held_folder}/") {
-        fail WrongLabel { path: file.path }
-      }
+      if is_mislabeled(records, file) { fail WrongLabel { path: file.path } }
     }
   }
 }
@@ -208,7 +208,7 @@ spec fn PlatePlan.allows(self, move: Move) -> Bool {
     :confirmed(placements) => any placed in placements {
       move.from == placed.file.path and names.bears(move.to, placed.label)
     }
-    :read_twice(_, set_aside) => names.bears(move.to, :held)
+    :read_twice(_, set_aside) => names.is_held_name(move.to)
       and any file in set_aside { move.from == file.path }
     :held(_) => names.bears(move.to, none) and any file in @found.files { move.from == file.path }
   }
@@ -221,7 +221,7 @@ spec fn PlatePlan.is_carried_out_by(self, moves: [Move]) -> Bool {
       names.bears(placed.file.path, placed.label) or is_moved(placed.file, moves)
     }
     :read_twice(_, set_aside) => every file in set_aside {
-      names.bears(file.path, :held) or is_moved(file, moves)
+      names.is_held_name(file.path) or is_moved(file, moves)
     }
     :held(_) => every file in @found.files { names.bears(file.path, none) or is_moved(file, moves) }
   }
@@ -259,16 +259,16 @@ pub fn PlatePlan.moves(self) -> List<Move> {
   match @outcome {
     :confirmed(placements) =>
       placements.filter_map(placed => moving.to_label(placed.file, placed.label))
-    :read_twice(_, set_aside) => set_aside.filter_map(file => moving.to_label(file, :held))
+    :read_twice(_, set_aside) => set_aside.filter_map(file => moving.to_held_name(file))
     :held(_) => @found.files.filter_map(file => moving.to_label(file, none))
   }
 }
 
 // Whether the file has a label that the records don't give its well.
 fn is_mislabeled(records: Records, file: ResultFile) -> Bool {
-  claim result or names.bears(file.path, none) or is_rightly_labeled(records, file.path)
+  claim if has_wrong_label(records, file) { result }
 
-  if moving.to_label(file, none) is none { return false }
+  if moving.to_label(file, none) is none or names.is_in_held_folder(file.path) { return false }
   plate = Plate.find(records, file.origin.plate) else return true
   if not plate.format.has(file.position) { return true }
   moving.to_label(file, labels.label_result(plate, file.position)) is not none
@@ -330,7 +330,10 @@ fn for_plate<E>(
   }
 
   if found.duplicate() is some(duplicate) {
-    return :read_twice(duplicate, found.files.filter(file => is_mislabeled(records, file)))
+    // A file that's in the held folder stays there while the plate has two reads.
+    set_aside =
+      found.files.filter(file => names.is_in_held_folder(file.path) or is_mislabeled(records, file))
+    return :read_twice(duplicate, set_aside)
   }
 
   plate = Plate.find(records, found.name) else return :held(:unlisted)

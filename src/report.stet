@@ -3,7 +3,7 @@ import printf
 import ./controls
 import ./geometry { Spot, Well }
 import ./inventory { Duplicate, ResultFile }
-import ./names { Label }
+import ./names
 import ./orientation { Control, Doubt }
 import ./plan { Hold, Placement, Plan, Undo }
 import ./plate { Plate }
@@ -70,7 +70,8 @@ pub fn overview(records: Records, planned: Plan) -> Text {
       :read_twice(duplicate, set_aside) => {
         verdicts.push(held_line(entry.found.name, describe_duplicate(duplicate)))
         for file in set_aside {
-          folders.get_or_insert(names.held_folder, []).push(describe_move(file, :held))
+          folders.get_or_insert(names.held_folder, [])
+            .push(describe_move(file, file.origin.held_path()))
         }
       }
       :confirmed(placements) => {
@@ -123,12 +124,11 @@ fn describe_placement(records: Records, placed: Placement) -> Text {
     ""
   }
 
-  "{describe_move(placed.file, placed.label)} ({source}{reason})"
+  "{describe_move(placed.file, placed.file.target(placed.label))} ({source}{reason})"
 }
 
-// The file's name under this label, and where it's moved from, unless it's there already.
-fn describe_move(file: ResultFile, label: Label?) -> Text {
-  target = file.target(label)
+// The file's new name, and where it's moved from, unless it's there already.
+fn describe_move(file: ResultFile, target: Str) -> Text {
   name = target.cut_last('/').1 else panic("a target is in a folder")
   if target == file.path { name } else { "{name} <- {file.path}" }
 }

@@ -73,7 +73,7 @@ fn holders_by_key(files: Inventory, moves: [Move]) -> Map<Text, Text> {
   for path in files.strays + files.hidden + bystanders(files) + paths_of(files.plates) {
     if not path.starts_with(names.renamed_folder) {
       holders[unicode.name_key(path)] = path
-    } else if not moved.has(path) or names.folder_key(path) == names.held_folder {
+    } else if not moved.has(path) or names.may_take_held_name(path) {
       for step in steps_to(path) { holders[unicode.name_key(step)] = path }
     }
   }
