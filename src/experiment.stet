@@ -1,6 +1,6 @@
 // An experiment's folder on disk. No other module touches files.
 import io
-import ./inventory { Inventory, Leftover, ResultFile }
+import ./inventory { Inventory, Leftover, Listing, ResultFile }
 import ./moving { Move }
 import ./names { parent_of }
 import ./records { Records }
@@ -37,30 +37,28 @@ pub fn Experiment.read(self, path: Str) -> List<u8> { @folder.read(path) }
 
 pub fn Experiment.exists(self, path: Str) -> Bool { @folder.exists(path) }
 
-// With no `plate_name`, it has every plate.
 pub fn Experiment.inventory(self, plate_name: Text?) -> Inventory {
   claim if succeeds and plate_name is some(name) { result.has_only(name) }
   claim if succeeds {
-    last Inventory.of returned whole and every file: ResultFile {
+    last inventory.sort_by_plate returned whole and every file: ResultFile {
       if whole.has(file) { result.accounts_for(file) }
     }
   }
 
-  listed = @entries_below(names.results_folder) + @entries_below(names.renamed_folder)
-  entries = listed.filter(entry => not is_hidden(entry.name))
-  if plate_name is none and entries.is_empty() and not @folder.exists(names.results_folder) {
+  entries = @entries_below(names.results_folder) + @entries_below(names.renamed_folder)
+  visible = entries.filter(entry => not is_hidden(entry.name))
+  if plate_name is none and visible.is_empty() and not @folder.exists(names.results_folder) {
     fail @folder.error(names.results_folder, :missing)
   }
 
-  var found = Inventory.of(
-    entries.filter(entry => entry.stat.kind is :file).map(entry => entry.name),
-    entries.filter(entry => entry.stat.kind is not :file | :folder).map(entry => entry.name),
-  )
-  found.folders = entries.filter(entry => entry.stat.kind is :folder).map(entry => entry.name)
-  found.hidden = listed.map(entry => entry.name).filter(path => is_hidden(path))
-  if plate_name is some(name) { found.narrow(name) }
-  found.separate_leftovers((a, b) => @is_one_file(a, b))
-  found
+  listing = Listing {
+    files: visible.filter(entry => entry.stat.kind is :file).map(entry => entry.name),
+    links: visible.filter(entry => entry.stat.kind is not :file | :folder).map(entry => entry.name),
+    folders: visible.filter(entry => entry.stat.kind is :folder).map(entry => entry.name),
+    hidden: entries.filter(entry => is_hidden(entry.name)).map(entry => entry.name),
+  }
+
+  Inventory.of(listing, plate_name, (a, b) => @is_one_file(a, b))
 }
 
 // Some network disks give different files the same identity, so this compares the bytes too.

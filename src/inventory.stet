@@ -51,19 +51,47 @@ pub fn PlateFiles.duplicate(self) -> Duplicate? {
 pub type Leftover { pub readonly path: Text, pub readonly kept: Text }
   claim @path != @kept and names.origin_of(@path) == names.origin_of(@kept)
 
-pub data Inventory {
-  plates: List<PlateFiles>,
-  strays: List<Text>,  // the files and links that aren't results
+// The paths of all that's below results/ and renamed/. Only the last list has hidden ones.
+pub data Listing {
+  files: List<Text>,
+  links: List<Text> = [],  // and pipes and the like, none of which is ever a result
   folders: List<Text> = [],
   hidden: List<Text> = [],
-  leftovers: List<Leftover> = [],
-  // What `narrow` left out, which can still be in the way.
-  other_plates: List<PlateFiles> = [],
-  other_strays: List<Text> = [],
 }
 
-// `others` are links and the like, which are never results.
-pub fn Inventory.of(files: [Text], others: [Text]) -> Inventory {
+// Results by plate, and the files and links that aren't results.
+pub data Selection { plates: List<PlateFiles> = [], strays: List<Text> = [] }
+
+pub type Inventory {
+  pub readonly chosen: Selection,
+  pub readonly left_out: Selection = Selection {},  // by --plate, though it can still be in the way
+  pub readonly leftovers: List<Leftover> = [],      // of the chosen plates
+  pub readonly folders: List<Text>,
+  pub readonly hidden: List<Text>,
+}
+
+// With no `plate_name`, every plate is chosen. `is_one_file` says whether two paths are hard links
+// to one file.
+pub fn Inventory.of<E>(
+  listing: Listing,
+  plate_name: Text?,
+  is_one_file: fn(Str, Str) -> Bool fails E,
+) -> Inventory {
+  claim if succeeds and plate_name is some(name) { result.has_only(name) }
+  claim if succeeds {
+    last sort_by_plate returned whole and every file: ResultFile {
+      if whole.has(file) { result.accounts_for(file) }
+    }
+  }
+
+  chosen = sort_by_plate(listing.files, listing.links)
+  var inventory = Inventory { chosen, folders: listing.folders, hidden: listing.hidden }
+  if plate_name is some(name) { inventory.narrow(name) }
+  inventory.separate_leftovers(is_one_file)
+  inventory
+}
+
+pub fn sort_by_plate(files: [Text], links: [Text]) -> Selection {
   // A plate has all of its results, so none is kept from the check of its controls.
   claim every found in result.plates {
     every path in files {
@@ -73,7 +101,7 @@ pub fn Inventory.of(files: [Text], others: [Text]) -> Inventory {
     }
   }
 
-  var by_plate = Map<Text, List<ResultFile>>(), strays = copy others
+  var by_plate = Map<Text, List<ResultFile>>(), strays = copy links
   for at, path in files {
     invariant every seen in files[..at] {
       if ResultFile.at(seen) is some(file) {
@@ -102,21 +130,21 @@ pub fn Inventory.of(files: [Text], others: [Text]) -> Inventory {
     plates.push(PlateFiles { name, files: in_order })
   }
 
-  Inventory { plates: plates.sorted_by(found => found.name[..]), strays: strays.sorted() }
+  Selection { plates: plates.sorted_by(found => found.name[..]), strays: strays.sorted() }
 }
 
-pub spec fn Inventory.has(self, file: ResultFile) -> Bool {
+pub spec fn Selection.has(self, file: ResultFile) -> Bool {
   any found in @plates { found.files.has(file) }
 }
 
 pub spec fn Inventory.accounts_for(self, file: ResultFile) -> Bool {
-  @has(file)
-    or (any found in @other_plates { found.files.has(file) })
+  @chosen.has(file)
+    or @left_out.has(file)
     or any leftover in @leftovers { leftover.path == file.path }
 }
 
 pub spec fn Inventory.has_only(self, plate_name: Str) -> Bool {
-  (every found in @plates { found.name == plate_name })
+  (every found in @chosen.plates { found.name == plate_name })
     and every leftover in @leftovers { names.is_from(leftover.path, plate_name) }
 }
 
@@ -126,29 +154,32 @@ pub NoResults is Shown {
   fn text(self) -> Text { "there are no results for plate {@plate}" }
 }
 
-// Keeps one plate's results, and the strays in its folder.
-pub fn Inventory.narrow(edit self, plate_name: Str) {
-  claim succeeds == any found in old @plates { found.name == plate_name }
+// Leaves out all but one plate's results, and the strays in its folder.
+fn Inventory.narrow(edit self, plate_name: Str) {
+  claim succeeds == any found in old @chosen.plates { found.name == plate_name }
 
   // The plate keeps all of its results, so it's judged as it would be among the others.
   claim if succeeds {
-    @plates == (old @plates).filter(found => found.name == plate_name)
+    @chosen.plates == (old @chosen.plates).filter(found => found.name == plate_name)
   }
 
   claim every file: ResultFile {
     if (old self).accounts_for(file) { @accounts_for(file) }
   }
 
-  if not @plates.any(found => found.name == plate_name) { fail NoResults { plate: plate_name } }
+  if not @chosen.plates.any(found => found.name == plate_name) {
+    fail NoResults { plate: plate_name }
+  }
+
   folder = "{names.results_folder}/{plate_name}/"
-  @other_strays += @strays.filter(path => not path.starts_with(folder))
-  @other_plates += @plates.filter(found => found.name != plate_name)
-  @strays.retain(path => path.starts_with(folder))
-  @plates.retain(found => found.name == plate_name)
+  @left_out.strays += @chosen.strays.filter(path => not path.starts_with(folder))
+  @left_out.plates += @chosen.plates.filter(found => found.name != plate_name)
+  @chosen.strays.retain(path => path.starts_with(folder))
+  @chosen.plates.retain(found => found.name == plate_name)
 }
 
 // Sets the leftovers apart, so that they aren't taken for a second read of the plate.
-pub fn Inventory.separate_leftovers<E>(edit self, is_one_file: fn(Str, Str) -> Bool fails E) {
+fn Inventory.separate_leftovers<E>(edit self, is_one_file: fn(Str, Str) -> Bool fails E) {
   claim every name: Text {
     if (old self).has_only(name) { @has_only(name) }
   }
@@ -157,7 +188,7 @@ pub fn Inventory.separate_leftovers<E>(edit self, is_one_file: fn(Str, Str) -> B
     if (old self).accounts_for(file) { @accounts_for(file) }
   }
 
-  for edit found in @plates {
+  for edit found in @chosen.plates {
     invariant every file: ResultFile {
       if (old self).accounts_for(file) { @accounts_for(file) }
     }

@@ -4,7 +4,7 @@ import system
 import ./controls { Criteria }
 import ./experiment { Experiment }
 import ./geometry { Well }
-import ./inventory { Inventory, ResultFile }
+import ./inventory { ResultFile, sort_by_plate }
 import ./names
 import ./orientation { MinBright, Ratio }
 import ./plan { Plan }
@@ -104,9 +104,9 @@ spec fn Command.may_move(self, path: Str) -> Bool {
 }
 
 fn make_plan(opened: Experiment, records: Records, criteria: Criteria, plate_name: Text?) -> Plan {
-  files = opened.inventory(plate_name)
-  planned = plan.make(records, files, criteria, path => opened.read(path))
-  room.check(files, planned.moves(), path => opened.exists(path))
+  inventory = opened.inventory(plate_name)
+  planned = plan.make(records, inventory, criteria, path => opened.read(path))
+  room.check(inventory, planned.moves(), path => opened.exists(path))
   planned
 }
 
@@ -136,9 +136,9 @@ fn rename(folder: Path, options: Options) -> Answer {
   // Nor is any other that was found on the disk, whatever the plan leaves out.
   claim before Experiment.apply(_, leftovers, moves) {
     last Experiment.records returned records
-      and last Inventory.of returned listed
+      and last sort_by_plate returned whole
       and every file: ResultFile {
-        if listed.has(file) { plan.leaves_no_wrong_label(records, file, leftovers, moves) }
+        if whole.has(file) { plan.leaves_no_wrong_label(records, file, leftovers, moves) }
       }
   }
 
@@ -176,10 +176,10 @@ fn rename(folder: Path, options: Options) -> Answer {
 
 fn undo(folder: Path, options: UndoOptions) -> Answer {
   opened = Experiment.open_to_edit(folder)
-  files = opened.inventory(options.plate)
-  planned = plan.undo(files)
-  room.check(files, planned.moves, path => opened.exists(path))
-  opened.apply(files.leftovers, planned.moves)
+  inventory = opened.inventory(options.plate)
+  planned = plan.undo(inventory)
+  room.check(inventory, planned.moves, path => opened.exists(path))
+  opened.apply(inventory.leftovers, planned.moves)
   Answer { text: report.undone(planned), held_count: planned.held.size }
 }
 

@@ -138,14 +138,14 @@ pub WrongLabel is Shown {
 }
 
 // No plan moves these plates' files, so a wrong label among them would stay.
-fn check_other_plates(records: Records, others: [PlateFiles]) {
+fn check_left_out(records: Records, left_out: [PlateFiles]) {
   claim if succeeds {
-    every found in others {
+    every found in left_out {
       every file in found.files { not has_wrong_label(records, file) }
     }
   }
 
-  for found in others {
+  for found in left_out {
     for file in found.files {
       if is_mislabeled(records, file) { fail WrongLabel { path: file.path } }
     }
@@ -155,11 +155,14 @@ fn check_other_plates(records: Records, others: [PlateFiles]) {
 // `read_file` returns the contents of the file at a path.
 pub fn make<E>(
   records: Records,
-  files: Inventory,
+  inventory: Inventory,
   criteria: Criteria,
   read_file: fn(Str) -> List<u8> fails E,
 ) -> Plan {
-  claim if succeeds { result.plates.map(planned => planned.found) == files.plates }
+  claim if succeeds {
+    result.plates.map(planned => planned.found) == inventory.chosen.plates
+  }
+
   claim if succeeds {
     every planned in result.plates {
       if planned.outcome is :confirmed(placed) {
@@ -188,18 +191,18 @@ pub fn make<E>(
   }
 
   claim if succeeds {
-    result.leftovers == files.leftovers and every found in files.other_plates {
+    result.leftovers == inventory.leftovers and every found in inventory.left_out.plates {
       every file in found.files { not has_wrong_label(records, file) }
     }
   }
 
-  check_other_plates(records, files.other_plates)
+  check_left_out(records, inventory.left_out.plates)
   var plates = List<PlatePlan>()
-  for found in files.plates {
+  for found in inventory.chosen.plates {
     plates.push(PlatePlan { found, outcome: for_plate(records, found, criteria, read_file) })
   }
 
-  Plan { plates, strays: files.strays, leftovers: files.leftovers }
+  Plan { plates, strays: inventory.chosen.strays, leftovers: inventory.leftovers }
 }
 
 // Whether the move takes a file to the label that was decided for it, or else takes its label off.
@@ -278,14 +281,14 @@ fn is_mislabeled(records: Records, file: ResultFile) -> Bool {
 // were read twice.
 pub data Undo { moves: List<Move> = [], held: List<(Text, Duplicate)> = [] }
 
-pub fn undo(files: Inventory) -> Undo {
+pub fn undo(inventory: Inventory) -> Undo {
   claim every move in result.moves { names.bears(move.to, none) }
   claim every move in result.moves {
-    any found in files.plates { names.is_from(move.from, found.name) }
+    any found in inventory.chosen.plates { names.is_from(move.from, found.name) }
   }
 
   var planned = Undo {}
-  for found in files.plates {
+  for found in inventory.chosen.plates {
     moves = found.files.filter_map(file => moving.to_label(file, none))
     if not moves.is_empty() and found.duplicate() is some(duplicate) {
       planned.held.push((found.name, duplicate))

@@ -1,5 +1,5 @@
 import random
-import ./inventory { Inventory }
+import ./inventory { Listing }
 import ./model { Lab }
 import ./reading { Reading }
 
@@ -25,6 +25,10 @@ const good_read: List<(Text, Text)> = [
   ("B3.csv", "0.04"),
 ]
 
+fn inventory_of(disk: Map<Text, Text>) -> Inventory {
+  Inventory.of(Listing { files: disk.keys() }, none, (_, _) => false)
+}
+
 // Plans for `good_read` with these files added or replaced.
 fn outcome(
   changed: [(Text, Text)] = [],
@@ -34,12 +38,7 @@ fn outcome(
   records = Records.parse("plate,wells\nlib,6\np,6\n", layout_text, transfers + more_transfers)
   disk = Map.of(good_read + changed, ((name, text)) => ("results/p/{name}", text))
   criteria = Criteria { column: "reading", ratio: 3, min_bright: 0.05 }
-  for_plate(
-    records,
-    Inventory.of(disk.keys(), []).plates[0],
-    criteria,
-    path => copy disk[path].bytes,
-  )
+  for_plate(records, inventory_of(disk).chosen.plates[0], criteria, path => copy disk[path].bytes)
 }
 
 test "a confirmed plate's wells get their labels" {
@@ -143,7 +142,7 @@ fn check_interleaved(
 
   records = interleaved_records(spills, if is_recorded_turned { "backward" } else { "forward" })
   criteria = Criteria { column: "reading", ratio: 3, min_bright: 0.05 }
-  planned = make(records, Inventory.of(disk.keys(), []), criteria, path => copy disk[path].bytes)
+  planned = make(records, inventory_of(disk), criteria, path => copy disk[path].bytes)
   if is_turned != is_recorded_turned {
     expect planned.held_count() == 1 and planned.moves().is_empty()
   } else if planned.plates[0].outcome is :held(hold) {
@@ -181,7 +180,7 @@ fn check_against_model(lab: Lab) -> Plan {
     min_bright: Reading.units(lab.min_bright * 1_000_000),
   }
 
-  planned = make(records, Inventory.of(disk.keys(), []), criteria, path => copy disk[path].bytes)
+  planned = make(records, inventory_of(disk), criteria, path => copy disk[path].bytes)
   held = planned.plates.filter(entry => entry.outcome is :held(_)).map(entry => entry.found.name)
   expect held == lab.held_names()
 
@@ -265,7 +264,7 @@ test "a reversed plate whose controls worked is held, whichever wells are exclud
     List.filled_by(12, at => at),
     at => (Text("results/p/{wells[at]}.csv"), Text(values[at])),
   )
-  files = Inventory.of(disk.keys(), [])
+  files = inventory_of(disk)
   criteria = Criteria { column: "reading", ratio: 3, min_bright: 0.05 }
   for chosen in 0..4096 {
     var excluded = "plate,wells,kind,reason\n"

@@ -1,6 +1,6 @@
 // Checks that there's room for every move, before any is made.
 import unicode
-import ./inventory { Inventory, PlateFiles }
+import ./inventory { Inventory, Selection }
 import ./moving { Move }
 import ./names
 
@@ -43,12 +43,12 @@ fn check_names<E>(moves: [Move], exists: fn(Str) -> Bool fails E) {
 
 // Fails if something else has a name that these moves need, so that they don't stop halfway.
 // `exists` asks the disk, which may take a name in another case for the same one.
-pub fn check<E>(files: Inventory, moves: [Move], exists: fn(Str) -> Bool fails E) {
+pub fn check<E>(inventory: Inventory, moves: [Move], exists: fn(Str) -> Bool fails E) {
   check_names(moves, path => exists(path))
-  staying = Set.of(files.strays + bystanders(files))
-  folders = Set.of(files.folders)
-  folders_by_key = Map.of(files.folders, folder => (unicode.name_key(folder), folder))
-  holders = holders_by_key(files, moves)
+  staying = Set.of(inventory.chosen.strays + all_paths(inventory.left_out))
+  folders = Set.of(inventory.folders)
+  folders_by_key = Map.of(inventory.folders, folder => (unicode.name_key(folder), folder))
+  holders = holders_by_key(inventory, moves)
   (first, rest) = moving.split_respellings(moves)
   detours = Map.of(first, move => (move.to, move.from))
   for move in first + rest {
@@ -67,10 +67,13 @@ pub fn check<E>(files: Inventory, moves: [Move], exists: fn(Str) -> Bool fails E
 // What keeps each name taken during these moves. A file keeps its own, and in renamed/ it also
 // keeps its folders from being removed and spelled anew. One that's leaving the held folder may do
 // so only after another has come.
-fn holders_by_key(files: Inventory, moves: [Move]) -> Map<Text, Text> {
+fn holders_by_key(inventory: Inventory, moves: [Move]) -> Map<Text, Text> {
   moved = Set.of(moves.map(move => move.from))
   var holders = Map<Text, Text>()
-  for path in files.strays + files.hidden + bystanders(files) + paths_of(files.plates) {
+  for path in inventory.chosen.strays
+      + inventory.hidden
+      + all_paths(inventory.left_out)
+      + result_paths(inventory.chosen) {
     if not path.starts_with(names.renamed_folder) {
       holders[unicode.name_key(path)] = path
     } else if not moved.has(path) or names.may_take_held_name(path) {
@@ -81,10 +84,10 @@ fn holders_by_key(files: Inventory, moves: [Move]) -> Map<Text, Text> {
   holders
 }
 
-fn bystanders(files: Inventory) -> List<Text> { files.other_strays + paths_of(files.other_plates) }
+fn all_paths(selection: Selection) -> List<Text> { selection.strays + result_paths(selection) }
 
-fn paths_of(plates: [PlateFiles]) -> List<Text> {
-  plates.flat_map(found => found.files.map(file => file.path))
+fn result_paths(selection: Selection) -> List<Text> {
+  selection.plates.flat_map(found => found.files.map(file => file.path))
 }
 
 // The folders that lead to a path below results/ or renamed/, outermost first, and then the path.
