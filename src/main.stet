@@ -126,20 +126,22 @@ fn preview(folder: Path, options: Options) -> Answer {
 }
 
 fn rename(folder: Path, options: Options) -> Answer {
-  // The harm: a result is left under a label that the records don't support.
-  claim before Experiment.apply(_, _, moves) {
-    last Experiment.records returned records
-      and last make_plan returned planned
-      and every entry in planned.plates { plan.moves_wrong_labels(records, entry.found, moves) }
-  }
-
-  // Nor is any other that was found on the disk, whatever the plan leaves out.
+  // The harm: a result is left under a label that the records don't support. This starts from all
+  // the results that were found, whatever the plan leaves out.
   claim before Experiment.apply(_, leftovers, moves) {
     last Experiment.records returned records
       and last sort_by_plate returned whole
       and every file: ResultFile {
         if whole.has(file) { plan.leaves_no_wrong_label(records, file, leftovers, moves) }
       }
+  }
+
+  // That lets off all of the held folder. On the plan's own plates, a file there with any name but
+  // its held one, such as renamed/held/WT@p@A02.csv, is moved too.
+  claim before Experiment.apply(_, _, moves) {
+    last Experiment.records returned records
+      and last make_plan returned planned
+      and every entry in planned.plates { plan.moves_all_unsupported(records, entry.found, moves) }
   }
 
   opened = Experiment.open_to_edit(folder)

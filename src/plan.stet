@@ -83,7 +83,7 @@ pub proof fn keeps_excluded_apart(
   if is_excluded { names.is_outside_good_folders(path) }
 }
 
-pub spec fn moves_wrong_labels(records: Records, found: PlateFiles, moves: [Move]) -> Bool {
+pub spec fn moves_all_unsupported(records: Records, found: PlateFiles, moves: [Move]) -> Bool {
   every file in found.files { is_supported(records, file.path) or is_moved(file, moves) }
 }
 

@@ -230,7 +230,7 @@ test "generated experiments reach each label, and a hold, on every size of plate
     lab = lab_around(shape, seed)
     for entry in check_against_model(lab).plates {
       tray =
-        lab.trays.first_where(listed => listed.name == entry.found.name) else panic("it was read")
+        lab.trays.first_where(drawn => drawn.name == entry.found.name) else panic("it was read")
       if (tray.rows, tray.columns) != shape { continue }
       :confirmed(placements) = entry.outcome else {
         seen.add("held")
