@@ -47,14 +47,13 @@
 
 ### Readings
 - A reading beyond about 9 trillion, or in a UTF-16 file, counts as unread.
-- A result's table starts at the first line that names the column, and has to run unbroken to the end
-  of the file. With a second table, or the column's name over two different columns, the file is unread.
-- Above the first row, a line in which no cell starts with a number is skipped as units. If its first
-  cell outside the reading's column is a well's name, as in `A01,OVRFLW`, the rows still need its letters.
-- With `--column 486`, a line above the first row that names the column is a header if its first cell has
-  only symbols, or only symbols before a letter (`,486` and `#time,486`, but not `#1,486`). A file that's
-  just `486` is unread, and so is one that ends by repeating a header such as `390,486`. A true reading
-  of exactly 486 in such a line is lost.
+- A result's table starts at the first line that names the column. A header that names it twice leaves
+  the file unread.
+- If a line is skipped as units, but its first cell outside the reading's column is a well's name, as in
+  `A01,OVRFLW`, the rows still need its letters.
+- With `--column 486`, symbols at the start of a line don't decide whether it's a further header, so
+  `#1,486` is a row. A file that's just `486` is unread. A true reading of exactly 486 is lost there, and
+  in any line that's taken for a header.
 - In a result, the letters of any alphabet count, and so does a byte that isn't UTF-8.
 - If a well has several text files, those that give a reading have to agree.
 - An excluded result's files aren't opened for a reading.
