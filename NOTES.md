@@ -51,9 +51,9 @@
   the file unread.
 - If a line is skipped as units, but its first cell outside the reading's column is a well's name, as in
   `A01,OVRFLW`, the rows still need its letters.
-- With `--column 486`, symbols at the start of a line don't decide whether it's a further header, so
-  `#1,486` is a row. A file that's just `486` is unread. A true reading of exactly 486 is lost there, and
-  in any line that's taken for a header.
+- With `--column 486`, a line above the first row that names the column is a further header unless its
+  first cell starts with a number, after any symbols. So `#1,486` is a row. A file that's just `486` is
+  unread. A true reading of exactly 486 is lost there, and in any line that's taken for a header.
 - In a result, the letters of any alphabet count, and so does a byte that isn't UTF-8.
 - If a well has several text files, those that give a reading have to agree.
 - An excluded result's files aren't opened for a reading.
@@ -88,10 +88,11 @@
 - On a disk that ignores case, two names that differ only by case are one name, held names included.
   Any file, even a hidden one, that would keep the folder WT from becoming wt is in the way there.
 
-### `--plate`
-- Another plate's files aren't opened, its extra hard links aren't listed or dropped, and a name that
-  only its moves need stops nothing.
-- Another plate's wrong label stops the command even if only its case is wrong, or it's on an extra hard
+### Options
+- If an option is given twice, the last one counts.
+- With `--plate`, another plate's files aren't opened, its extra hard links aren't listed or dropped,
+  and a name that only its moves need stops nothing.
+- Another plate's wrong label stops `--plate` even if only its case is wrong, or it's on an extra hard
   link, or that plate isn't in plates.csv.
 - A mistake in the records is reported first, then a plate with no results, then another plate's wrong
   label, and then a file that's in the way. With no results/ folder and nothing renamed, the plate has

@@ -124,9 +124,11 @@ Below, ` / ` stands for a new line.
 
 - **Headers.** Until the table has a row, a line that starts with a letter and names the column is another
   header, whether the name is `486` or `OD486`. So is one like `,486` or `#time,486`. If two headers have
-  the name in different places, or no row follows them, or the file ends by repeating its header, the file
-  is unread. So with `--column 486`, `Wavelength,486 / time,486 / 60,2` reads 2, and so does `time,486 / 486,2`.
-- **Units.** A line above the first row is skipped if none of its cells starts with a number.
+  the name in different places, or no row follows them, the file is unread. So is one that ends by repeating
+  a header of several columns. With `--column 486`, `Wavelength,486 / time,486 / 60,2` reads 2, and so does
+  `time,486 / 486,2`.
+- **Units.** A line above the first row is skipped if none of its cells starts with a number. Below the
+  first row, such a line leaves the file unread.
 - **Gaps.** A blank line between the last header and the last row leaves the file unread.
 - **Footers.** Nothing may follow the table. A footer is noticed in two ways, and leaves the file unread.
   - Take each row's first cell outside the reading's column. Those cells must all have the same letters,
